@@ -1,0 +1,131 @@
+// A simulated cutter, with a blade that swivels like a caster and drives that have slack.
+//
+// It sees only the signals that a real cutter would, and shares no logic with the driver, so that
+// it can judge what the driver does.
+
+pub module
+
+import vectors { Vec2, vec2 }
+import ./swivel { Material, Profile, Signal, Step }
+
+// Something that would have spoiled the job on a real cutter.
+pub type Fault = left_material | moved_while_lowering
+
+// One motor, and the load that it drives.
+pub type Drive {
+  // The net number of steps that the motor has turned.
+  pub readonly steps: Int = 0,
+
+  // Where the load is.
+  pub readonly position: Int = 0,
+
+  slack: Int,
+
+  // How far the motor could turn back before the load would follow.
+  play: Int = 0,
+}
+
+// Returns how far the load moved.
+fn Drive.turn(edit self, direction: Int) -> Int {
+  @steps += direction
+  if 0 <= @play + direction <= @slack {
+    @play += direction
+    return 0
+  }
+
+  @position += direction
+  direction
+}
+
+pub type Simulator {
+  profile: Profile,
+  material: Material,
+  pub readonly roller: Drive,
+  pub readonly carriage: Drive,
+  pub readonly is_blade_down: Bool = false,
+  pub readonly nanoseconds: Int = 0,
+
+  // The path of the blade's tip, for each time that it was lowered.
+  pub readonly cuts: List<List<Vec2<F64>>> = [],
+
+  // The first thing that went wrong.
+  pub readonly fault: Fault? = none,
+
+  // The unit vector from the blade's tip to the holder. It doesn't change while the blade is up.
+  heading: Vec2<F64>,
+  blade_ready_at: Int = 0,
+}
+
+// Returns a cutter at home with its blade up, and pointing `blade_angle` radians from the x axis.
+pub fn Simulator.new(material: Material, profile: Profile, blade_angle: F64 = 0.0) -> Simulator {
+  Simulator {
+    profile,
+    material,
+    roller: Drive { slack: profile.roller_slack },
+    carriage: Drive { slack: profile.carriage_slack },
+    heading: vec2(blade_angle.cos(), blade_angle.sin()),
+  }
+}
+
+pub fn Simulator.perform(edit self, signal: Signal) {
+  match signal {
+    :step(step) => @step(step)
+    :lower(wait) => {
+      @is_blade_down = true
+      @blade_ready_at = @nanoseconds + @profile.blade_time.micros() * 1000
+      @cuts.push([@tip()])
+      @check_blade()
+      @pass_time(wait.micros() * 1000)
+    }
+    :lift(wait) => {
+      @is_blade_down = false
+      @pass_time(wait.micros() * 1000)
+    }
+    :idle | :paused => @pass_time(1_000_000)
+  }
+}
+
+// Where the blade's tip is.
+pub fn Simulator.tip(self) -> Vec2<F64> {
+  vec2(F64(@roller.position), F64(@carriage.position)) - @heading * F64(@profile.blade_offset)
+}
+
+fn Simulator.step(edit self, step: Step) {
+  @pass_time(step.nanoseconds)
+  x = @roller.turn(step.x)
+  y = @carriage.turn(step.y)
+  if not @is_blade_down or (x == 0 and y == 0) { return }
+
+  if @nanoseconds < @blade_ready_at { @report(:moved_while_lowering) }
+  @heading = dragged(@heading, vec2(F64(x), F64(y)), F64(@profile.blade_offset))
+  @check_blade()
+  tip = @tip()
+  @cuts[@cuts.size - 1].push(tip)
+}
+
+// Returns a caster's heading after its holder moves in a straight line. The tip can only move along
+// the blade, so it follows a tractrix, which this solves exactly.
+fn dragged(heading: Vec2<F64>, motion: Vec2<F64>, offset: F64) -> Vec2<F64> {
+  distance = motion.length()
+  along = motion / distance
+  if offset == 0.0 { return along }
+
+  across = vec2(-along.y, along.x)
+  pull = (distance / offset).tanh()
+  cosine = heading.dot(along)
+  turned = along * (cosine + pull) + across * (heading.dot(across) * (1.0 - pull * pull).sqrt())
+  turned / turned.length()
+}
+
+fn Simulator.check_blade(edit self) {
+  is_over_material =
+    0 <= @roller.position <= @material.length and 0 <= @carriage.position <= @material.width
+
+  if not is_over_material { @report(:left_material) }
+}
+
+fn Simulator.pass_time(edit self, nanoseconds: Int) { @nanoseconds += nanoseconds }
+
+fn Simulator.report(edit self, fault: Fault) {
+  if @fault is none { @fault = fault }
+}

@@ -1,0 +1,63 @@
+import math { pi }
+import ./swivel { Turn }
+
+const sheet = Material { length: 1000, width: 500 }
+const tight = Profile { roller_slack: 0, carriage_slack: 0 }
+
+// Steps at a steady speed, which by default is one that needs no ramp.
+fn Simulator.jog(edit self, x: Turn, y: Turn, count: Int, speed: Int = 400) {
+  for _ in 0..count {
+    @perform(:step(Step { x, y, nanoseconds: 1_000_000_000 / speed }))
+  }
+}
+
+test "the tip trails behind the holder, whichever way it started" {
+  var cutter = Simulator(sheet, tight, each(0.0, 1.0, pi / 2.0, -3.0))
+  cutter.perform(:lower(20ms))
+  cutter.jog(1, 0, 200)
+  expect (cutter.tip() - vec2(190.0, 0.0)).length() < 0.001
+}
+
+test "an uncorrected corner comes out round" {
+  var cutter = Simulator(sheet, tight)
+  cutter.perform(:lower(20ms))
+  cutter.jog(1, 0, 100)
+  cutter.jog(0, 1, 100)
+
+  // A tractrix misses its corner by 0.66 of the blade's offset.
+  nearest = cutter.cuts[0].map(tip => (tip - vec2(100.0, 0.0)).length()).min() else panic("no cut")
+  expect 6.5 < nearest < 6.7
+  expect cutter.fault is none
+}
+
+test "a lifted blade keeps its heading" {
+  var cutter = Simulator(sheet, tight)
+  cutter.jog(0, 1, 100)
+  expect cutter.tip() == vec2(-10.0, 100.0) and cutter.cuts.is_empty()
+}
+
+test "a motor that reverses loses its slack before the load follows" {
+  var cutter = Simulator(sheet, Profile { roller_slack: 4, carriage_slack: 3 })
+  cutter.jog(1, 1, 10)
+  expect (cutter.roller.position, cutter.carriage.position) == (6, 7)
+  cutter.jog(-1, -1, 4)
+  expect (cutter.roller.position, cutter.carriage.position) == (6, 6)
+  expect (cutter.roller.steps, cutter.carriage.steps) == (6, 6)
+}
+
+test "leaving the material is a fault only with the blade down" {
+  var cutter = Simulator(sheet, tight)
+  cutter.jog(0, 1, 501)
+  cutter.jog(0, -1, 1)
+  cutter.perform(:lower(20ms))
+  expect cutter.fault is none
+  cutter.jog(0, 1, 1)
+  expect cutter.fault == :left_material
+}
+
+test "moving before the blade is down is a fault" {
+  var cutter = Simulator(sheet, tight)
+  cutter.perform(:lower(5ms))
+  cutter.jog(1, 0, 1)
+  expect cutter.fault == :moved_while_lowering
+}
