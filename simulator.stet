@@ -6,10 +6,11 @@
 pub module
 
 import vectors { Vec2, vec2 }
+import ./src/tachometer { Tachometer }
 import ./swivel { Material, Profile, Signal, Step }
 
 // Something that would have spoiled the job on a real cutter.
-pub type Fault = left_material | moved_while_lowering
+pub type Fault = left_material | moved_while_lowering | too_fast | too_abrupt
 
 // One motor, and the load that it drives.
 pub type Drive {
@@ -23,10 +24,19 @@ pub type Drive {
 
   // How far the motor could turn back before the load would follow.
   play: Int = 0,
+
+  tachometer: Tachometer,
+  turned_at: Int? = none,
+}
+
+// Whether a step at this time would come too soon after the last one for this speed.
+fn Drive.would_exceed(self, speed: Int, now: Int) -> Bool {
+  @turned_at is some(before) and now - before < 1_000_000_000 / speed
 }
 
 // Returns how far the load moved.
-fn Drive.turn(edit self, direction: Int) -> Int {
+fn Drive.turn(edit self, direction: Int, now: Int) -> Int {
+  if direction != 0 { @turned_at = now }
   @steps += direction
   if 0 <= @play + direction <= @slack {
     @play += direction
@@ -61,8 +71,8 @@ pub fn Simulator.new(material: Material, profile: Profile, blade_angle: F64 = 0.
   Simulator {
     profile,
     material,
-    roller: Drive { slack: profile.roller_slack },
-    carriage: Drive { slack: profile.carriage_slack },
+    roller: Drive { slack: profile.roller_slack, tachometer: Tachometer(profile) },
+    carriage: Drive { slack: profile.carriage_slack, tachometer: Tachometer(profile) },
     heading: vec2(blade_angle.cos(), blade_angle.sin()),
   }
 }
@@ -92,8 +102,9 @@ pub fn Simulator.tip(self) -> Vec2<F64> {
 
 fn Simulator.step(edit self, step: Step) {
   @pass_time(step.nanoseconds)
-  x = @roller.turn(step.x)
-  y = @carriage.turn(step.y)
+  @check_speed(step)
+  x = @roller.turn(step.x, @nanoseconds)
+  y = @carriage.turn(step.y, @nanoseconds)
   if not @is_blade_down or (x == 0 and y == 0) { return }
 
   if @nanoseconds < @blade_ready_at { @report(:moved_while_lowering) }
@@ -117,6 +128,12 @@ fn dragged(heading: Vec2<F64>, motion: Vec2<F64>, offset: F64) -> Vec2<F64> {
   turned / turned.length()
 }
 
+fn Simulator.check_speed(edit self, step: Step) {
+  limit = if @is_blade_down { @profile.cut_speed } else { @profile.travel_speed }
+  if step.x != 0 and @roller.would_exceed(limit, @nanoseconds) { @report(:too_fast) }
+  if step.y != 0 and @carriage.would_exceed(limit, @nanoseconds) { @report(:too_fast) }
+}
+
 fn Simulator.check_blade(edit self) {
   is_over_material =
     0 <= @roller.position <= @material.length and 0 <= @carriage.position <= @material.width
@@ -124,7 +141,11 @@ fn Simulator.check_blade(edit self) {
   if not is_over_material { @report(:left_material) }
 }
 
-fn Simulator.pass_time(edit self, nanoseconds: Int) { @nanoseconds += nanoseconds }
+fn Simulator.pass_time(edit self, nanoseconds: Int) {
+  @nanoseconds += nanoseconds
+  if not @roller.tachometer.observe(@roller.steps, @nanoseconds) { @report(:too_abrupt) }
+  if not @carriage.tachometer.observe(@carriage.steps, @nanoseconds) { @report(:too_abrupt) }
+}
 
 fn Simulator.report(edit self, fault: Fault) {
   if @fault is none { @fault = fault }

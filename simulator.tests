@@ -61,3 +61,45 @@ test "moving before the blade is down is a fault" {
   cutter.jog(1, 0, 1)
   expect cutter.fault == :moved_while_lowering
 }
+
+// Speeds the carriage up from its start speed to `top`.
+fn Simulator.ramp_up(edit self, top: Int, acceleration: Int) {
+  for square in 400 * 400..top * top by 2 * acceleration { @jog(0, 1, 1, square.isqrt()) }
+}
+
+test "a motor can reverse at its start speed, but can't leap to a high one" {
+  var cutter = Simulator(sheet, tight)
+  for _ in 0..5 {
+    cutter.jog(1, 1, 20)
+    cutter.jog(-1, -1, 20)
+  }
+
+  expect cutter.fault is none
+  (x, y) = each((Turn(1), Turn(0)), (Turn(0), Turn(1)))
+  cutter.jog(x, y, 200, speed: 5000)
+  expect cutter.fault == :too_abrupt
+}
+
+test "a ramp may be as steep as the motor's acceleration, and not much steeper" {
+  profile = Profile { ..tight, acceleration: 100_000 }
+  var gentle = Simulator(sheet, profile), steep = Simulator(sheet, profile)
+  gentle.ramp_up(19_000, 100_000)
+  steep.ramp_up(19_000, 115_000)
+  expect gentle.fault is none and steep.fault == :too_abrupt
+}
+
+test "stopping dead is a fault" {
+  var cutter = Simulator(sheet, tight)
+  cutter.ramp_up(5000, 200_000)
+  expect cutter.fault is none
+  for _ in 0..20 { cutter.perform(:idle) }
+  expect cutter.fault == :too_abrupt
+}
+
+test "a motor may travel faster than it may cut" {
+  var cutter = Simulator(Material { length: 1000, width: 5000 }, tight)
+  is_cutting = each(false, true)
+  if is_cutting { cutter.perform(:lower(20ms)) }
+  cutter.ramp_up(13_000, 200_000)
+  expect cutter.fault == if is_cutting { some(Fault.too_fast) } else { none }
+}
