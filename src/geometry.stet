@@ -1,0 +1,8 @@
+// Points on the grid of motor steps.
+
+pub data Point { x: Int, y: Int }
+
+pub const home = Point { x: 0, y: 0 }
+
+// The number of steps in a straight move, which is that of the motor with further to go.
+pub fn Point.steps_to(self, other: Point) -> Int { max((other.x - @x).abs(), (other.y - @y).abs()) }
