@@ -1,0 +1,71 @@
+import ../simulator { Simulator }
+import ./measure { exact, straying }
+
+const sheet = Material { length: 400, width: 300 }
+
+type X = Int where 0 <= it <= 400
+type Y = Int where 0 <= it <= 300
+type Slack = Int where 0 <= it <= 30
+data Order { pace: Pace, x: X, y: Y }
+
+fn Order.command(self) -> Command { Command { pace: @pace, to: Point { x: @x, y: @y } } }
+
+const go_home = Command { pace: :travel, to: home }
+
+// Streams the commands through the driver, until it has nothing left to do.
+fn stream(commands: [Command], edit device: Driver, edit cutter: Simulator) {
+  var sent = 0
+  loop {
+    while sent < commands.size and device.has_room() {
+      device.push(commands[sent])
+      sent += 1
+    }
+
+    signal = device.next()
+    cutter.perform(signal)
+    if signal is :idle { return }
+  }
+}
+
+test "the holder goes where it's told despite the slack, and nets no steps by home" (
+  orders: List<Order>,
+  roller_slack: Slack,
+  carriage_slack: Slack,
+) {
+  // With no offset, the simulator's cuts are the holder's own path.
+  profile = Profile { roller_slack, carriage_slack, blade_offset: 0 }
+  var device = Driver(sheet, profile), cutter = Simulator(sheet, profile), from = home
+  for order in orders {
+    command = order.command()
+    already_cut = if cutter.is_blade_down { cutter.cuts[cutter.cuts.size - 1].size } else { 0 }
+    stream([command], edit device, edit cutter)
+    expect Point { x: cutter.roller.position, y: cutter.carriage.position } == command.to
+    expect cutter.is_blade_down == (order.pace is :cut)
+    if cutter.is_blade_down {
+      cut = cutter.cuts[cutter.cuts.size - 1][already_cut..]
+      expect straying(cut, [exact(from), exact(command.to)]) <= 0.5
+    }
+
+    from = command.to
+  }
+
+  stream([go_home], edit device, edit cutter)
+  expect (cutter.roller.steps, cutter.carriage.steps) == (0, 0)
+  expect cutter.fault is none
+}
+
+test "many more commands than the buffer holds stream through it" (orders: List<Order>) {
+  var device = Driver(sheet, Profile {}), cutter = Simulator(sheet, Profile {})
+  commands = orders.map(order => order.command())
+  stream(commands + commands + commands + [go_home], edit device, edit cutter)
+  expect (cutter.roller.steps, cutter.carriage.steps) == (0, 0)
+  expect cutter.fault is none
+}
+
+test "a command that leaves the material is refused" {
+  var device = Driver(sheet, Profile {})
+  (x, y) = each((-1, 0), (0, -1), (401, 0), (0, 301), (Int.max_value(), Int.min_value()))
+  to = Point { x, y }
+  expect device.push(Command { pace: each(Pace.all), to }) fails OffMaterial { to }
+  expect device.next() is :idle
+}
