@@ -6,3 +6,10 @@ pub const home = Point { x: 0, y: 0 }
 
 // The number of steps in a straight move, which is that of the motor with further to go.
 pub fn Point.steps_to(self, other: Point) -> Int { max((other.x - @x).abs(), (other.y - @y).abs()) }
+
+// A rectangle, which includes its edges.
+pub data Bounds { low: Point, high: Point }
+
+pub fn Bounds.has(self, point: Point) -> Bool {
+  @low.x <= point.x <= @high.x and @low.y <= point.y <= @high.y
+}

@@ -1,0 +1,55 @@
+// Closed outlines, and the order to cut them in.
+
+import ./geometry { Bounds, Point }
+
+pub type Outline {
+  // No corner is the same as the one after it, and nor is the last the same as the first.
+  pub readonly corners: List<Point>,
+
+  pub readonly bounds: Bounds,
+  double_area: i128,
+}
+
+// Joins the points in a loop, leaving out repeats. Returns none unless that makes three corners.
+pub fn Outline.new(points: [Point]) -> Outline? {
+  var corners = copy points
+  corners.dedup()
+  if corners.size > 1 and corners.last() == corners.first() { _ = corners.pop() }
+  if corners.size < 3 { return none }
+  Outline { bounds: bounds_of(corners), double_area: double_area_of(corners), corners }
+}
+
+fn bounds_of(points: [Point]) -> Bounds {
+  require points.size > 0
+
+  var low = points[0], high = points[0]
+  for point in points {
+    low = Point { x: min(low.x, point.x), y: min(low.y, point.y) }
+    high = Point { x: max(high.x, point.x), y: max(high.y, point.y) }
+  }
+
+  Bounds { low, high }
+}
+
+fn double_area_of(corners: [Point]) -> i128 {
+  require corners.size > 0
+
+  var sum: i128 = 0, before = corners[corners.size - 1]
+  for corner in corners {
+    sum += i128(before.x) * corner.y - i128(corner.x) * before.y
+    before = corner
+  }
+
+  sum.abs()
+}
+
+// Puts each hole before the outlines around it, and otherwise works along the roll.
+//
+// This needs no test of what's inside what. A hole's bounds are within those of an outline around
+// it, so it comes first at whichever side they first differ. If they're the same, it has less area.
+pub fn sort_for_cutting(edit outlines: List<Outline>) {
+  outlines.sort_by(each => {
+    Bounds { low, high } = each.bounds
+    (high.x, -low.x, high.y, -low.y, each.double_area)
+  })
+}
