@@ -1,5 +1,5 @@
 import ../simulator { Simulator }
-import ./measure { exact, straying }
+import ./helpers { exact, straying, stream }
 
 const sheet = Material { length: 400, width: 300 }
 
@@ -11,21 +11,6 @@ data Order { pace: Pace, x: X, y: Y }
 fn Order.command(self) -> Command { Command { pace: @pace, to: Point { x: @x, y: @y } } }
 
 const go_home = Command { pace: :travel, to: home }
-
-// Streams the commands through the driver, until it has nothing left to do.
-fn stream(commands: [Command], edit device: Driver, edit cutter: Simulator) {
-  var sent = 0
-  loop {
-    while sent < commands.size and device.has_room() {
-      device.push(commands[sent])
-      sent += 1
-    }
-
-    signal = device.next()
-    cutter.perform(signal)
-    if signal is :idle { return }
-  }
-}
 
 test "the holder goes where it's told despite the slack, and nets no steps by home" (
   orders: List<Order>,

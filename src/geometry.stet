@@ -1,11 +1,25 @@
 // Points on the grid of motor steps.
 
+import vectors { Vec2, vec2 }
+
 pub data Point { x: Int, y: Int }
 
 pub const home = Point { x: 0, y: 0 }
 
 // The number of steps in a straight move, which is that of the motor with further to go.
 pub fn Point.steps_to(self, other: Point) -> Int { max((other.x - @x).abs(), (other.y - @y).abs()) }
+
+pub fn Point.offset_to(self, other: Point) -> Vec2<F64> {
+  vec2(F64(other.x - @x), F64(other.y - @y))
+}
+
+// The unit vector toward another point.
+pub fn Point.direction_to(self, other: Point) -> Vec2<F64> {
+  require self != other
+
+  offset = @offset_to(other)
+  offset / offset.length()
+}
 
 // A rectangle, which includes its edges.
 pub data Bounds { low: Point, high: Point }

@@ -1,6 +1,5 @@
 import random
-
-fn points_of(pairs: [(Int, Int)]) -> List<Point> { pairs.map(((x, y)) => Point { x, y }) }
+import ./helpers { points_of }
 
 fn shape(pairs: [(Int, Int)]) -> Outline { Outline(points_of(pairs)) else panic("too few corners") }
 

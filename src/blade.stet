@@ -1,0 +1,116 @@
+// Steers a trailing blade. The holder runs ahead of the tip by the blade's offset, and at a corner
+// it swings round the tip in an arc, which turns the blade without moving the tip.
+
+import vectors { Vec2, vec2 }
+import ./caster { Caster }
+import ./driver { Command }
+import ./geometry { Point, home }
+import ./machine { Length, Profile }
+import ./outline { Outline }
+
+// In steps, how far the chords of an arc may fall inside it.
+const chord_sag = 0.25
+
+pub type Blade {
+  offset: Length,
+  tolerance: F64,
+  model: Caster,
+
+  // The cosine and sine of the angle that one chord of an arc turns through.
+  chord: Vec2<F64>,
+
+  // How much more the tip's error across the blade counts than its error along it, which is gone at
+  // the holder's next point. A chord can only undo it by about half its angle for each step of the
+  // other, so any weight below 2 / angle would let it grow.
+  sideways_weight: F64,
+
+  holder: Point = home,
+
+  // Unit vectors from the tip to the holder: the one that's wanted, and the one that the blade
+  // really has, since its holder can only stop at whole steps.
+  aim: Vec2<F64> = vec2(1.0, 0.0),
+  heading: Vec2<F64> = vec2(1.0, 0.0),
+}
+
+// Returns a blade that's heading along x.
+pub fn Blade.new(profile: Profile) -> Blade {
+  offset = profile.blade_offset
+  angle = 2.0 * (1.0 - chord_sag / F64(max(offset, 1))).acos()
+  Blade {
+    offset,
+    tolerance: F64(profile.tolerance),
+    model: Caster(offset),
+    chord: vec2(angle.cos(), angle.sin()),
+    sideways_weight: 3.0 / angle,
+  }
+}
+
+// Adds the commands that cut an outline. The blade keeps its heading while it's up, so it comes
+// down with its tip on the first corner, and swivels there as it would at any other.
+pub fn Blade.trace(edit self, shape: Outline, edit commands: List<Command>) {
+  corners = shape.corners
+  @aim = @heading
+  @holder = @holder_for(corners[0])
+  commands.push(Command { pace: :travel, to: @holder })
+  for index, corner in corners {
+    next = corners[if index + 1 < corners.size { index + 1 } else { 0 }]
+    @swivel(corner, corner.direction_to(next), edit commands)
+    @cut_to(@holder_for(next), edit commands)
+  }
+}
+
+// Turns the blade about its tip to a new aim, the shorter way round.
+fn Blade.swivel(edit self, tip: Point, aim: Vec2<F64>, edit commands: List<Command>) {
+  // An arc at each slight corner of a curve would all but stop the motors there.
+  if (aim - @aim).length() * F64(@offset) <= @tolerance {
+    @aim = aim
+    return
+  }
+
+  cosine = @chord.x
+  sine = if @aim.cross(aim) < 0.0 { -@chord.y } else { @chord.y }
+  while @aim.dot(aim) < cosine {
+    @aim = @aim * cosine + vec2(-@aim.y, @aim.x) * sine
+    @cut_to(@steadiest_holder_for(tip), edit commands)
+  }
+
+  @aim = aim
+  @cut_to(@steadiest_holder_for(tip), edit commands)
+}
+
+fn Blade.cut_to(edit self, to: Point, edit commands: List<Command>) {
+  @heading = @model.heading_after(@heading, @holder, to)
+  @holder = to
+  commands.push(Command { pace: :cut, to })
+}
+
+// Where the holder should be when the tip is at this point, to the nearest step.
+fn Blade.holder_for(self, tip: Point) -> Point {
+  lead = @aim * F64(@offset)
+  @ahead_of(tip, lead.x.round(), lead.y.round())
+}
+
+// The same, but rounded whichever way leaves the tip nearest to where it should be. Nothing else
+// corrects the blade during an arc, so on fine detail, plain rounding adds up until it flips round.
+fn Blade.steadiest_holder_for(self, tip: Point) -> Point {
+  // A float that's a hair over 1 mustn't be rounded up to a step beyond the offset.
+  lead = @aim.map(part => part.clamp(-1.0, 1.0)) * F64(@offset)
+  var best = @holder, least = F64.infinity()
+  for x in [lead.x.floor(), lead.x.ceil()] {
+    for y in [lead.y.floor(), lead.y.ceil()] {
+      holder = @ahead_of(tip, x, y)
+      heading = @model.heading_after(@heading, @holder, holder)
+      miss = vec2(x, y) - heading * F64(@offset)
+      cost = miss.dot(@aim).abs() + @sideways_weight * miss.cross(@aim).abs()
+      if cost < least { (best, least) = (holder, cost) }
+    }
+  }
+
+  best
+}
+
+fn Blade.ahead_of(self, tip: Point, x: F64, y: F64) -> Point {
+  steps_x = x.to_int(-@offset, @offset) else panic("the aim is a unit vector")
+  steps_y = y.to_int(-@offset, @offset) else panic("the aim is a unit vector")
+  Point { x: tip.x + steps_x, y: tip.y + steps_y }
+}

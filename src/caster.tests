@@ -1,0 +1,25 @@
+import ../simulator { Simulator }
+import ./driver { Command, Driver }
+import ./geometry { home }
+import ./helpers { exact, stream }
+import ./machine { Material, Profile }
+
+type Near = Int where 0 <= it <= 40
+
+test "the prediction agrees with the simulated blade" (path: List<(Near, Near)>) {
+  sheet = Material { length: 40, width: 40 }
+  profile = Profile { blade_offset: 10 }
+  var device = Driver(sheet, profile), cutter = Simulator(sheet, profile)
+  var heading: Vec2<F64> = vec2(1.0, 0.0), from = home
+  for (x, y) in path.first_items(12) {
+    to = Point { x, y }
+    stream([Command { pace: :cut, to }], edit device, edit cutter)
+    heading = Caster(10).heading_after(heading, from, to)
+    expect (exact(to) - heading * 10.0 - cutter.tip()).length() < 0.001
+    from = to
+  }
+}
+
+test "a long move leaves the blade in line with it" {
+  expect Caster(10).heading_after(vec2(1.0, 0.0), home, Point { x: 0, y: -500 }) == vec2(0.0, -1.0)
+}

@@ -1,0 +1,54 @@
+// Helpers that make outlines, run a simulated cutter and measure what it has cut.
+
+import vectors { Vec2, vec2 }
+import ../simulator { Simulator }
+import ./driver { Command, Driver }
+import ./geometry { Point }
+
+pub fn exact(point: Point) -> Vec2<F64> { vec2(F64(point.x), F64(point.y)) }
+
+// How far a point is from the nearest part of a path.
+pub fn distance_to_path(point: Vec2<F64>, path: [Vec2<F64>]) -> F64 {
+  var nearest = (point - path[0]).length()
+  for i in 1..path.size {
+    edge = path[i] - path[i - 1]
+    offset = point - path[i - 1]
+    if edge.length_squared() == 0.0 { continue }
+    share = (offset.dot(edge) / edge.length_squared()).clamp(0.0, 1.0)
+    nearest = min(nearest, (offset - edge * share).length())
+  }
+
+  nearest
+}
+
+// The furthest that any of these points is from a path.
+pub fn straying(points: [Vec2<F64>], path: [Vec2<F64>]) -> F64 {
+  points.map(point => distance_to_path(point, path)).max() else 0.0
+}
+
+// How far a cut is from an outline: the furthest that it strays, or that it misses a corner by.
+pub fn error_of(cut: [Vec2<F64>], corners: [Point]) -> F64 {
+  path = corners.map(corner => exact(corner)) + [exact(corners[0])]
+  max(straying(cut, path), straying(path, cut))
+}
+
+pub fn points_of(pairs: [(Int, Int)]) -> List<Point> { pairs.map(((x, y)) => Point { x, y }) }
+
+pub fn rectangle(left: Int, bottom: Int, right: Int, top: Int) -> List<Point> {
+  points_of([(left, bottom), (right, bottom), (right, top), (left, top)])
+}
+
+// Streams the commands through a driver, until it has nothing left to do.
+pub fn stream(commands: [Command], edit device: Driver, edit cutter: Simulator) {
+  var sent = 0
+  loop {
+    while sent < commands.size and device.has_room() {
+      device.push(commands[sent])
+      sent += 1
+    }
+
+    signal = device.next()
+    cutter.perform(signal)
+    if signal is :idle { return }
+  }
+}
