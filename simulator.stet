@@ -77,6 +77,12 @@ pub fn Simulator.new(material: Material, profile: Profile, blade_angle: F64 = 0.
   }
 }
 
+// Leaves both drives at the far end of their slack, as loading material by hand may.
+pub fn Simulator.loosen(edit self) {
+  @roller.play = @roller.slack
+  @carriage.play = @carriage.slack
+}
+
 pub fn Simulator.perform(edit self, signal: Signal) {
   match signal {
     :step(step) => @step(step)

@@ -1,0 +1,71 @@
+import math { pi }
+import ../simulator { Simulator }
+import ./driver { Driver }
+import ./helpers { error_of, points_of, rectangle, stream }
+
+const sheet = Material { length: 600, width: 400 }
+
+fn cut(outlines: [List<Point>], material: Material, profile: Profile, edit cutter: Simulator) {
+  var device = Driver(material, profile)
+  stream(plan(outlines, material, profile), edit device, edit cutter)
+}
+
+test "a letter is cut hole first and sharp, whichever way the blade started" {
+  around = points_of([(150, 50), (450, 50), (300, 350)])
+  hole = points_of([(250, 100), (350, 100), (300, 200)])
+  var cutter = Simulator(sheet, Profile {}, F64(each(0..16)) * pi / 8.0)
+  cut([around, hole], sheet, Profile {}, edit cutter)
+
+  [hook, first, second] = cutter.cuts[..] else panic("three cuts")
+  expect hook.all(tip => tip.x < F64(cuttable_area(sheet, Profile {}).low.x))
+  expect error_of(first, hole) < 1.5 and error_of(second, around) < 1.5
+  expect (cutter.roller.steps, cutter.carriage.steps) == (0, 0)
+  expect cutter.fault is none and not cutter.is_blade_down
+}
+
+test "an empty stencil needs no commands" { expect plan([], sheet, Profile {}) == [] }
+
+test "an outline with too few corners is refused by its position" {
+  line = points_of([(200, 200), (300, 300)])
+  expect plan([rectangle(200, 20, 300, 90), line], sheet, Profile {}) fails :too_few_corners(1)
+  expect plan([[]], sheet, Profile {}) fails :too_few_corners(0)
+}
+
+test "an outline one step outside the cuttable area is refused" {
+  expect plan([rectangle(110, 10, 586, 387)], sheet, Profile {}) succeeds
+  outside = each(
+    rectangle(109, 10, 586, 387),
+    rectangle(110, 9, 586, 387),
+    rectangle(110, 10, 587, 387),
+    rectangle(110, 10, 586, 388),
+    rectangle(Int.min_value(), 10, Int.max_value(), 387),
+  )
+
+  expect plan([outside], sheet, Profile {}) fails :outside_cuttable_area(0)
+}
+
+type Small = Int where 0 <= it <= 20
+type Side = Int where 1 <= it <= 300
+
+test "an outline that fills the cuttable area keeps the blade on the material" (
+  blade_offset: Small,
+  roller_slack: Small,
+  carriage_slack: Small,
+  spare_length: Side,
+  spare_width: Side,
+  starts_loose: Bool,
+) {
+  profile = Profile { blade_offset, roller_slack, carriage_slack }
+  material = Material {
+    length: 12 * blade_offset + roller_slack + spare_length,
+    width: 2 * blade_offset + carriage_slack + spare_width,
+  }
+
+  Bounds { low, high } = cuttable_area(material, profile)
+  border = rectangle(low.x, low.y, high.x, high.y)
+  var cutter = Simulator(material, profile)
+  if starts_loose { cutter.loosen() }
+  cut([border, border.reversed()], material, profile, edit cutter)
+  expect cutter.fault is none
+  expect (cutter.roller.steps, cutter.carriage.steps) == (0, 0)
+}
