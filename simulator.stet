@@ -10,7 +10,7 @@ import ./src/tachometer { Tachometer }
 import ./swivel { Material, Profile, Signal, Step }
 
 // Something that would have spoiled the job on a real cutter.
-pub type Fault = left_material | moved_while_lowering | too_fast | too_abrupt
+pub type Fault = left_material | moved_while_lowering | too_fast | too_abrupt | roll_dragged
 
 // One motor, and the load that it drives.
 pub type Drive {
@@ -55,6 +55,9 @@ pub type Simulator {
   pub readonly is_blade_down: Bool = false,
   pub readonly nanoseconds: Int = 0,
 
+  // How much material has come off the roll.
+  pub readonly unrolled: Int,
+
   // The path of the blade's tip, for each time that it was lowered.
   pub readonly cuts: List<List<Vec2<F64>>> = [],
 
@@ -73,6 +76,7 @@ pub fn Simulator.new(material: Material, profile: Profile, blade_angle: F64 = 0.
     material,
     roller: Drive { slack: profile.roller_slack, tachometer: Tachometer(profile) },
     carriage: Drive { slack: profile.carriage_slack, tachometer: Tachometer(profile) },
+    unrolled: if material.is_roll { 0 } else { Int.max_value() },
     heading: vec2(blade_angle.cos(), blade_angle.sin()),
   }
 }
@@ -109,8 +113,15 @@ pub fn Simulator.tip(self) -> Vec2<F64> {
 fn Simulator.step(edit self, step: Step) {
   @pass_time(step.nanoseconds)
   @check_speed(step)
+  is_brisk = @roller.would_exceed(@profile.unroll_speed, @nanoseconds)
   x = @roller.turn(step.x, @nanoseconds)
   y = @carriage.turn(step.y, @nanoseconds)
+  if @roller.position > @unrolled {
+    // The roller can only turn the heavy roll slowly, and without the blade's drag.
+    if is_brisk or @is_blade_down { @report(:roll_dragged) }
+    @unrolled = @roller.position
+  }
+
   if not @is_blade_down or (x == 0 and y == 0) { return }
 
   if @nanoseconds < @blade_ready_at { @report(:moved_while_lowering) }

@@ -1,7 +1,7 @@
 import math { pi }
 import ./swivel { Turn }
 
-const sheet = Material { length: 1000, width: 500 }
+const sheet = Material { length: 1000, width: 500, is_roll: false }
 const tight = Profile { roller_slack: 0, carriage_slack: 0 }
 
 // Steps at a steady speed, which by default is one that needs no ramp.
@@ -97,9 +97,24 @@ test "stopping dead is a fault" {
 }
 
 test "a motor may travel faster than it may cut" {
-  var cutter = Simulator(Material { length: 1000, width: 5000 }, tight)
+  var cutter = Simulator(Material { length: 1000, width: 5000, is_roll: false }, tight)
   is_cutting = each(false, true)
   if is_cutting { cutter.perform(:lower(20ms)) }
   cutter.ramp_up(13_000, 200_000)
   expect cutter.fault == if is_cutting { some(Fault.too_fast) } else { none }
+}
+
+test "the roll drags unless it's pulled slowly with the blade up" {
+  var cutter =
+    Simulator(Material { ..sheet, is_roll: true }, Profile { ..tight, unroll_speed: 500 })
+  cutter.jog(1, 0, 100, speed: 500)
+  cutter.perform(:lower(20ms))
+  cutter.jog(-1, 0, 100)
+  cutter.jog(1, 0, 100, speed: 600)
+  expect cutter.fault is none and cutter.unrolled == 100
+
+  is_cutting = each(true, false)
+  if not is_cutting { cutter.perform(:lift(0s)) }
+  cutter.jog(1, 0, 1, speed: if is_cutting { 400 } else { 600 })
+  expect cutter.fault == :roll_dragged
 }

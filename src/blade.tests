@@ -5,7 +5,7 @@ import ./driver { Driver }
 import ./helpers { error_of, points_of, rectangle, stream }
 import ./machine { Material }
 
-const sheet = Material { length: 1000, width: 1000 }
+const sheet = Material { length: 1000, width: 1000, is_roll: false }
 
 fn commands_for(outlines: [List<Point>], profile: Profile) -> List<Command> {
   var knife = Blade(profile), commands = List<Command>()

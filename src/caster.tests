@@ -7,7 +7,7 @@ import ./machine { Material, Profile }
 type Near = Int where 0 <= it <= 40
 
 test "the prediction agrees with the simulated blade" (path: List<(Near, Near)>) {
-  sheet = Material { length: 40, width: 40 }
+  sheet = Material { length: 40, width: 40, is_roll: false }
   profile = Profile { blade_offset: 10 }
   var device = Driver(sheet, profile), cutter = Simulator(sheet, profile)
   var heading: Vec2<F64> = vec2(1.0, 0.0), from = home

@@ -1,7 +1,7 @@
 import ../simulator { Simulator }
 import ./helpers { exact, straying, stream }
 
-const sheet = Material { length: 400, width: 300 }
+const sheet = Material { length: 400, width: 300, is_roll: false }
 
 type X = Int where 0 <= it <= 400
 type Y = Int where 0 <= it <= 300

@@ -47,8 +47,9 @@ pub data Profile {
     and start_speed <= unroll_speed
     and blade_time >= 0s
 
-// The material that's loaded. It covers x from 0 to `length`, and y from 0 to `width`.
-pub data Material { length: Length, width: Length }
+// The material that's loaded. It covers x from 0 to `length`, and y from 0 to `width`. A loose
+// sheet isn't a roll, and needs no unrolling.
+pub data Material { length: Length, width: Length, is_roll: Bool = true }
 
 pub type Turn = Int where -1 <= it <= 1
 

@@ -45,12 +45,28 @@ pub fn plan(outlines: [List<Point>], material: Material, profile: Profile) -> Li
   if shapes.is_empty() { return [] }
   sort_for_cutting(edit shapes)
 
+  // The outlines are in order of how far they reach, so the last one needs the most material.
+  end = reach(shapes[shapes.size - 1], profile)
   var commands = List<Command>(), knife = Blade(profile)
-  line_up_blade(area, profile, edit commands)
-  for shape in shapes { knife.trace(shape, edit commands) }
+  var unrolled: Int = if material.is_roll { 0 } else { end }
+  for index, shape in shapes {
+    if reach(shape, profile) > unrolled {
+      y = shape.corners[0].y
+      commands.push(Command { pace: :travel, to: Point { x: unrolled, y } })
+      unrolled = min(reach(shape, profile) + profile.unroll_ahead, end)
+      commands.push(Command { pace: :unroll, to: Point { x: unrolled, y } })
+    }
+
+    if index == 0 { line_up_blade(area, profile, edit commands) }
+    knife.trace(shape, edit commands)
+  }
+
   commands.push(Command { pace: :travel, to: home })
   commands
 }
+
+// How far along the material the holder may go while it cuts an outline.
+fn reach(shape: Outline, profile: Profile) -> Int { shape.bounds.high.x + profile.blade_offset }
 
 // Nobody knows which way the blade points at first, so this drags it through a hook in the waste,
 // and leaves it heading along x. One stroke wouldn't do, as a blade that's facing exactly backward

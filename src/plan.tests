@@ -3,7 +3,7 @@ import ../simulator { Simulator }
 import ./driver { Driver }
 import ./helpers { error_of, points_of, rectangle, stream }
 
-const sheet = Material { length: 600, width: 400 }
+const roll = Material { length: 600, width: 400 }
 
 fn cut(outlines: [List<Point>], material: Material, profile: Profile, edit cutter: Simulator) {
   var device = Driver(material, profile)
@@ -13,26 +13,26 @@ fn cut(outlines: [List<Point>], material: Material, profile: Profile, edit cutte
 test "a letter is cut hole first and sharp, whichever way the blade started" {
   around = points_of([(150, 50), (450, 50), (300, 350)])
   hole = points_of([(250, 100), (350, 100), (300, 200)])
-  var cutter = Simulator(sheet, Profile {}, F64(each(0..16)) * pi / 8.0)
-  cut([around, hole], sheet, Profile {}, edit cutter)
+  var cutter = Simulator(roll, Profile {}, F64(each(0..16)) * pi / 8.0)
+  cut([around, hole], roll, Profile {}, edit cutter)
 
   [hook, first, second] = cutter.cuts[..] else panic("three cuts")
-  expect hook.all(tip => tip.x < F64(cuttable_area(sheet, Profile {}).low.x))
+  expect hook.all(tip => tip.x < F64(cuttable_area(roll, Profile {}).low.x))
   expect error_of(first, hole) < 1.5 and error_of(second, around) < 1.5
   expect (cutter.roller.steps, cutter.carriage.steps) == (0, 0)
   expect cutter.fault is none and not cutter.is_blade_down
 }
 
-test "an empty stencil needs no commands" { expect plan([], sheet, Profile {}) == [] }
+test "an empty stencil needs no commands" { expect plan([], roll, Profile {}) == [] }
 
 test "an outline with too few corners is refused by its position" {
   line = points_of([(200, 200), (300, 300)])
-  expect plan([rectangle(200, 20, 300, 90), line], sheet, Profile {}) fails :too_few_corners(1)
-  expect plan([[]], sheet, Profile {}) fails :too_few_corners(0)
+  expect plan([rectangle(200, 20, 300, 90), line], roll, Profile {}) fails :too_few_corners(1)
+  expect plan([[]], roll, Profile {}) fails :too_few_corners(0)
 }
 
 test "an outline one step outside the cuttable area is refused" {
-  expect plan([rectangle(110, 10, 586, 387)], sheet, Profile {}) succeeds
+  expect plan([rectangle(110, 10, 586, 387)], roll, Profile {}) succeeds
   outside = each(
     rectangle(109, 10, 586, 387),
     rectangle(110, 9, 586, 387),
@@ -41,7 +41,7 @@ test "an outline one step outside the cuttable area is refused" {
     rectangle(Int.min_value(), 10, Int.max_value(), 387),
   )
 
-  expect plan([outside], sheet, Profile {}) fails :outside_cuttable_area(0)
+  expect plan([outside], roll, Profile {}) fails :outside_cuttable_area(0)
 }
 
 type Small = Int where 0 <= it <= 20
@@ -68,4 +68,29 @@ test "an outline that fills the cuttable area keeps the blade on the material" (
   cut([border, border.reversed()], material, profile, edit cutter)
   expect cutter.fault is none
   expect (cutter.roller.steps, cutter.carriage.steps) == (0, 0)
+}
+
+// A row of ten squares, each 400 steps further along the roll.
+fn long_stencil() -> List<List<Point>> {
+  List.filled_by(10, n => rectangle(200 + 400 * n, 100, 500 + 400 * n, 300))
+}
+
+test "a long stencil is unrolled in stretches, and no further than its end" {
+  material = Material { length: 100_000, width: 400 }
+  commands = plan(long_stencil(), material, Profile { unroll_ahead: 1000 })
+  expect commands.filter(command => command.pace is :unroll).map(command => command.to.x)
+    == [1510, 2710, 3910, 4110]
+}
+
+test "the roll never drags, however much is unrolled at a time" {
+  material = Material { length: 5000, width: 400 }
+  profile = Profile { unroll_ahead: each(0, 1000, 1 << 30) }
+  var cutter = Simulator(material, profile)
+  cut(long_stencil().reversed() + [rectangle(150, 50, 4500, 350)], material, profile, edit cutter)
+  expect cutter.fault is none and cutter.unrolled == 4510
+}
+
+test "a loose sheet isn't unrolled" {
+  commands = plan(long_stencil(), Material { length: 5000, width: 400, is_roll: false }, Profile {})
+  expect not commands.any(command => command.pace is :unroll)
 }

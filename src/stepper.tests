@@ -2,7 +2,7 @@ import ../simulator { Simulator }
 import ./geometry { home }
 import ./machine { Material }
 
-const sheet = Material { length: 100_000, width: 100_000 }
+const sheet = Material { length: 100_000, width: 100_000, is_roll: false }
 
 // Runs until the buffer is empty, and returns how long each step took.
 fn drain(edit motors: Stepper, edit cutter: Simulator) -> List<Int> {
