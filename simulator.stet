@@ -10,7 +10,13 @@ import ./src/tachometer { Tachometer }
 import ./swivel { Material, Profile, Signal, Step }
 
 // Something that would have spoiled the job on a real cutter.
-pub type Fault = left_material | moved_while_lowering | too_fast | too_abrupt | roll_dragged
+pub type Fault =
+  | left_material
+  | moved_while_lowering
+  | too_fast
+  | too_abrupt
+  | roll_dragged
+  | cut_without_grip
 
 // One motor, and the load that it drives.
 pub type Drive {
@@ -53,6 +59,11 @@ pub type Simulator {
   pub readonly roller: Drive,
   pub readonly carriage: Drive,
   pub readonly is_blade_down: Bool = false,
+
+  // Clear this to make the roller slip. Setting it again stands for the operator, who also lines
+  // the material up with the roller.
+  pub has_grip: Bool = true,
+
   pub readonly nanoseconds: Int = 0,
 
   // How much material has come off the roll.
@@ -124,6 +135,7 @@ fn Simulator.step(edit self, step: Step) {
 
   if not @is_blade_down or (x == 0 and y == 0) { return }
 
+  if not @has_grip { @report(:cut_without_grip) }
   if @nanoseconds < @blade_ready_at { @report(:moved_while_lowering) }
   @heading = dragged(@heading, vec2(F64(x), F64(y)), F64(@profile.blade_offset))
   @check_blade()
@@ -146,7 +158,8 @@ fn dragged(heading: Vec2<F64>, motion: Vec2<F64>, offset: F64) -> Vec2<F64> {
 }
 
 fn Simulator.check_speed(edit self, step: Step) {
-  limit = if @is_blade_down { @profile.cut_speed } else { @profile.travel_speed }
+  top = max(@profile.cut_speed, max(@profile.travel_speed, @profile.unroll_speed))
+  limit = if @is_blade_down { @profile.cut_speed } else { top }
   if step.x != 0 and @roller.would_exceed(limit, @nanoseconds) { @report(:too_fast) }
   if step.y != 0 and @carriage.would_exceed(limit, @nanoseconds) { @report(:too_fast) }
 }

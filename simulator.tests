@@ -118,3 +118,13 @@ test "the roll drags unless it's pulled slowly with the blade up" {
   cutter.jog(1, 0, 1, speed: if is_cutting { 400 } else { 600 })
   expect cutter.fault == :roll_dragged
 }
+
+test "cutting while the roller slips is a fault" {
+  var cutter = Simulator(sheet, tight)
+  cutter.has_grip = false
+  cutter.jog(1, 1, 5)
+  cutter.perform(:lower(20ms))
+  expect cutter.fault is none
+  cutter.jog(0, 1, 1)
+  expect cutter.fault == :cut_without_grip
+}

@@ -1,5 +1,6 @@
 // The device's side of the cutter. It takes commands a few at a time, and gives out signals.
 
+import ./detour { Detour, Stance }
 import ./geometry { Point, home }
 import ./machine { Material, Profile, Signal, Speed }
 import ./slack { Pose }
@@ -27,14 +28,21 @@ pub type Driver {
   material: Material,
   course: Stepper,
 
-  // How things will stand when every command so far is done.
-  planned: Pose,
-  is_blade_planned_down: Bool = false,
+  // How things stand now, and how they will when every command so far is done.
+  now: Stance,
+  planned: Stance,
+
+  // While there's a detour, it has the motors, and the course waits.
+  detour: Detour? = none,
+
+  // Whether a roller has lost grip since the operator last resumed.
+  is_held: Bool = false,
 }
 
 // Returns a driver for a cutter that's at home with its blade up.
 pub fn Driver.new(material: Material, profile: Profile) -> Driver {
-  Driver { profile, material, course: Stepper(home, profile), planned: Pose.home(profile) }
+  at_home = Stance { pose: Pose.home(profile) }
+  Driver { profile, material, course: Stepper(home, profile), now: at_home, planned: at_home }
 }
 
 // Whether the buffer can take another command.
@@ -50,15 +58,15 @@ pub fn Driver.push(edit self, command: Command) fails OffMaterial {
   }
 
   is_cut = command.pace is :cut
-  if is_cut != @is_blade_planned_down { @course.push_blade(is_cut) }
-  @is_blade_planned_down = is_cut
+  if is_cut != @planned.is_blade_down { @course.push_blade(is_cut) }
+  @planned.is_blade_down = is_cut
 
   // Slack that's taken up on the way bends the line, which only matters when the blade is down.
   speed = speed_of(command.pace, @profile)
-  if is_cut { @course.push_move(@planned.motors_engaged(to), speed) }
-  motors = @planned.motors_for(to)
+  if is_cut { @course.push_move(@planned.pose.motors_engaged(to), speed) }
+  motors = @planned.pose.motors_for(to)
   @course.push_move(motors, speed)
-  @planned.follow(motors)
+  @planned.pose.follow(motors)
 }
 
 fn speed_of(pace: Pace, profile: Profile) -> Speed {
@@ -69,5 +77,48 @@ fn speed_of(pace: Pace, profile: Profile) -> Speed {
   }
 }
 
-// Returns the next signal for the cutter. Call it again as soon as that has been carried out.
-pub fn Driver.next(edit self) -> Signal { @course.next() }
+// Returns the next signal for the cutter, given what its grip sensor says. Call it again as soon as
+// that signal has been carried out.
+//
+// When grip is lost, the blade lifts and the motors brake, and then the signal is `paused` until
+// `resume` is called.
+pub fn Driver.next(edit self, has_grip: Bool) -> Signal {
+  if not has_grip {
+    @is_held = true
+    @leave_course()
+  }
+
+  signal = @next_on_detour() else @course.next()
+  match signal {
+    :step(step) => {
+      motors = @now.pose.motors()
+      @now.pose.follow(Point { x: motors.x + step.x, y: motors.y + step.y })
+    }
+    :lower(_) => @now.is_blade_down = true
+    :lift(_) => @now.is_blade_down = false
+    :idle | :paused => {}
+  }
+
+  signal
+}
+
+// Carries on after a pause. The material has to be lined up again first, as if it hadn't slipped.
+pub fn Driver.resume(edit self) { @is_held = false }
+
+fn Driver.leave_course(edit self) {
+  if edit @detour is some(trip) {
+    trip.interrupt()
+  } else {
+    @detour = Detour(@course, @now)
+    @course.restart()
+  }
+}
+
+// Returns none if there's no detour, or it has just ended.
+fn Driver.next_on_detour(edit self) -> Signal? {
+  edit trip = try @detour
+  signal = trip.next(@now, @is_held, @profile)
+  if signal is not :idle { return signal }
+  @detour = none
+  none
+}

@@ -52,5 +52,5 @@ test "a command that leaves the material is refused" {
   (x, y) = each((-1, 0), (0, -1), (401, 0), (0, 301), (Int.max_value(), Int.min_value()))
   to = Point { x, y }
   expect device.push(Command { pace: each(Pace.all), to }) fails OffMaterial { to }
-  expect device.next() is :idle
+  expect device.next(true) is :idle
 }

@@ -47,7 +47,7 @@ pub fn stream(commands: [Command], edit device: Driver, edit cutter: Simulator) 
       sent += 1
     }
 
-    signal = device.next()
+    signal = device.next(cutter.has_grip)
     cutter.perform(signal)
     if signal is :idle { return }
   }

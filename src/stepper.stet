@@ -51,7 +51,25 @@ pub fn Stepper.push_blade(edit self, is_down: Bool) {
 }
 
 // Returns the next signal, going as fast as still lets the motors stop when the buffer runs out.
-pub fn Stepper.next(edit self) -> Signal {
+pub fn Stepper.next(edit self) -> Signal { @advance(@level + 1) }
+
+// Whether the motors are going too fast to stop at once.
+pub fn Stepper.is_moving(self) -> Bool { @level > 0 }
+
+// Returns the next step along the same path, slowing down as hard as the motors may.
+pub fn Stepper.brake(edit self) -> Signal {
+  require @is_moving()
+
+  @advance(@level - 1)
+}
+
+// Has the next step start from rest, for when something else has stopped the motors here.
+pub fn Stepper.restart(edit self) {
+  @level = 0
+  @speed = @ramp.speed(0)
+}
+
+fn Stepper.advance(edit self, wanted: Int) -> Signal {
   if @line.steps_left == 0 {
     slot = @buffer.pop() else return :idle
     match slot.action {
@@ -65,7 +83,7 @@ pub fn Stepper.next(edit self) -> Signal {
   }
 
   (x, y) = @line.advance()
-  level = min(min(@level + 1, @top), @line.steps_left + @buffer.entry())
+  level = min(min(wanted, @top), @line.steps_left + @buffer.entry())
   speed = if level == @level { @speed } else { @ramp.speed(level) }
   nanoseconds = step_nanoseconds(@speed, speed)
   @level = level

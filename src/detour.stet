@@ -1,0 +1,44 @@
+// Takes the motors off their course when they have to stop early, and brings them back to it.
+//
+// They can't stop at once, so they brake along the course with the blade up. Afterward they go back
+// to where the blade was lifted, with the same slack, so that the cut has no gap and no overlap.
+
+import ./machine { Profile, Signal }
+import ./slack { Pose }
+import ./stepper { Stepper }
+
+// Where the motors and their loads are, and whether the blade is down.
+pub data Stance { pose: Pose, is_blade_down: Bool = false }
+
+pub type Detour { motors: Stepper, destination: Stance, is_returning: Bool = false }
+
+// Takes over from a copy of the course, as it's running.
+pub fn Detour.new(take motors: Stepper, destination: Stance) -> Detour {
+  Detour { motors, destination }
+}
+
+// Has the motors stop again, if they had started back.
+pub fn Detour.interrupt(edit self) { @is_returning = false }
+
+// Returns the next signal, which is `idle` once the motors are at the destination.
+pub fn Detour.next(edit self, now: Stance, is_held: Bool, profile: Profile) -> Signal {
+  if not @is_returning {
+    // To wait for the blade here would stop the motors dead.
+    if now.is_blade_down { return :lift(0s) }
+    if @motors.is_moving() { return @motors.brake() }
+    if is_held { return :paused }
+    @start_back(now.pose, profile)
+  }
+
+  @motors.next()
+}
+
+fn Detour.start_back(edit self, from: Pose, profile: Profile) {
+  to = @destination.pose
+  @motors = Stepper(from.motors(), profile)
+  @motors.push_blade(false)  // This is the wait for the blade to come clear.
+  @motors.push_move(from.motors_for(to.holder()), profile.travel_speed)
+  @motors.push_move(to.motors(), profile.travel_speed)  // This only turns them within their slack.
+  if @destination.is_blade_down { @motors.push_blade(true) }
+  @is_returning = true
+}
