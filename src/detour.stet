@@ -20,6 +20,12 @@ pub fn Detour.new(take motors: Stepper, destination: Stance) -> Detour {
 // Has the motors stop again, if they had started back.
 pub fn Detour.interrupt(edit self) { @is_returning = false }
 
+// Has the motors stop, and then go somewhere else.
+pub fn Detour.redirect(edit self, destination: Stance) {
+  @interrupt()
+  @destination = destination
+}
+
 // Returns the next signal, which is `idle` once the motors are at the destination.
 pub fn Detour.next(edit self, now: Stance, is_held: Bool, profile: Profile) -> Signal {
   if not @is_returning {

@@ -38,6 +38,11 @@ fn Rig.run(edit self, signals: Int) {
   for _ in 0..signals { _ = @tick() }
 }
 
+fn Rig.cancel(edit self) {
+  @sent = @commands.size
+  @device.cancel()
+}
+
 fn Rig.run_to_rest(edit self) -> Signal {
   loop {
     signal = @tick()
@@ -113,4 +118,37 @@ test "a slip at any point of a corner, even while slack is taken up, spoils noth
     expect rig.run_to_rest() is :idle
     expect rig.strokes() == clean.strokes() and rig.cutter.fault is none
   }
+}
+
+test "canceling at any time cuts nothing more, and nets no steps" (
+  first: Gap,
+  slip: Slip?,
+  is_resumed: Bool,
+) {
+  var rig = Rig()
+  rig.run(3 * first)
+  if slip is some(Slip { after, lasts }) {
+    rig.cutter.has_grip = false
+    rig.run(lasts)
+    rig.cutter.has_grip = true
+    if is_resumed { rig.device.resume() }
+    rig.run(after)
+  }
+
+  already_cut = rig.strokes()
+  rig.cancel()
+  expect rig.run_to_rest() is :idle
+  expect rig.strokes() == already_cut and not rig.cutter.is_blade_down
+  expect (rig.cutter.roller.steps, rig.cutter.carriage.steps) == (0, 0)
+  expect rig.cutter.fault is none
+}
+
+test "a new stencil can follow a cancel at once" {
+  var rig = Rig()
+  rig.run(each(300, 3000))
+  rig.cancel()
+  rig.sent = 0
+  expect rig.run_to_rest() is :idle
+  expect (rig.cutter.roller.steps, rig.cutter.carriage.steps) == (0, 0)
+  expect rig.cutter.fault is none
 }

@@ -105,6 +105,16 @@ pub fn Driver.next(edit self, has_grip: Bool) -> Signal {
 // Carries on after a pause. The material has to be lined up again first, as if it hadn't slipped.
 pub fn Driver.resume(edit self) { @is_held = false }
 
+// Drops every command so far, and ends any pause. The next signals lift the blade, brake, and go
+// home.
+pub fn Driver.cancel(edit self) {
+  @leave_course()
+  @planned = Stance { pose: Pose.home(@profile) }
+  @course = Stepper(home, @profile)
+  if edit @detour is some(trip) { trip.redirect(@planned) }
+  @is_held = false
+}
+
 fn Driver.leave_course(edit self) {
   if edit @detour is some(trip) {
     trip.interrupt()
