@@ -7,7 +7,7 @@ pub module
 
 import vectors { Vec2, vec2 }
 import ./src/tachometer { Tachometer }
-import ./swivel { Material, Profile, Signal, Step }
+import ./swivel { Cutter, Material, Profile, Signal, Step }
 
 // Something that would have spoiled the job on a real cutter.
 pub type Fault =
@@ -98,21 +98,25 @@ pub fn Simulator.loosen(edit self) {
   @carriage.play = @carriage.slack
 }
 
-pub fn Simulator.perform(edit self, signal: Signal) {
-  match signal {
-    :step(step) => @step(step)
-    :lower(wait) => {
-      @is_blade_down = true
-      @blade_ready_at = @nanoseconds + @profile.blade_time.micros() * 1000
-      @cuts.push([@tip()])
-      @check_blade()
-      @pass_time(wait.micros() * 1000)
+pub Simulator is Cutter {
+  fn is_gripping(self) -> Bool { @has_grip }
+
+  pub fn perform(edit self, signal: Signal) {
+    match signal {
+      :step(step) => @step(step)
+      :lower(wait) => {
+        @is_blade_down = true
+        @blade_ready_at = @nanoseconds + @profile.blade_time.micros() * 1000
+        @cuts.push([@tip()])
+        @check_blade()
+        @pass_time(wait.micros() * 1000)
+      }
+      :lift(wait) => {
+        @is_blade_down = false
+        @pass_time(wait.micros() * 1000)
+      }
+      :idle | :paused => @pass_time(1_000_000)
     }
-    :lift(wait) => {
-      @is_blade_down = false
-      @pass_time(wait.micros() * 1000)
-    }
-    :idle | :paused => @pass_time(1_000_000)
   }
 }
 

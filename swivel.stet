@@ -1,8 +1,14 @@
 // A driver for a stencil cutter whose blade swivels behind its holder.
+//
+// A Job plans a stencil and streams it to the cutter. To run the two halves apart, as on each end
+// of a cable, call `plan` on the host and push its commands to a Driver on the device.
 
 pub module
 
+import ./src/driver
+import ./src/geometry
 import ./src/machine
+import ./src/plan as planning
 
 pub type Length = machine.Length
 pub type Speed = machine.Speed
@@ -12,3 +18,73 @@ pub type Material = machine.Material
 pub type Turn = machine.Turn
 pub type Step = machine.Step
 pub type Signal = machine.Signal
+
+pub type Point = geometry.Point
+pub type Bounds = geometry.Bounds
+pub type Refusal = planning.Refusal
+
+pub type Pace = driver.Pace
+pub type Command = driver.Command
+pub type OffMaterial = driver.OffMaterial
+pub type Driver = driver.Driver
+
+// The hardware, or a simulation of it.
+pub port Cutter {
+  // Whether the rollers are gripping the material.
+  is_gripping() -> Bool
+
+  // Carries out a signal, including any wait that it asks for.
+  perform(signal: Signal)
+}
+
+// Where outlines may lie. It leaves out a margin for the holder, and some waste at the start.
+pub fn cuttable_area(material: Material, profile: Profile) -> Bounds {
+  planning.cuttable_area(material, profile)
+}
+
+// Returns the commands that cut these outlines, starting and ending at home. Each outline is a loop
+// of points in either direction, and a hole is just another outline.
+pub fn plan(outlines: [List<Point>], material: Material, profile: Profile) -> List<Command>
+    fails Refusal {
+  planning.plan(outlines, material, profile)
+}
+
+// A stencil that's being cut.
+pub type Job { commands: List<Command>, sent: Size = 0, device: Driver }
+
+pub type Outcome = finished | lost_grip
+
+// Plans a stencil for a cutter that's at home with its blade up. Nothing moves yet.
+pub fn Job.new(outlines: [List<Point>], material: Material, profile: Profile) -> Job fails Refusal {
+  Job { commands: plan(outlines, material, profile), device: Driver(material, profile) }
+}
+
+// Drives the cutter until it's home again, or has paused. After a pause, call `resume` or `cancel`,
+// and then run it again.
+pub fn Job.run(edit self) -> Outcome uses Cutter {
+  loop {
+    signal = @next(Cutter.is_gripping())
+    Cutter.perform(signal)
+    if signal is :idle { return :finished }
+    if signal is :paused { return :lost_grip }
+  }
+}
+
+// Returns one signal, for a caller with a loop or a timer of its own. `idle` means that it's done.
+pub fn Job.next(edit self, has_grip: Bool) -> Signal {
+  while @sent < @commands.size and @device.has_room() {
+    @device.push(@commands[@sent]) catch _ { panic("a plan stays on its material") }
+    @sent += 1
+  }
+
+  @device.next(has_grip)
+}
+
+// Carries on after a pause. The material has to be lined up again first, as if it hadn't slipped.
+pub fn Job.resume(edit self) { @device.resume() }
+
+// Gives up the rest of the stencil. The next signals lift the blade, brake, and go home.
+pub fn Job.cancel(edit self) {
+  @sent = @commands.size
+  @device.cancel()
+}

@@ -1,0 +1,88 @@
+import ./simulator { Simulator }
+import ./src/helpers { error_of, rectangle }
+
+const roll = Material { length: 2000, width: 600 }
+
+fn letter() -> List<List<Point>> {
+  [rectangle(200, 100, 500, 500), rectangle(300, 200, 400, 400)]
+}
+
+test "a job cuts a letter and comes home" {
+  var job = Job(letter(), roll, Profile {}), cutter = Simulator(roll, Profile {})
+  outcome = with Cutter = edit cutter { job.run() }
+  expect outcome is :finished and cutter.fault is none
+  expect error_of(cutter.cuts[1], letter()[1]) < 1.0 and error_of(cutter.cuts[2], letter()[0]) < 1.0
+  expect (cutter.roller.steps, cutter.carriage.steps) == (0, 0)
+}
+
+test "a job that loses grip can be resumed or canceled" {
+  var job = Job(letter(), roll, Profile {}), cutter = Simulator(roll, Profile {})
+  while cutter.cuts.size < 2 or cutter.cuts[1].size < 50 { cutter.perform(job.next(true)) }
+  cutter.has_grip = false
+  expect (with Cutter = edit cutter { job.run() }) is :lost_grip
+
+  cutter.has_grip = true
+  is_resumed = each(true, false)
+  if is_resumed { job.resume() } else { job.cancel() }
+  expect (with Cutter = edit cutter { job.run() }) is :finished
+  expect cutter.cuts.size == if is_resumed { 4 } else { 2 }
+  expect (cutter.roller.steps, cutter.carriage.steps) == (0, 0) and cutter.fault is none
+}
+
+test "a refusal says which outline is at fault" {
+  _ = Job(letter() + [rectangle(200, 100, 500, 600)], roll, Profile {}) catch refusal {
+    expect "{refusal}" == "outline 2 goes outside the cuttable area"
+    return
+  }
+
+  expect false
+}
+
+type Small = Int where 0 <= it <= 15
+type Slow = Int where 100 <= it <= 2000
+type Extra = Int where 0 <= it <= 30_000
+type Corners = List<(u8, u8)> where it.size <= 6
+type Shapes = List<Corners> where it.size <= 3
+
+data Machine {
+  blade_offset: Small,
+  slack: (Small, Small),
+  start_speed: Slow,
+  extra_speeds: (Extra, Extra, Extra),
+  acceleration: Acceleration,
+  unroll_ahead: u8,
+}
+
+fn Machine.profile(self) -> Profile {
+  Profile {
+    blade_offset: @blade_offset,
+    roller_slack: @slack.0,
+    carriage_slack: @slack.1,
+    start_speed: @start_speed,
+    cut_speed: @start_speed + @extra_speeds.0,
+    travel_speed: @start_speed + @extra_speeds.1,
+    unroll_speed: @start_speed + @extra_speeds.2,
+    acceleration: @acceleration,
+    unroll_ahead: Int(@unroll_ahead),
+  }
+}
+
+test "any cutter gets through any stencil and a slip without a fault" (
+  model: Machine,
+  shapes: Shapes,
+  slip_at: u16,
+) {
+  profile = model.profile()
+  outlines = shapes
+    .map(corners => corners.map(((x, y)) => Point { x: 200 + 2 * Int(x), y: 20 + 2 * Int(y) }))
+    .filter(points => Set.of(points).keys().size >= 3)
+
+  var job = Job(outlines, roll, profile), cutter = Simulator(roll, profile)
+  for _ in 0..slip_at % 4000 { cutter.perform(job.next(true)) }
+  cutter.has_grip = false
+  expect (with Cutter = edit cutter { job.run() }) is :lost_grip
+  cutter.has_grip = true
+  job.resume()
+  expect (with Cutter = edit cutter { job.run() }) is :finished
+  expect (cutter.roller.steps, cutter.carriage.steps) == (0, 0) and cutter.fault is none
+}
