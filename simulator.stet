@@ -69,8 +69,10 @@ pub type Simulator {
   // How much material has come off the roll.
   pub readonly unrolled: Int,
 
-  // The path of the blade's tip, for each time that it was lowered.
+  // The path of the blade's tip, for each time that it was lowered. It takes 16 bytes a step, so
+  // for a long stencil, clear `keeps_paths` to record only where each cut starts.
   pub readonly cuts: List<List<Vec2<F64>>> = [],
+  pub keeps_paths: Bool = true,
 
   // The first thing that went wrong.
   pub readonly fault: Fault? = none,
@@ -144,7 +146,7 @@ fn Simulator.step(edit self, step: Step) {
   @heading = dragged(@heading, vec2(F64(x), F64(y)), F64(@profile.blade_offset))
   @check_blade()
   tip = @tip()
-  @cuts[@cuts.size - 1].push(tip)
+  if @keeps_paths { @cuts[@cuts.size - 1].push(tip) }
 }
 
 // Returns a caster's heading after its holder moves in a straight line. The tip can only move along
