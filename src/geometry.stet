@@ -7,7 +7,15 @@ pub data Point { x: Int, y: Int }
 pub const home = Point { x: 0, y: 0 }
 
 // The number of steps in a straight move, which is that of the motor with further to go.
-pub fn Point.steps_to(self, other: Point) -> Int { max((other.x - @x).abs(), (other.y - @y).abs()) }
+pub fn Point.steps_to(self, other: Point) -> Int {
+  claim result == steps_between(self, other)
+
+  max((other.x - @x).abs(), (other.y - @y).abs())
+}
+
+pub spec fn steps_between(a: Point, b: Point) -> Int {
+  max(max(a.x - b.x, b.x - a.x), max(a.y - b.y, b.y - a.y))
+}
 
 pub fn Point.offset_to(self, other: Point) -> Vec2<F64> {
   vec2(F64(other.x - @x), F64(other.y - @y))

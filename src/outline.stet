@@ -9,6 +9,24 @@ pub type Outline {
   pub readonly bounds: Bounds,
   double_area: i128,
 }
+  claim are_bounds_of(@bounds, @corners)
+
+// Whether this is the smallest rectangle that has all of the points.
+spec fn are_bounds_of(bounds: Bounds, points: [Point]) -> Bool {
+  (every point in points { bounds.has(point) })
+    and (any point in points { point.x == bounds.low.x })
+    and (any point in points { point.y == bounds.low.y })
+    and (any point in points { point.x == bounds.high.x })
+    and (any point in points { point.y == bounds.high.y })
+}
+
+// True of any outline that's inside another, unless it touches all four sides of the other's
+// bounds.
+spec fn could_be_hole(hole: Outline, around: Outline) -> Bool {
+  around.bounds.has(hole.bounds.low)
+    and around.bounds.has(hole.bounds.high)
+    and hole.bounds != around.bounds
+}
 
 // Joins the points in a loop, leaving out repeats. Returns none unless that makes three corners.
 pub fn Outline.new(points: [Point]) -> Outline? {
@@ -21,9 +39,12 @@ pub fn Outline.new(points: [Point]) -> Outline? {
 
 fn bounds_of(points: [Point]) -> Bounds {
   require points.size > 0
+  claim are_bounds_of(result, points)
 
   var low = points[0], high = points[0]
-  for point in points {
+  for at, point in points {
+    invariant are_bounds_of(Bounds { low, high }, points[..max(at, 1)])
+
     low = Point { x: min(low.x, point.x), y: min(low.y, point.y) }
     high = Point { x: max(high.x, point.x), y: max(high.y, point.y) }
   }
@@ -48,6 +69,11 @@ fn double_area_of(corners: [Point]) -> i128 {
 // This needs no test of what's inside what. A hole's bounds are within those of an outline around
 // it, so it comes first at whichever side they first differ. If they're the same, it has less area.
 pub fn sort_for_cutting(edit outlines: List<Outline>) {
+  claim is_permutation(outlines, old outlines)
+  claim every later in 0..outlines.size {
+    every earlier in 0..later { not could_be_hole(outlines[later], outlines[earlier]) }
+  }
+
   outlines.sort_by(each => {
     Bounds { low, high } = each.bounds
     (high.x, -low.x, high.y, -low.y, each.double_area)
