@@ -1,7 +1,7 @@
 // The device's tiny buffer of moves. It looks ahead, so that the motors run from one move into the
 // next as fast as they may, and can always stop by the end of the last.
 
-import ./geometry { Point, home }
+import ./geometry { Bounds, Point, home, steps_between }
 import ./ramp { Bearing, Level, Ramp }
 
 pub const capacity = 16
@@ -11,7 +11,8 @@ pub type Action = move | lower | lift
 pub data Slot {
   action: Action,
 
-  // Where the motors are afterward, and how many steps that takes.
+  // Where the motors are before and after, and how many steps that takes.
+  from: Point,
   to: Point,
   steps: Int = 0,
 
@@ -24,7 +25,7 @@ pub data Slot {
 }
 
 pub type Buffer {
-  ring: [Slot; capacity] = [Slot { action: :lift, to: home }; capacity],
+  ring: [Slot; capacity] = [Slot { action: :lift, from: home, to: home }; capacity],
   first: Int = 0,
   pub readonly size: Int = 0,
 
@@ -34,6 +35,40 @@ pub type Buffer {
   // The latest move and its top level, unless the blade was switched after it.
   latest: (Bearing, Level)? = none,
 } where 0 <= first < capacity and 0 <= size <= capacity
+  claim every index in 0..@size {
+    @slot(index).leads_to(@start_of(index + 1), @entry_of(index + 1))
+  }
+
+spec fn Buffer.slot(self, index: Int) -> Slot { @ring[(@first + index).floor_mod(capacity)] }
+
+pub spec fn Buffer.start_of(self, index: Int) -> Point {
+  if index < @size { @slot(index).from } else { @end }
+}
+
+// The motors have to be at rest after the last slot.
+pub spec fn Buffer.entry_of(self, index: Int) -> Int {
+  if index < @size { @slot(index).entry } else { 0 }
+}
+
+// Whether a slot ends at `next`, and is long enough to slow down in from its entry level to `exit`.
+pub spec fn Slot.leads_to(self, next: Point, exit: Int) -> Bool {
+  @to == next
+    and @steps == steps_between(@from, @to)
+    and @entry <= @corner <= @top
+    and @entry <= @steps + exit
+    and if @action is :move { @steps > 0 } else { @steps == 0 and @top == 0 }
+}
+
+pub spec fn Buffer.stays_in(self, area: Bounds) -> Bool {
+  area.has(@end) and every index in 0..@size { area.has(@slot(index).from) }
+}
+
+// Whether the same slots are waiting, apart from their entry levels.
+spec fn Buffer.has_path_of(self, other: Buffer) -> Bool {
+  @size == other.size
+    and @end == other.end
+    and every index in 0..@size { @slot(index).from == other.slot(index).from }
+}
 
 pub fn Buffer.new(start: Point) -> Buffer { Buffer { end: start } }
 
@@ -45,6 +80,11 @@ pub fn Buffer.entry(self) -> Level {
 // Adds a straight move, unless the motors would already be there.
 pub fn Buffer.push_move(edit self, to: Point, top: Level, ramp: Ramp) {
   require @size < capacity
+  claim @end == to and @start_of(0) == (old self).start_of(0) and @size <= old @size + 1
+  claim @entry_of(0) >= (old self).entry_of(0)
+  claim every area: Bounds {
+    if (old self).stays_in(area) and area.has(to) { @stays_in(area) }
+  }
 
   if to == @end { return }
   bearing = Bearing(@end, to)
@@ -53,7 +93,15 @@ pub fn Buffer.push_move(edit self, to: Point, top: Level, ramp: Ramp) {
     none => 0
   }
 
-  @ring[@place(@size)] = Slot { action: :move, to, steps: @end.steps_to(to), top, corner }
+  @ring[@place(@size)] = Slot {
+    action: :move,
+    from: @end,
+    to,
+    steps: @end.steps_to(to),
+    top,
+    corner,
+  }
+
   @size += 1
   @end = to
   @latest = (bearing, top)
@@ -63,13 +111,31 @@ pub fn Buffer.push_move(edit self, to: Point, top: Level, ramp: Ramp) {
 // Adds a stop, at which the blade is lowered or lifted.
 pub fn Buffer.push_blade(edit self, is_down: Bool) {
   require @size < capacity
+  claim @end == old @end and @start_of(0) == (old self).start_of(0) and @size == old @size + 1
+  claim @entry_of(0) == (old self).entry_of(0)
+  claim every area: Bounds {
+    if (old self).stays_in(area) { @stays_in(area) }
+  }
 
-  @ring[@place(@size)] = Slot { action: if is_down { :lower } else { :lift }, to: @end }
+  @ring[@place(@size)] = Slot { action: if is_down { :lower } else { :lift }, from: @end, to: @end }
   @size += 1
   @latest = none
 }
 
 pub fn Buffer.pop(edit self) -> Slot? {
+  claim @end == old @end and (result is none) == (old @size == 0)
+  claim if result is some(slot) {
+    slot.from == (old self).start_of(0)
+      and slot.entry == (old self).entry_of(0)
+      and slot.leads_to(@start_of(0), @entry_of(0))
+  } else {
+    @size == 0
+  }
+
+  claim every area: Bounds {
+    if (old self).stays_in(area) { @stays_in(area) }
+  }
+
   if @size == 0 { return none }
   slot = @ring[@first]
   @first = @place(1)
@@ -79,8 +145,14 @@ pub fn Buffer.pop(edit self) -> Slot? {
 
 // A new move leaves more room to stop in, so this raises the entry levels, from the back.
 fn Buffer.look_ahead(edit self) {
+  claim @has_path_of(old self) and @entry_of(0) >= (old self).entry_of(0)
+
   var exit: Level = 0
   for index in reverse 0..@size {
+    invariant @has_path_of(old self) and @entry_of(0) >= (old self).entry_of(0)
+    invariant exit == @entry_of(index)
+    invariant every i in 0..@size { @slot(i).leads_to(@start_of(i + 1), @entry_of(i + 1)) }
+
     edit slot = @ring[@place(index)]
     entry = min(slot.corner, exit + slot.steps)
     if entry == slot.entry { return }  // So the slots before this one can't change either.

@@ -47,6 +47,8 @@ pub fn Bearing.new(from: Point, to: Point) -> Bearing {
 
 // The highest level, up to `top`, at which one move may run into the next.
 pub fn Ramp.corner_level(self, before: Bearing, after: Bearing, top: Level) -> Level {
+  claim result <= top
+
   // At the corner, a motor's speed jumps by up to this share of the level's speed.
   change = max((after.x - before.x).abs(), (after.y - before.y).abs())
   if change == 0.0 { return top }
