@@ -6,7 +6,7 @@
 pub module
 
 import ./src/driver
-import ./src/geometry
+import ./src/geometry { home }
 import ./src/machine
 import ./src/plan as planning
 
@@ -51,6 +51,12 @@ pub fn plan(outlines: [List<Point>], material: Material, profile: Profile) -> Li
 
 // A stencil that's being cut.
 pub type Job { commands: List<Command>, sent: Size = 0, device: Driver }
+  claim @sent <= @commands.size
+  claim if @sent == @commands.size {
+    @device.destination() == home
+  } else {
+    @commands[@commands.size - 1].to == home
+  }
 
 pub type Outcome = finished | lost_grip
 
@@ -62,6 +68,8 @@ pub fn Job.new(outlines: [List<Point>], material: Material, profile: Profile) ->
 // Drives the cutter until it's home again, or has paused. After a pause, call `resume` or `cancel`,
 // and then run it again.
 pub fn Job.run(edit self) -> Outcome uses Cutter {
+  claim if result is :finished { @device.net_steps() == home }
+
   loop {
     signal = @next(Cutter.is_gripping())
     Cutter.perform(signal)
@@ -72,6 +80,9 @@ pub fn Job.run(edit self) -> Outcome uses Cutter {
 
 // Returns one signal, for a caller with a loop or a timer of its own. `idle` means that it's done.
 pub fn Job.next(edit self, has_grip: Bool) -> Signal {
+  claim never allocates
+  claim if result is :idle { @device.net_steps() == home }
+
   while @sent < @commands.size and @device.has_room() {
     @device.push(@commands[@sent]) catch _ { panic("a plan stays on its material") }
     @sent += 1

@@ -1,10 +1,10 @@
 // The device's side of the cutter. It takes commands a few at a time, and gives out signals.
 
-import ./detour { Detour, Stance }
+import ./detour { Detour, Stance, is_stopping }
 import ./geometry { Point, home }
 import ./machine { Material, Profile, Signal, Speed }
-import ./slack { Pose }
-import ./stepper { Stepper }
+import ./slack { Pose, motor_area }
+import ./stepper { Stepper, is_ramped, is_step_between }
 
 // The blade is down for `cut`, and up for the others. `unroll` goes slowly enough to pull material
 // off the roll.
@@ -38,9 +38,37 @@ pub type Driver {
   // Whether a roller has lost grip since the operator last resumed.
   is_held: Bool = false,
 }
+  // The holder never leaves the material.
+  claim @now.pose.is_on(@material, @profile) and @planned.pose.is_on(@material, @profile)
+  claim @course.stays_in(motor_area(@material, @profile))
+  claim @course.end() == @planned.pose.motors() and @planned.pose.is_settled()
+  claim match @detour {
+    none => @course.at() == @now.pose.motors() and not @is_held
+    some(trip) => trip.motors.at() == @now.pose.motors()
+      and trip.destination.pose.motors() == @course.at()
+      and trip.stays_on(@material, @profile)
+      and @course.level == 0
+      and not (@is_held and trip.is_returning)
+  }
+
+// The net number of steps that each motor has been told to take.
+pub spec fn Driver.net_steps(self) -> Point { @now.pose.motors() }
+
+// Where the latest command sends the holder.
+pub spec fn Driver.destination(self) -> Point { @planned.pose.holder() }
+
+spec fn Driver.level(self) -> Int {
+  if @detour is some(trip) { trip.motors.level } else { @course.level }
+}
+
+spec fn Driver.is_unmoved_since(self, before: Driver) -> Bool {
+  @now == before.now and @level() == before.level()
+}
 
 // Returns a driver for a cutter that's at home with its blade up.
 pub fn Driver.new(material: Material, profile: Profile) -> Driver {
+  claim result.net_steps() == home and result.destination() == home and result.level() == 0
+
   at_home = Stance { pose: Pose.home(profile) }
   Driver { profile, material, course: Stepper(home, profile), now: at_home, planned: at_home }
 }
@@ -51,6 +79,10 @@ pub fn Driver.has_room(self) -> Bool { @course.room() >= slots_per_command }
 // Adds a command to the buffer, which must have room. One that's refused changes nothing.
 pub fn Driver.push(edit self, command: Command) fails OffMaterial {
   require @has_room()
+  claim never allocates
+  claim succeeds == (0 <= command.to.x <= @material.length and 0 <= command.to.y <= @material.width)
+  claim if succeeds { @destination() == command.to } else { identical(self, old self) }
+  claim @is_unmoved_since(old self) and @is_held == old @is_held
 
   to = command.to
   if not (0 <= to.x <= @material.length and 0 <= to.y <= @material.width) {
@@ -83,12 +115,40 @@ fn speed_of(pace: Pace, profile: Profile) -> Speed {
 // When grip is lost, the blade lifts and the motors brake, and then the signal is `paused` until
 // `resume` is called.
 pub fn Driver.next(edit self, has_grip: Bool) -> Signal {
-  if not has_grip {
-    @is_held = true
-    @leave_course()
+  claim never allocates
+  claim terminates
+  claim is_step_between(result, (old self).net_steps(), @net_steps())
+  claim @now.is_blade_down
+    == (result is :lower(_) or (old @now.is_blade_down and result is not :lift(_)))
+  claim @destination() == (old self).destination()
+
+  // Returning home nets exactly zero steps.
+  claim if result is :idle and @destination() == home { @net_steps() == home }
+  claim if result is :idle { (old self).has_room() }
+
+  // The speed never leaps, even if commands run short.
+  claim is_ramped(result, (old self).level(), @level())
+
+  // Nothing is cut from when grip is lost until the operator resumes.
+  claim @is_held == (old @is_held or not has_grip)
+  claim if @is_held {
+    is_stopping(result, old @now.is_blade_down, (old self).level(), @level())
   }
 
-  signal = @next_on_detour() else @course.next()
+  claim if result is :paused { @is_held }
+
+  if not has_grip {
+    @leave_course()
+    @is_held = true
+  }
+
+  var signal: Signal = :idle
+  if edit @detour is some(trip) { signal = trip.next(@now, @is_held, @profile) }
+  if signal is :idle {
+    @detour = none
+    signal = @course.next()
+  }
+
   match signal {
     :step(step) => {
       motors = @now.pose.motors()
@@ -103,11 +163,17 @@ pub fn Driver.next(edit self, has_grip: Bool) -> Signal {
 }
 
 // Carries on after a pause. The material has to be lined up again first, as if it hadn't slipped.
-pub fn Driver.resume(edit self) { @is_held = false }
+pub fn Driver.resume(edit self) {
+  claim @is_unmoved_since(old self) and @destination() == (old self).destination()
+
+  @is_held = false
+}
 
 // Drops every command so far, and ends any pause. The next signals lift the blade, brake, and go
 // home.
 pub fn Driver.cancel(edit self) {
+  claim @is_unmoved_since(old self) and @destination() == home
+
   @leave_course()
   @planned = Stance { pose: Pose.home(@profile) }
   @course = Stepper(home, @profile)
@@ -122,13 +188,4 @@ fn Driver.leave_course(edit self) {
     @detour = Detour(@course, @now)
     @course.restart()
   }
-}
-
-// Returns none if there's no detour, or it has just ended.
-fn Driver.next_on_detour(edit self) -> Signal? {
-  edit trip = try @detour
-  signal = trip.next(@now, @is_held, @profile)
-  if signal is not :idle { return signal }
-  @detour = none
-  none
 }

@@ -35,6 +35,8 @@ pub fn cuttable_area(material: Material, profile: Profile) -> Bounds {
 // Returns the commands that cut these outlines. Each is a loop of points, in either direction.
 pub fn plan(outlines: [List<Point>], material: Material, profile: Profile) -> List<Command>
     fails Refusal {
+  claim if succeeds and result.size > 0 { result[result.size - 1].to == home }
+
   area = cuttable_area(material, profile)
   var shapes = List<Outline>()
   for index, points in outlines {

@@ -3,10 +3,11 @@
 // A motor that's pushing its load forward is ahead of it by the whole slack, and one that's pulling
 // it back is level with it. A cutter comes home backward, so there both are at 0.
 
-import ./geometry { Point }
-import ./machine { Length, Profile }
+import ./geometry { Bounds, Point }
+import ./machine { Length, Material, Profile }
 
 type Axis { slack: Length, load: Int = 0, motor: Int = 0 }
+  claim @load <= @motor <= @load + @slack
 
 // Where the motor has to go, for the load to end up at `load`.
 fn Axis.motor_for(self, load: Int) -> Int {
@@ -20,6 +21,30 @@ fn Axis.follow(edit self, motor: Int) {
 
 // Where both motors and both loads are.
 pub type Pose { x: Axis, y: Axis }
+
+// Whether the drives have this cutter's slack, and the holder is on the material.
+pub spec fn Pose.is_on(self, material: Material, profile: Profile) -> Bool {
+  @x.slack == profile.roller_slack
+    and @y.slack == profile.carriage_slack
+    and 0 <= @x.load <= material.length
+    and 0 <= @y.load <= material.width
+}
+
+// Whether each load that's at 0 was pulled back there, so that its motor is at 0 too.
+pub spec fn Pose.is_settled(self) -> Bool {
+  (@x.load != 0 or @x.motor == 0) and (@y.load != 0 or @y.motor == 0)
+}
+
+// Where the motors can go without taking the holder off the material.
+pub spec fn motor_area(material: Material, profile: Profile) -> Bounds {
+  Bounds {
+    low: Point { x: 0, y: 0 },
+    high: Point {
+      x: material.length + profile.roller_slack,
+      y: material.width + profile.carriage_slack,
+    },
+  }
+}
 
 pub fn Pose.home(profile: Profile) -> Pose {
   Pose { x: Axis { slack: profile.roller_slack }, y: Axis { slack: profile.carriage_slack } }

@@ -37,7 +37,7 @@ pub spec fn Stepper.follows(self, before: Stepper, signal: Signal) -> Bool {
   @end() == before.end()
     and is_step_between(signal, before.at(), @at())
     and is_ramped(signal, before.level, @level)
-    and (signal is not :idle or @at() == @end())
+    and (signal is not :idle or (@at() == @end() and before.room() == buffer.capacity))
     and signal is not :paused
     and every area: Bounds {
       if before.stays_in(area) { @stays_in(area) }
@@ -53,9 +53,10 @@ pub spec fn is_step_between(signal: Signal, from: Point, to: Point) -> Bool {
   }
 }
 
-// A step changes the speed by at most one level, and any other signal finds the motors at rest.
+// A step changes the speed by at most one level, and the motors are at rest for any wait.
 pub spec fn is_ramped(signal: Signal, before: Int, after: Int) -> Bool {
-  if signal is :step(_) { before - 1 <= after <= before + 1 } else { before == 0 and after == 0 }
+  if signal is :step(_) { return before - 1 <= after <= before + 1 }
+  after == before and (before == 0 or signal == :lift(0s))
 }
 
 // Returns a stepper whose motors are at rest at `start`.
