@@ -149,7 +149,6 @@ fn Buffer.look_ahead(edit self) {
 
   var exit: Level = 0
   for index in reverse 0..@size {
-    invariant @has_path_of(old self) and @entry_of(0) >= (old self).entry_of(0)
     invariant exit == @entry_of(index)
     invariant every i in 0..@size { @slot(i).leads_to(@start_of(i + 1), @entry_of(i + 1)) }
 

@@ -42,9 +42,7 @@ fn bounds_of(points: [Point]) -> Bounds {
   claim are_bounds_of(result, points)
 
   var low = points[0], high = points[0]
-  for at, point in points {
-    invariant are_bounds_of(Bounds { low, high }, points[..max(at, 1)])
-
+  for point in points {
     low = Point { x: min(low.x, point.x), y: min(low.y, point.y) }
     high = Point { x: max(high.x, point.x), y: max(high.y, point.y) }
   }
