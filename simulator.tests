@@ -62,9 +62,9 @@ test "moving before the blade is down is a fault" {
   expect cutter.fault == :moved_while_lowering
 }
 
-// Speeds the carriage up from its start speed to `top`.
-fn Simulator.ramp_up(edit self, top: Int, acceleration: Int) {
-  for square in 400 * 400..top * top by 2 * acceleration { @jog(0, 1, 1, square.isqrt()) }
+// Speeds a motor up from its start speed to `top`.
+fn Simulator.ramp_up(edit self, top: Int, acceleration: Int, x: Turn = 0, y: Turn = 1) {
+  for square in 400 * 400..top * top by 2 * acceleration { @jog(x, y, 1, square.isqrt()) }
 }
 
 test "a motor can reverse at its start speed, but can't leap to a high one" {
@@ -100,7 +100,8 @@ test "a motor may travel faster than it may cut" {
   var cutter = Simulator(Material { length: 1000, width: 5000, is_roll: false }, tight)
   is_cutting = each(false, true)
   if is_cutting { cutter.perform(:lower(20ms)) }
-  cutter.ramp_up(13_000, 200_000)
+  (x, y) = each((Turn(1), Turn(0)), (Turn(0), Turn(1)))
+  cutter.ramp_up(13_000, 200_000, x, y)
   expect cutter.fault == if is_cutting { some(Fault.too_fast) } else { none }
 }
 

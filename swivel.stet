@@ -81,7 +81,8 @@ pub fn Job.run(edit self) -> Outcome uses Cutter {
 // Returns one signal, for a caller with a loop or a timer of its own. `idle` means that it's done.
 pub fn Job.next(edit self, has_grip: Bool) -> Signal {
   claim never allocates
-  claim if result is :idle { @device.net_steps() == home }
+  claim if result is :idle { @device.net_steps() == home and @sent == @commands.size }
+  claim if result is :paused { old @device.is_held or not has_grip }
 
   while @sent < @commands.size and @device.has_room() {
     @device.push(@commands[@sent]) catch _ { panic("a plan stays on its material") }

@@ -29,13 +29,15 @@ test "a job that loses grip can be resumed or canceled" {
   expect (cutter.roller.steps, cutter.carriage.steps) == (0, 0) and cutter.fault is none
 }
 
-test "a refusal says which outline is at fault" {
-  _ = Job(letter() + [rectangle(200, 100, 500, 600)], roll, Profile {}) catch refusal {
-    expect "{refusal}" == "outline 2 goes outside the cuttable area"
-    return
-  }
+fn refusal_of(outlines: [List<Point>]) -> Text {
+  _ = Job(outlines, roll, Profile {}) catch refusal { return "{refusal}" }
+  "accepted"
+}
 
-  expect false
+test refusal_of {
+  letter()                                   => "accepted"
+  letter() + [rectangle(200, 100, 500, 600)] => "outline 2 goes outside the cuttable area"
+  [rectangle(200, 100, 200, 100)]            => "outline 0 has fewer than three corners"
 }
 
 type Small = Int where 0 <= it <= 15

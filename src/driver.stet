@@ -36,7 +36,7 @@ pub type Driver {
   detour: Detour? = none,
 
   // Whether a roller has lost grip since the operator last resumed.
-  is_held: Bool = false,
+  pub readonly is_held: Bool = false,
 }
   // The holder never leaves the material.
   claim @now.pose.is_on(@material, @profile) and @planned.pose.is_on(@material, @profile)
@@ -165,6 +165,7 @@ pub fn Driver.next(edit self, has_grip: Bool) -> Signal {
 // Carries on after a pause. The material has to be lined up again first, as if it hadn't slipped.
 pub fn Driver.resume(edit self) {
   claim @is_unmoved_since(old self) and @destination() == (old self).destination()
+  claim not @is_held
 
   @is_held = false
 }

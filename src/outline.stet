@@ -30,6 +30,8 @@ spec fn could_be_hole(hole: Outline, around: Outline) -> Bool {
 
 // Joins the points in a loop, leaving out repeats. Returns none unless that makes three corners.
 pub fn Outline.new(points: [Point]) -> Outline? {
+  claim if result is some(shape) { are_bounds_of(shape.bounds, points) }
+
   var corners = copy points
   corners.dedup()
   if corners.size > 1 and corners.last() == corners.first() { _ = corners.pop() }

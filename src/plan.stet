@@ -35,6 +35,7 @@ pub fn cuttable_area(material: Material, profile: Profile) -> Bounds {
 // Returns the commands that cut these outlines. Each is a loop of points, in either direction.
 pub fn plan(outlines: [List<Point>], material: Material, profile: Profile) -> List<Command>
     fails Refusal {
+  claim if succeeds { result.is_empty() == outlines.is_empty() }
   claim if succeeds and result.size > 0 { result[result.size - 1].to == home }
 
   area = cuttable_area(material, profile)
