@@ -14,3 +14,19 @@
 5. The motors stay within their limits, and if commands run short they slow to a stop.
 6. Material is unrolled gently before it's cut, so the roll never drags on the roller.
 7. When a roller loses grip the cutter pauses, and cuts nothing until I resume it.
+
+## Other rules
+- A job takes the cutter to be at home with its blade up, and last moved toward home, as a job leaves
+  it. If a drive starts loose, the whole stencil shifts by up to its slack, and still fits.
+- Each job first cuts a small hook at the start of the material, to learn which way the blade points.
+  So outlines begin at least 11 blade offsets along, and keep one offset from the other edges, plus
+  the slack at the two far ones. An empty job does nothing.
+- A lifted blade is taken to keep its heading.
+- Outlines are cut in order of how far along the roll they reach, each from its first point and in
+  its own direction. Where two have the same bounding rectangle, the smaller area goes first.
+- Outlines may cross or overlap, and are cut as given. Repeated points are dropped.
+- Each job unrolls from its own start, and no further than its stencil's end.
+- Ramps use half of `acceleration`, and keep the rest for curves. A speed limit is rounded down to a
+  level of the ramp, so one that the motor would reach within a step gives `start_speed`.
+- Grip coming back doesn't end a pause, and resuming or canceling without grip pauses again.
+- If commands run short in the middle of a cut, the blade stays down while the motors wait.
