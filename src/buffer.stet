@@ -150,6 +150,8 @@ fn Buffer.look_ahead(edit self) {
   var exit: Level = 0
   for index in reverse 0..@size {
     invariant exit == @entry_of(index)
+
+    // A raised entry still leaves room to slow down, and only gives the slot before it more.
     invariant every i in 0..@size { @slot(i).leads_to(@start_of(i + 1), @entry_of(i + 1)) }
 
     edit slot = @ring[@place(index)]
