@@ -1,6 +1,10 @@
 # Notes
 
 ## Open questions
+- Is a small mark acceptable where a roller slips? Rules 1 and 7 can't fully hold there along with
+  rule 5, because the blade drags and swivels while it rises and the motors brake. README.md has the
+  sizes. The driver can't correct for it, as it can't sense when the blade left the material. It
+  resumes from where the lift began, since a nick spoils a stencil less than an uncut 5 mm would.
 - The spec names no cutter. So its sizes and limits are a `Profile` that the caller fills in, and
   the defaults are those of a small vinyl cutter with 40 steps to the millimetre.
 - The spec doesn't say what follows a pause. The cutter has a grip sensor but can't measure how far

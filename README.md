@@ -50,6 +50,17 @@ The demo draws AKWAABA as it's cut with swivel arcs, and without:
 test/long_roll.stet cuts 50 m of lettering, which is three hours of motion. Planning its 4,550
 outlines took about 50 ms, and the driver took about 10 ns for each of its 86 million steps.
 
+## What a slip leaves behind
+The motors can't stop dead, and the blade takes `blade_time` to rise. So after a slip or a cancel,
+it can drag further along the cut that it was making. At full speed on the default profile, that's
+215 steps, or 5.4 mm. The simulator takes it to drag for the whole time, and lists those `scratches`.
+
+Resuming cuts that stretch again from its start. If the blade left the material at once, the cuts
+are exactly those of a job with no slip. If it dragged round a curve or a corner, it has swiveled,
+and comes down to one side of the line. The worst nick that was measured on the default profile is 7
+steps, or 0.2 mm. On detail finer than its offset, a blade can turn right round, and miss by twice
+that offset.
+
 ## What's proved
 - **Home nets zero.** When a job finishes, even after pauses or a cancel, each motor's steps add up
   to exactly zero.
@@ -58,8 +69,8 @@ outlines took about 50 ms, and the driver took about 10 ns for each of its 86 mi
 - **The motors never stop dead.** Each step changes their speed by at most one level of the ramp,
   and they're at the lowest whenever commands run out, however late those come. Turning levels into
   step times, and how fast a corner may be taken, are only tested.
-- **Lost grip stops the cut.** The blade lifts before another step, the motors brake, and the driver
-  stays paused until it's resumed or canceled.
+- **Lost grip stops the cut.** The blade is told to lift before another step, the motors brake, and
+  the driver stays paused until it's resumed or canceled. The blade isn't clear at once: see below.
 - **Holes are sorted first.** The sort loses no outline, and puts each before any whose bounding
   rectangle is larger and encloses its own. A hole with the very same rectangle, and the plan's
   keeping to that order, are only tested.
@@ -67,11 +78,12 @@ outlines took about 50 ms, and the driver took about 10 ns for each of its 86 mi
 
 ## What's only tested
 The simulator judges the rest from the signals alone, on chosen and generated jobs and cutters.
-- The blade's tip stays within `tolerance` plus two steps of the outline. That's for a blade offset
-  of 0 or at least 3 steps, since the grid is too coarse to steer one of 1 or 2.
+- The blade's tip stays within `tolerance` plus two steps of the outline. That's for a job with no
+  slip, and a blade offset of 0 or at least 3 steps, since the grid is too coarse to steer 1 or 2.
 - Each motor keeps within its speed and acceleration, in real time.
 - The roll is only pulled slowly, with the blade up.
-- A job that's paused and resumed makes exactly the cuts of one that isn't.
+- The holder doesn't set off until the blade is clear.
+- In a job that's paused and resumed, the holder makes exactly the same moves with the blade down.
 
 That a plan's own commands stay on the material is checked at run time, as each is pushed.
 Overflow and indexes are checked at run time too, where the compiler hasn't ruled them out.

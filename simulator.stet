@@ -13,6 +13,7 @@ import ./swivel { Cutter, Material, Profile, Signal, Step }
 pub type Fault =
   | left_material
   | moved_while_lowering
+  | set_off_while_lifting
   | too_fast
   | too_abrupt
   | roll_dragged
@@ -74,12 +75,21 @@ pub type Simulator {
   pub readonly cuts: List<List<Vec2<F64>>> = [],
   pub keeps_paths: Bool = true,
 
+  // The same, for each time that the holder moved while the blade was rising. This takes the worst
+  // case, in which the blade drags for all of `blade_time`, but no longer cuts right through.
+  pub readonly scratches: List<List<Vec2<F64>>> = [],
+  is_scratching: Bool = false,
+
   // The first thing that went wrong.
   pub readonly fault: Fault? = none,
 
-  // The unit vector from the blade's tip to the holder. It doesn't change while the blade is up.
+  // The unit vector from the blade's tip to the holder. It doesn't change once the blade is clear.
   heading: Vec2<F64>,
   blade_ready_at: Int = 0,
+  blade_clear_at: Int = 0,
+
+  // How long the latest step took, unless the motors have waited since.
+  latest_step: Int? = none,
 }
 
 // Returns a cutter at home with its blade up, and pointing `blade_angle` radians from the x axis.
@@ -108,16 +118,21 @@ pub Simulator is Cutter {
       :step(step) => @step(step)
       :lower(wait) => {
         @is_blade_down = true
+        @is_scratching = false
         @blade_ready_at = @nanoseconds + @profile.blade_time.micros() * 1000
         @cuts.push([@tip()])
         @check_blade()
-        @pass_time(wait.micros() * 1000)
+        @rest(wait)
       }
       :lift(wait) => {
+        if @is_blade_down {
+          @blade_clear_at = @nanoseconds + @profile.blade_time.micros() * 1000
+        }
+
         @is_blade_down = false
-        @pass_time(wait.micros() * 1000)
+        @rest(wait)
       }
-      :idle | :paused => @pass_time(1_000_000)
+      :idle | :paused => @rest(1ms)
     }
   }
 }
@@ -127,26 +142,51 @@ pub fn Simulator.tip(self) -> Vec2<F64> {
   vec2(F64(@roller.position), F64(@carriage.position)) - @heading * F64(@profile.blade_offset)
 }
 
+fn Simulator.is_blade_rising(self) -> Bool { not @is_blade_down and @nanoseconds < @blade_clear_at }
+
+fn Simulator.is_blade_clear(self) -> Bool { not @is_blade_down and not @is_blade_rising() }
+
+fn Simulator.rest(edit self, wait: Duration) {
+  if wait > 0s { @latest_step = none }
+  @pass_time(wait.micros() * 1000)
+}
+
 fn Simulator.step(edit self, step: Step) {
   @pass_time(step.nanoseconds)
   @check_speed(step)
+
+  // Motors that are running can't wait for the blade, but they mustn't start or gain speed.
+  is_running_down = @latest_step is some(before) and step.nanoseconds >= before
+  if @is_blade_rising() and not is_running_down { @report(:set_off_while_lifting) }
+  @latest_step = step.nanoseconds
+
   is_brisk = @roller.would_exceed(@profile.unroll_speed, @nanoseconds)
   x = @roller.turn(step.x, @nanoseconds)
   y = @carriage.turn(step.y, @nanoseconds)
   if @roller.position > @unrolled {
     // The roller can only turn the heavy roll slowly, and without the blade's drag.
-    if is_brisk or @is_blade_down { @report(:roll_dragged) }
+    if is_brisk or not @is_blade_clear() { @report(:roll_dragged) }
     @unrolled = @roller.position
   }
 
-  if not @is_blade_down or (x == 0 and y == 0) { return }
+  if not @is_blade_clear() and (x != 0 or y != 0) { @drag_blade(vec2(F64(x), F64(y))) }
+}
 
-  if not @has_grip { @report(:cut_without_grip) }
-  if @nanoseconds < @blade_ready_at { @report(:moved_while_lowering) }
-  @heading = dragged(@heading, vec2(F64(x), F64(y)), F64(@profile.blade_offset))
+// Has the tip follow a move that the holder has just made.
+fn Simulator.drag_blade(edit self, motion: Vec2<F64>) {
+  if @is_blade_down {
+    if not @has_grip { @report(:cut_without_grip) }
+    if @nanoseconds < @blade_ready_at { @report(:moved_while_lowering) }
+  } else if not @is_scratching {
+    @is_scratching = true
+    @scratches.push([@tip() - motion])
+  }
+
+  @heading = dragged(@heading, motion, F64(@profile.blade_offset))
   @check_blade()
   tip = @tip()
-  if @keeps_paths { @cuts[@cuts.size - 1].push(tip) }
+  edit paths = if @is_blade_down { @cuts } else { @scratches }
+  if @keeps_paths { paths[paths.size - 1].push(tip) }
 }
 
 // Returns a caster's heading after its holder moves in a straight line. The tip can only move along
@@ -165,7 +205,7 @@ fn dragged(heading: Vec2<F64>, motion: Vec2<F64>, offset: F64) -> Vec2<F64> {
 
 fn Simulator.check_speed(edit self, step: Step) {
   top = max(@profile.cut_speed, max(@profile.travel_speed, @profile.unroll_speed))
-  limit = if @is_blade_down { @profile.cut_speed } else { top }
+  limit = if @is_blade_clear() { top } else { @profile.cut_speed }
   if step.x != 0 and @roller.would_exceed(limit, @nanoseconds) { @report(:too_fast) }
   if step.y != 0 and @carriage.would_exceed(limit, @nanoseconds) { @report(:too_fast) }
 }

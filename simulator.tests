@@ -55,11 +55,51 @@ test "leaving the material is a fault only with the blade down" {
   expect cutter.fault == :left_material
 }
 
+test "a blade that's still rising mustn't leave the material, or pull on the roll" {
+  is_roll = each(false, true)
+  var cutter = Simulator(Material { length: 0, width: 500, is_roll }, tight)
+  cutter.perform(:lower(20ms))
+  cutter.jog(0, 1, 5)
+  cutter.perform(:lift(0s))
+  cutter.jog(1, 0, 1)
+  expect cutter.fault == if is_roll { Fault.roll_dragged } else { Fault.left_material }
+}
+
 test "moving before the blade is down is a fault" {
   var cutter = Simulator(sheet, tight)
   cutter.perform(:lower(5ms))
   cutter.jog(1, 0, 1)
   expect cutter.fault == :moved_while_lowering
+}
+
+test "setting off before the blade is clear is a fault, and scratches the material" {
+  var cutter = Simulator(sheet, tight)
+  cutter.perform(:lower(20ms))
+  cutter.jog(1, 0, 50)
+
+  // The next step comes 2.5 ms after this wait.
+  (wait, is_clear) = each((17_499us, false), (17_500us, true))
+  cutter.perform(:lift(wait))
+  cutter.jog(1, 0, 50)
+  if is_clear {
+    expect cutter.fault is none and cutter.scratches.is_empty()
+  } else {
+    expect cutter.fault == :set_off_while_lifting
+    expect cutter.scratches == [[vec2(40.0, 0.0), vec2(41.0, 0.0)]]
+  }
+}
+
+test "a rising blade drags for its whole time, in which the motors mustn't gain speed" {
+  var cutter = Simulator(sheet, Profile { ..tight, blade_time: 51ms })
+  cutter.perform(:lower(51ms))
+  cutter.jog(1, 0, 50)
+  cutter.perform(:lift(0s))
+  cutter.jog(0, 1, 19)
+  is_hasty = each(false, true)
+  cutter.jog(0, 1, 30, speed: if is_hasty { 401 } else { 400 })
+  expect cutter.fault == if is_hasty { some(Fault.set_off_while_lifting) } else { none }
+  expect cutter.cuts[0].size == 51 and cutter.scratches.map(path => path.size) == [21]
+  expect cutter.tip().x > 47.0  // It has swung most of the way round from 40.
 }
 
 // Speeds a motor up from its start speed to `top`.
@@ -115,7 +155,12 @@ test "the roll drags unless it's pulled slowly with the blade up" {
   expect cutter.fault is none and cutter.unrolled == 100
 
   is_cutting = each(true, false)
-  if not is_cutting { cutter.perform(:lift(0s)) }
+  if not is_cutting {
+    cutter.perform(:lift(20ms))
+    cutter.jog(-1, 0, 1)
+    cutter.jog(1, 0, 1)
+  }
+
   cutter.jog(1, 0, 1, speed: if is_cutting { 400 } else { 600 })
   expect cutter.fault == :roll_dragged
 }

@@ -48,6 +48,7 @@ type Shapes = List<Corners> where it.size <= 3
 
 data Machine {
   blade_offset: Small,
+  blade_ms: u8,
   slack: (Small, Small),
   start_speed: Slow,
   extra_speeds: (Extra, Extra, Extra),
@@ -58,6 +59,7 @@ data Machine {
 fn Machine.profile(self) -> Profile {
   Profile {
     blade_offset: @blade_offset,
+    blade_time: Duration.from_ms(Int(@blade_ms)),
     roller_slack: @slack.0,
     carriage_slack: @slack.1,
     start_speed: @start_speed,

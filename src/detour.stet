@@ -1,7 +1,7 @@
 // Takes the motors off their course when they have to stop early, and brings them back to it.
 //
-// They can't stop at once, so they brake along the course with the blade up. Afterward they go back
-// to where the blade was lifted, with the same slack, so that the cut has no gap and no overlap.
+// They can't stop at once, so they brake along the course while the blade rises. Afterward they go
+// back to where it started to rise, with the same slack, so that the cut has no gap.
 
 import ./machine { Material, Profile, Signal }
 import ./slack { Pose, motor_area }

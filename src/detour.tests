@@ -1,25 +1,39 @@
 import vectors { Vec2 }
 import ../simulator { Simulator }
 import ./driver { Command, Driver }
-import ./helpers { points_of }
+import ./geometry { Point }
+import ./helpers { exact, points_of, straying }
 import ./machine { Material }
 import ./plan { plan }
 
 const roll = Material { length: 1000, width: 600 }
 
-// A driver that's streaming a stencil to a simulated cutter.
-type Rig { commands: List<Command>, sent: Size = 0, device: Driver, cutter: Simulator }
+const triangle = points_of([(150, 50), (750, 60), (400, 550)])
+const hole = points_of([(350, 150), (450, 150), (400, 250)])
 
-fn Rig.new() -> Rig {
-  letter = [
-    points_of([(150, 50), (750, 60), (400, 550)]),
-    points_of([(350, 150), (450, 150), (400, 250)]),
-  ]
+// A driver that's streaming a stencil to three simulated cutters.
+type Rig {
+  commands: List<Command>,
+  sent: Size = 0,
+  device: Driver,
 
+  // This one's blade drags for as long as it's rising.
+  cutter: Simulator,
+
+  // This one's leaves the material as soon as it starts to rise.
+  quick: Simulator,
+
+  // This one's has no offset, so its cuts and scratches are the holder's own path.
+  centered: Simulator,
+}
+
+fn Rig.new(profile: Profile = Profile {}) -> Rig {
   Rig {
-    commands: plan(letter, roll, Profile {}),
-    device: Driver(roll, Profile {}),
-    cutter: Simulator(roll, Profile {}),
+    commands: plan([triangle, hole], roll, profile),
+    device: Driver(roll, profile),
+    cutter: Simulator(roll, profile),
+    quick: Simulator(roll, Profile { ..profile, blade_time: 0s }),
+    centered: Simulator(roll, Profile { ..profile, blade_offset: 0 }),
   }
 }
 
@@ -31,6 +45,8 @@ fn Rig.tick(edit self) -> Signal {
 
   signal = @device.next(@cutter.has_grip)
   @cutter.perform(signal)
+  @quick.perform(signal)
+  @centered.perform(signal)
   signal
 }
 
@@ -50,9 +66,19 @@ fn Rig.run_to_rest(edit self) -> Signal {
   }
 }
 
-// Every move that the tip has made through the material.
-fn Rig.strokes(self) -> List<(Vec2<F64>, Vec2<F64>)> {
-  @cutter.cuts.flat_map(cut => List.filled_by(cut.size - 1, i => (cut[i], cut[i + 1])))
+type Stroke = (Vec2<F64>, Vec2<F64>)
+
+fn strokes_of(paths: [List<Vec2<F64>>]) -> List<Stroke> {
+  paths.flat_map(path => List.filled_by(path.size - 1, i => (path[i], path[i + 1])))
+}
+
+// Every move that the quick blade's tip has made through the material, and then the holder's.
+fn Rig.strokes(self) -> List<Stroke> { strokes_of(@quick.cuts) + strokes_of(@centered.cuts) }
+
+// Whether a rising blade has only dragged where another run's holder went with its blade down.
+fn Rig.scratches_follow(self, clean: Rig) -> Bool {
+  wanted = strokes_of(clean.centered.cuts)
+  strokes_of(@centered.scratches).all(stroke => wanted.has(stroke))
 }
 
 test "a slip at speed lifts the blade at once, and pauses until the operator resumes" {
@@ -71,6 +97,38 @@ test "a slip at speed lifts the blade at once, and pauses until the operator res
   expect rig.cutter.fault is none
 }
 
+test "after a slip at full speed, the rising blade drags 215 steps further along the cut" {
+  sheet = Material { length: 3000, width: 10, is_roll: false }
+  var device = Driver(sheet, Profile {}), cutter = Simulator(sheet, Profile {})
+  device.push(Command { pace: :cut, to: Point { x: 3000, y: 0 } })
+  while cutter.roller.position < 1010 { cutter.perform(device.next(true)) }
+  cutter.has_grip = false
+  for _ in 0..1000 { cutter.perform(device.next(false)) }
+  expect cutter.scratches == [List.filled_by(216, i => exact(Point { x: 1000 + i, y: 0 }))]
+  expect cutter.fault is none
+}
+
+test "the holder waits for the blade, however slow it is and however soon the operator acts" {
+  profile = Profile { blade_time: each(0s, 5ms, 20ms, 300ms) }
+  var clean = Rig(profile), rig = Rig(profile)
+  _ = clean.run_to_rest()
+  expect clean.cutter.scratches.is_empty() and clean.cutter.fault is none
+
+  x = each(500, 758)  // At speed, or almost at rest.
+  while not (rig.cutter.is_blade_down and rig.cutter.roller.position == x) { rig.run(1) }
+  if each(true, false) {
+    rig.cancel()
+  } else {
+    rig.cutter.has_grip = false
+    rig.run(1)
+    rig.cutter.has_grip = true
+    rig.device.resume()
+  }
+
+  expect rig.run_to_rest() is :idle
+  expect rig.scratches_follow(clean) and rig.cutter.fault is none
+}
+
 test "resuming without grip stays paused" {
   var rig = Rig()
   rig.cutter.has_grip = false
@@ -86,7 +144,10 @@ type Gap = Int where 0 <= it <= 1500
 data Slip { after: Gap, lasts: Gap }
 type Slips = List<Slip> where it.size <= 8
 
-test "slips leave exactly the same cuts as a run without any" (slips: Slips, first: Gap) {
+test "slips change neither the holder's path through the material, nor a quick blade's cuts" (
+  slips: Slips,
+  first: Gap,
+) {
   var clean = Rig(), rig = Rig()
   _ = clean.run_to_rest()
   rig.run(2 * first)
@@ -99,12 +160,12 @@ test "slips leave exactly the same cuts as a run without any" (slips: Slips, fir
   }
 
   expect rig.run_to_rest() is :idle
-  expect rig.strokes() == clean.strokes()
+  expect rig.strokes() == clean.strokes() and rig.scratches_follow(clean)
   expect (rig.cutter.roller.steps, rig.cutter.carriage.steps) == (0, 0)
   expect rig.cutter.fault is none
 }
 
-test "a slip at any point of a corner, even while slack is taken up, spoils nothing" {
+test "a slip at any point of a corner, even while slack is taken up, leaves no gap" {
   var clean = Rig(), before = Rig()
   _ = clean.run_to_rest()
   while not (before.cutter.is_blade_down and before.cutter.roller.position == 755) { before.run(1) }
@@ -117,6 +178,10 @@ test "a slip at any point of a corner, even while slack is taken up, spoils noth
     rig.device.resume()
     expect rig.run_to_rest() is :idle
     expect rig.strokes() == clean.strokes() and rig.cutter.fault is none
+    expect rig.scratches_follow(clean)
+
+    // A blade that swivels as it rises comes down again a little to one side.
+    expect straying(rig.cutter.cuts[3], (triangle + [triangle[0]]).map(point => exact(point))) < 5.0
   }
 }
 
@@ -125,7 +190,8 @@ test "canceling at any time cuts nothing more, and nets no steps" (
   slip: Slip?,
   is_resumed: Bool,
 ) {
-  var rig = Rig()
+  var clean = Rig(), rig = Rig()
+  _ = clean.run_to_rest()
   rig.run(3 * first)
   if slip is some(Slip { after, lasts }) {
     rig.cutter.has_grip = false
@@ -139,6 +205,7 @@ test "canceling at any time cuts nothing more, and nets no steps" (
   rig.cancel()
   expect rig.run_to_rest() is :idle
   expect rig.strokes() == already_cut and not rig.cutter.is_blade_down
+  expect rig.scratches_follow(clean)
   expect (rig.cutter.roller.steps, rig.cutter.carriage.steps) == (0, 0)
   expect rig.cutter.fault is none
 }
