@@ -32,5 +32,6 @@
 - Each job unrolls from its own start, and no further than its stencil's end.
 - Ramps use half of `acceleration`, and keep the rest for curves. A speed limit is rounded down to a
   level of the ramp, so one that the motor would reach within a step gives `start_speed`.
+- Motors that are braking out of a cut keep to `cut_speed`, which may be above `travel_speed`.
 - Grip coming back doesn't end a pause, and resuming or canceling without grip pauses again.
 - If commands run short in the middle of a cut, the blade stays down while the motors wait.

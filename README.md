@@ -80,7 +80,8 @@ that offset.
 The simulator judges the rest from the signals alone, on chosen and generated jobs and cutters.
 - The blade's tip stays within `tolerance` plus two steps of the outline. That's for a job with no
   slip, and a blade offset of 0 or at least 3 steps, since the grid is too coarse to steer 1 or 2.
-- Each motor keeps within its speed and acceleration, in real time.
+- Each motor keeps within its acceleration in real time, and within the speed for what it's doing:
+  cutting, traveling or unrolling, whichever of them is the fastest.
 - The roll is only pulled slowly, with the blade up.
 - The holder doesn't set off until the blade is clear.
 - In a job that's paused and resumed, the holder makes exactly the same moves with the blade down.

@@ -70,6 +70,10 @@ pub type Simulator {
   // How much material has come off the roll.
   pub readonly unrolled: Int,
 
+  // How much of that has come off since the blade was last lowered. After a slip, the roller may go
+  // over some of it again as part of the same unrolling.
+  newly_unrolled: Int = 0,
+
   // The path of the blade's tip, for each time that it was lowered. It takes 16 bytes a step, so
   // for a long stencil, clear `keeps_paths` to record only where each cut starts.
   pub readonly cuts: List<List<Vec2<F64>>> = [],
@@ -90,6 +94,9 @@ pub type Simulator {
 
   // How long the latest step took, unless the motors have waited since.
   latest_step: Int? = none,
+
+  // Whether the motors are cutting, or have neither waited nor gained speed since they were.
+  is_in_cut: Bool = false,
 }
 
 // Returns a cutter at home with its blade up, and pointing `blade_angle` radians from the x axis.
@@ -119,6 +126,7 @@ pub Simulator is Cutter {
       :lower(wait) => {
         @is_blade_down = true
         @is_scratching = false
+        @newly_unrolled = 0
         @blade_ready_at = @nanoseconds + @profile.blade_time.micros() * 1000
         @cuts.push([@tip()])
         @check_blade()
@@ -153,13 +161,14 @@ fn Simulator.rest(edit self, wait: Duration) {
 
 fn Simulator.step(edit self, step: Step) {
   @pass_time(step.nanoseconds)
-  @check_speed(step)
-
-  // Motors that are running can't wait for the blade, but they mustn't start or gain speed.
-  is_running_down = @latest_step is some(before) and step.nanoseconds >= before
-  if @is_blade_rising() and not is_running_down { @report(:set_off_while_lifting) }
+  is_no_faster = @latest_step is some(before) and step.nanoseconds >= before
+  @is_in_cut = @is_blade_down or (@is_in_cut and is_no_faster)
   @latest_step = step.nanoseconds
 
+  // Motors that are running can't wait for the blade, but they mustn't start or gain speed.
+  if @is_blade_rising() and not @is_in_cut { @report(:set_off_while_lifting) }
+
+  @check_speed(step)
   is_brisk = @roller.would_exceed(@profile.unroll_speed, @nanoseconds)
   x = @roller.turn(step.x, @nanoseconds)
   y = @carriage.turn(step.y, @nanoseconds)
@@ -167,6 +176,7 @@ fn Simulator.step(edit self, step: Step) {
     // The roller can only turn the heavy roll slowly, and without the blade's drag.
     if is_brisk or not @is_blade_clear() { @report(:roll_dragged) }
     @unrolled = @roller.position
+    @newly_unrolled += 1
   }
 
   if not @is_blade_clear() and (x != 0 or y != 0) { @drag_blade(vec2(F64(x), F64(y))) }
@@ -204,9 +214,10 @@ fn dragged(heading: Vec2<F64>, motion: Vec2<F64>, offset: F64) -> Vec2<F64> {
 }
 
 fn Simulator.check_speed(edit self, step: Step) {
-  top = max(@profile.cut_speed, max(@profile.travel_speed, @profile.unroll_speed))
-  limit = if @is_blade_clear() { top } else { @profile.cut_speed }
-  if step.x != 0 and @roller.would_exceed(limit, @nanoseconds) { @report(:too_fast) }
+  limit = if @is_in_cut { @profile.cut_speed } else { @profile.travel_speed }
+  is_unrolling = step.x > 0 and @roller.position >= @unrolled - @newly_unrolled and not @is_in_cut
+  roller_limit = if is_unrolling { max(limit, @profile.unroll_speed) } else { limit }
+  if step.x != 0 and @roller.would_exceed(roller_limit, @nanoseconds) { @report(:too_fast) }
   if step.y != 0 and @carriage.would_exceed(limit, @nanoseconds) { @report(:too_fast) }
 }
 

@@ -145,6 +145,34 @@ test "a motor may travel faster than it may cut" {
   expect cutter.fault == if is_cutting { some(Fault.too_fast) } else { none }
 }
 
+test "travel has its own limit, even where cutting and unrolling may be faster" {
+  var cutter = Simulator(sheet, Profile { ..tight, travel_speed: 500 })
+  (x, y) = each((Turn(1), Turn(0)), (Turn(0), Turn(1)))
+  cutter.perform(:lower(20ms))
+  cutter.jog(x, y, 50, speed: 700)
+
+  // The motors may still be slowing down from a cut when the blade is clear.
+  cutter.perform(:lift(0s))
+  cutter.jog(x, y, 50, speed: 600)
+  cutter.jog(x, y, 50, speed: 400)
+  cutter.jog(x, y, 50, speed: 500)
+  expect cutter.fault is none
+  cutter.jog(x, y, 1, speed: 501)
+  expect cutter.fault == :too_fast
+}
+
+test "the roller may only go at the unrolling speed while it unrolls" {
+  var cutter =
+    Simulator(Material { ..sheet, is_roll: true }, Profile { ..tight, travel_speed: 400 })
+  cutter.jog(1, 0, 50, speed: 700)
+  cutter.perform(:lower(20ms))
+  cutter.perform(:lift(20ms))
+  cutter.jog(-1, 0, 20)
+  expect cutter.fault is none
+  cutter.jog(each(Turn(1), Turn(-1)), 0, 1, speed: 401)
+  expect cutter.fault == :too_fast
+}
+
 test "the roll drags unless it's pulled slowly with the blade up" {
   var cutter =
     Simulator(Material { ..sheet, is_roll: true }, Profile { ..tight, unroll_speed: 500 })

@@ -129,6 +129,40 @@ test "the holder waits for the blade, however slow it is and however soon the op
   expect rig.scratches_follow(clean) and rig.cutter.fault is none
 }
 
+test "the way back after a slip, or home after a cancel, keeps to a slow travel speed" {
+  var rig = Rig(Profile { travel_speed: 400, roller_slack: 12, carriage_slack: 12 })
+  while rig.cutter.cuts.size < 3 or rig.cutter.roller.position < 740 { rig.run(1) }
+  rig.run(4 * each(0..16))  // These cover a corner, at which both drives take up their slack.
+  rig.cutter.has_grip = false
+  expect rig.run_to_rest() is :paused
+  rig.cutter.has_grip = true
+  if each(true, false) { rig.device.resume() } else { rig.cancel() }
+  expect rig.run_to_rest() is :idle
+  expect rig.cutter.fault is none
+}
+
+test "unrolling that's resumed goes over the stretch that it braked in, and then carries on" {
+  var rig = Rig(Profile { travel_speed: 400 })
+  while rig.cutter.unrolled < 300 { rig.run(1) }
+  rig.cutter.has_grip = false
+  expect rig.run_to_rest() is :paused and rig.cutter.unrolled > 330
+  rig.cutter.has_grip = true
+  rig.device.resume()
+  expect rig.run_to_rest() is :idle
+  expect rig.cutter.unrolled == 760 and rig.cutter.fault is none
+}
+
+test "a cut that's resumed starts from rest" {
+  var rig = Rig()
+  while not (rig.cutter.is_blade_down and rig.cutter.roller.position == 500) { rig.run(1) }
+  rig.cutter.has_grip = false
+  expect rig.run_to_rest() is :paused
+  rig.cutter.has_grip = true
+  rig.device.resume()
+  while not rig.cutter.is_blade_down { rig.run(1) }
+  expect rig.tick() is :step(step) and step.nanoseconds == 1_937_130  // 516 steps a second
+}
+
 test "resuming without grip stays paused" {
   var rig = Rig()
   rig.cutter.has_grip = false

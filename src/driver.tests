@@ -47,6 +47,22 @@ test "many more commands than the buffer holds stream through it" (orders: List<
   expect cutter.fault is none
 }
 
+test "each pace runs at its own speed, whichever is the fastest" {
+  (cut_speed, travel_speed, unroll_speed) = (each(2000, 5000), each(1000, 6000), each(3000, 4000))
+  profile = Profile { cut_speed, travel_speed, unroll_speed }
+  (pace, speed) =
+    each((Pace.cut, cut_speed), (Pace.travel, travel_speed), (Pace.unroll, unroll_speed))
+  var device = Driver(sheet, profile), shortest = Int.max_value()
+  device.push(Command { pace, to: Point { x: 400, y: 0 } })
+  for _ in 0..500 {
+    if device.next(true) is :step(step) { shortest = min(shortest, step.nanoseconds) }
+  }
+
+  // It's rounded down to a level of the ramp, which adds the acceleration to the speed's square.
+  expect speed * shortest >= 1_000_000_000
+  expect (speed * speed - profile.acceleration).isqrt() * shortest < 1_000_000_000
+}
+
 test "a command that leaves the material is refused" {
   var device = Driver(sheet, Profile {})
   (x, y) = each((-1, 0), (0, -1), (401, 0), (0, 301), (Int.max_value(), Int.min_value()))

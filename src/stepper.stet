@@ -20,6 +20,7 @@ pub type Stepper {
   speed: F64,
 }
   claim @line.to == @buffer.start_of(0)
+  claim identical(@speed, @ramp.speed(@level))
 
   // There are always enough steps left to slow down in.
   claim @level <= @top and @level <= @line.steps_left + @buffer.entry_of(0)
