@@ -69,6 +69,8 @@ that offset.
 - **The motors never stop dead.** Each step changes their speed by at most one level of the ramp,
   and they're at the lowest whenever commands run out, however late those come. Turning levels into
   step times, and how fast a corner may be taken, are only tested.
+- **The holder waits for the blade.** Once the blade is told to lift, the motors do nothing but
+  brake until a signal has waited the profile's whole `blade_time`. Lowering it waits that long too.
 - **Lost grip stops the cut.** The blade is told to lift before another step, the motors brake, and
   the driver stays paused until it's resumed or canceled. The blade isn't clear at once: see below.
 - **Holes are sorted first.** The sort loses no outline, and puts each before any whose bounding
@@ -83,7 +85,7 @@ The simulator judges the rest from the signals alone, on chosen and generated jo
 - Each motor keeps within its acceleration in real time, and within the speed for what it's doing:
   cutting, traveling or unrolling, whichever of them is the fastest.
 - The roll is only pulled slowly, with the blade up.
-- The holder doesn't set off until the blade is clear.
+- The blade is down for just the `cut` commands, and while it's rising, it only drags along those.
 - In a job that's paused and resumed, the holder makes exactly the same moves with the blade down.
 
 That a plan's own commands stay on the material is checked at run time, as each is pushed.

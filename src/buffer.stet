@@ -50,6 +50,8 @@ pub spec fn Buffer.entry_of(self, index: Int) -> Int {
   if index < @size { @slot(index).entry } else { 0 }
 }
 
+pub spec fn Buffer.starts_with_lift(self) -> Bool { @size > 0 and @slot(0).action is :lift }
+
 // Whether a slot ends at `next`, and is long enough to slow down in from its entry level to `exit`.
 pub spec fn Slot.leads_to(self, next: Point, exit: Int) -> Bool {
   @to == next
@@ -65,9 +67,9 @@ pub spec fn Buffer.stays_in(self, area: Bounds) -> Bool {
 
 // Whether the same slots are waiting, apart from their entry levels.
 spec fn Buffer.has_path_of(self, other: Buffer) -> Bool {
-  @size == other.size
-    and @end == other.end
-    and every index in 0..@size { @slot(index).from == other.slot(index).from }
+  @size == other.size and @end == other.end and every index in 0..@size {
+    @slot(index).from == other.slot(index).from and @slot(index).action == other.slot(index).action
+  }
 }
 
 pub fn Buffer.new(start: Point) -> Buffer { Buffer { end: start } }
@@ -82,6 +84,7 @@ pub fn Buffer.push_move(edit self, to: Point, top: Level, ramp: Ramp) {
   require @size < capacity
   claim @end == to and @start_of(0) == (old self).start_of(0) and @size <= old @size + 1
   claim @entry_of(0) >= (old self).entry_of(0)
+  claim if (old self).starts_with_lift() { @starts_with_lift() }
   claim every area: Bounds {
     if (old self).stays_in(area) and area.has(to) { @stays_in(area) }
   }

@@ -48,10 +48,12 @@ pub fn Detour.redirect(edit self, destination: Stance) {
 
 // Returns the next signal, which is `idle` once the motors are at the destination.
 pub fn Detour.next(edit self, now: Stance, is_held: Bool, profile: Profile) -> Signal {
-  proved require @motors.at() == now.pose.motors()
+  proved require @motors.at() == now.pose.motors() and @motors.blade_time == profile.blade_time
   claim is_step_between(result, (old @motors).at(), @motors.at())
   claim is_ramped(result, old @motors.level, @motors.level)
-  claim @destination == old @destination
+  claim @destination == old @destination and @motors.blade_time == profile.blade_time
+  claim if result is :lower(wait) { wait == profile.blade_time }
+  claim if @is_returning and not old @is_returning { result == :lift(profile.blade_time) }
   claim if result is :paused { is_held }
   claim if result is :idle { @motors.at() == @destination.pose.motors() }
   claim if is_held and not old @is_returning {

@@ -37,18 +37,23 @@ pub type Driver {
 
   // Whether a roller has lost grip since the operator last resumed.
   pub readonly is_held: Bool = false,
+
+  // Whether the blade has been told to lift, and no signal has yet waited for it to come clear.
+  is_blade_rising: ProofOnly<Bool> = proof_only(false),
 }
   // The holder never leaves the material.
   claim @now.pose.is_on(@material, @profile) and @planned.pose.is_on(@material, @profile)
   claim @course.stays_in(motor_area(@material, @profile))
   claim @course.end() == @planned.pose.motors() and @planned.pose.is_settled()
+  claim @course.blade_time == @profile.blade_time
   claim match @detour {
-    none => @course.at() == @now.pose.motors() and not @is_held
+    none => @course.at() == @now.pose.motors() and not @is_held and not @is_blade_rising
     some(trip) => trip.motors.at() == @now.pose.motors()
       and trip.destination.pose.motors() == @course.at()
       and trip.stays_on(@material, @profile)
       and @course.level == 0
-      and not (@is_held and trip.is_returning)
+      and trip.motors.blade_time == @profile.blade_time
+      and not ((@is_held or @is_blade_rising) and trip.is_returning)
   }
 
 // The net number of steps that each motor has been told to take.
@@ -62,7 +67,16 @@ spec fn Driver.level(self) -> Int {
 }
 
 spec fn Driver.is_unmoved_since(self, before: Driver) -> Bool {
-  @now == before.now and @level() == before.level()
+  @now == before.now and @level() == before.level() and @is_blade_rising == before.is_blade_rising
+}
+
+// Whether the blade may still be on its way up, once this signal has been carried out.
+spec fn Driver.leaves_blade_rising(self, signal: Signal) -> Bool {
+  match signal {
+    :lift(wait) => (@now.is_blade_down or @is_blade_rising) and wait < @profile.blade_time
+    :lower(_) => false
+    :step(_) | :idle | :paused => @is_blade_rising
+  }
 }
 
 // Returns a driver for a cutter that's at home with its blade up.
@@ -129,7 +143,13 @@ pub fn Driver.next(edit self, has_grip: Bool) -> Signal {
   // The speed never leaps, even if commands run short.
   claim is_ramped(result, (old self).level(), @level())
 
-  // Nothing is cut from when grip is lost until the operator resumes.
+  // The motors wait for the blade to come down, and do nothing but brake until it's clear again.
+  claim if result is :lower(wait) { wait == @profile.blade_time }
+  claim @is_blade_rising == (old self).leaves_blade_rising(result)
+  claim if @is_blade_rising and result is :step(_) { @level() == (old self).level() - 1 }
+  claim if result is :idle { not @is_blade_rising }
+
+  // The cut stops when grip is lost, until the operator resumes.
   claim @is_held == (old @is_held or not has_grip)
   claim if @is_held {
     is_stopping(result, old @now.is_blade_down, (old self).level(), @level())
@@ -137,6 +157,7 @@ pub fn Driver.next(edit self, has_grip: Bool) -> Signal {
 
   claim if result is :paused { @is_held }
 
+  spec before = self
   if not has_grip {
     @leave_course()
     @is_held = true
@@ -149,6 +170,7 @@ pub fn Driver.next(edit self, has_grip: Bool) -> Signal {
     signal = @course.next()
   }
 
+  @is_blade_rising = proof_only(before.leaves_blade_rising(signal))
   match signal {
     :step(step) => {
       motors = @now.pose.motors()

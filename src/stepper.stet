@@ -8,7 +8,7 @@ import ./ramp { Level, Ramp, step_nanoseconds }
 
 pub type Stepper {
   ramp: Ramp,
-  blade_time: Duration,
+  pub readonly blade_time: Duration,
   buffer: Buffer,
 
   // The move that's under way, and its top level.
@@ -38,6 +38,8 @@ pub spec fn Stepper.follows(self, before: Stepper, signal: Signal) -> Bool {
   @end() == before.end()
     and is_step_between(signal, before.at(), @at())
     and is_ramped(signal, before.level, @level)
+    and @blade_time == before.blade_time
+    and (if signal is :lower(wait) | :lift(wait) { wait == @blade_time })
     and (signal is not :idle or (@at() == @end() and before.room() == buffer.capacity))
     and signal is not :paused
     and every area: Bounds {
@@ -63,6 +65,7 @@ pub spec fn is_ramped(signal: Signal, before: Int, after: Int) -> Bool {
 // Returns a stepper whose motors are at rest at `start`.
 pub fn Stepper.new(start: Point, profile: Profile) -> Stepper {
   claim result.at() == start and result.end() == start and result.level == 0
+  claim result.blade_time == profile.blade_time
   claim every area: Bounds {
     if area.has(start) { result.stays_in(area) }
   }
