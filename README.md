@@ -72,7 +72,9 @@ that offset.
 - **The holder waits for the blade.** Once the blade is told to lift, the motors do nothing but
   brake until a signal has waited the profile's whole `blade_time`. Lowering it waits that long too.
 - **Lost grip stops the cut.** The blade is told to lift before another step, the motors brake, and
-  the driver stays paused until it's resumed or canceled. The blade isn't clear at once: see below.
+  a Job or a Driver stays paused until it's resumed or canceled. Nothing else pauses it. `job.run()`
+  reads the sensor before each signal, passes every signal on, and returns `:lost_grip` just when
+  it's paused. The blade isn't clear at once: see "What a slip leaves behind".
 - **Holes are sorted first.** The sort loses no outline, and puts each before any whose bounding
   rectangle is larger and encloses its own. A hole with the very same rectangle, and the plan's
   keeping to that order, are only tested.

@@ -62,15 +62,43 @@ pub type Outcome = finished | lost_grip
 
 // Plans a stencil for a cutter that's at home with its blade up. Nothing moves yet.
 pub fn Job.new(outlines: [List<Point>], material: Material, profile: Profile) -> Job fails Refusal {
+  claim if succeeds {
+    result.device.net_steps() == home and result.device.is_stopped() and not result.device.is_held
+  }
+
   Job { commands: plan(outlines, material, profile), device: Driver(material, profile) }
 }
 
 // Drives the cutter until it's home again, or has paused. After a pause, call `resume` or `cancel`,
 // and then run it again.
 pub fn Job.run(edit self) -> Outcome uses Cutter {
-  claim if result is :finished { @device.net_steps() == home }
+  claim if result is :finished { @device.net_steps() == home } else { @device.is_stopped() }
+  claim (result is :lost_grip) == @device.is_held
+  claim @device.is_held == (old @device.is_held or Cutter.is_gripping returned false)
+
+  // The sensor is read afresh for each signal, and the cutter gets just what `next` makes of that.
+  claim before Job.next(_, has_grip) {
+    last Cutter.is_gripping returned sensed and sensed == has_grip
+  }
+
+  claim before Cutter.perform(signal) {
+    (last Job.next returned given and given == signal)
+      and Job.next.calls.size == Cutter.perform.calls.size + 1
+      and Cutter.is_gripping.calls.size == Job.next.calls.size
+  }
+
+  claim Cutter.perform.calls.size == Job.next.calls.size
+
+  // The blade never comes down on material that has slipped.
+  claim before Cutter.perform(signal) {
+    if signal is :lower(_) {
+      not old @device.is_held and Cutter.is_gripping never returned false
+    }
+  }
 
   loop {
+    invariant @device.is_held == (old @device.is_held or Cutter.is_gripping returned false)
+
     signal = @next(Cutter.is_gripping())
     Cutter.perform(signal)
     if signal is :idle { return :finished }
@@ -82,7 +110,7 @@ pub fn Job.run(edit self) -> Outcome uses Cutter {
 pub fn Job.next(edit self, has_grip: Bool) -> Signal {
   claim never allocates
   claim if result is :idle { @device.net_steps() == home and @sent == @commands.size }
-  claim if result is :paused { old @device.is_held or not has_grip }
+  claim @device.follows(old @device, result) and @device.heeds_grip(old @device, has_grip, result)
 
   while @sent < @commands.size and @device.has_room() {
     @device.push(@commands[@sent]) catch _ { panic("a plan stays on its material") }
@@ -93,10 +121,19 @@ pub fn Job.next(edit self, has_grip: Bool) -> Signal {
 }
 
 // Carries on after a pause. The material has to be lined up again first, as if it hadn't slipped.
-pub fn Job.resume(edit self) { @device.resume() }
+pub fn Job.resume(edit self) {
+  claim not @device.is_held and @device.is_unmoved_since(old @device)
+  claim @commands == old @commands and @sent == old @sent
+  claim @device.destination() == (old @device).destination()
+
+  @device.resume()
+}
 
 // Gives up the rest of the stencil. The next signals lift the blade, brake, and go home.
 pub fn Job.cancel(edit self) {
+  claim not @device.is_held and @device.is_unmoved_since(old @device)
+  claim @sent == @commands.size and @device.destination() == home
+
   @sent = @commands.size
   @device.cancel()
 }

@@ -66,7 +66,7 @@ spec fn Driver.level(self) -> Int {
   if @detour is some(trip) { trip.motors.level } else { @course.level }
 }
 
-spec fn Driver.is_unmoved_since(self, before: Driver) -> Bool {
+pub spec fn Driver.is_unmoved_since(self, before: Driver) -> Bool {
   @now == before.now and @level() == before.level() and @is_blade_rising == before.is_blade_rising
 }
 
@@ -79,9 +79,38 @@ spec fn Driver.leaves_blade_rising(self, signal: Signal) -> Bool {
   }
 }
 
+// Whether this is what a driver may become by giving out one signal.
+pub spec fn Driver.follows(self, before: Driver, signal: Signal) -> Bool {
+  is_tracked = is_step_between(signal, before.net_steps(), @net_steps())
+    and @now.is_blade_down
+      == (signal is :lower(_) or (before.now.is_blade_down and signal is not :lift(_)))
+    and @is_blade_rising == before.leaves_blade_rising(signal)
+
+  // The motors wait for the blade to come down, and do nothing but brake until it's clear again.
+  waits_for_blade = match signal {
+    :lower(wait) => wait == @profile.blade_time
+    :step(_) => not @is_blade_rising or @level() == before.level() - 1
+    :idle => not @is_blade_rising
+    :lift(_) | :paused => true
+  }
+
+  // The speed never leaps, even if commands run short.
+  is_tracked and waits_for_blade and is_ramped(signal, before.level(), @level())
+}
+
+// Whether the cut stops when grip is lost, and stays stopped even if grip comes back.
+pub spec fn Driver.heeds_grip(self, before: Driver, has_grip: Bool, signal: Signal) -> Bool {
+  if has_grip and not before.is_held { return not @is_held and signal is not :paused }
+  @is_held and is_stopping(signal, before.now.is_blade_down, before.level(), @level())
+}
+
+// Whether the motors are at rest, and the blade has been told to lift.
+pub spec fn Driver.is_stopped(self) -> Bool { @level() == 0 and not @now.is_blade_down }
+
 // Returns a driver for a cutter that's at home with its blade up.
 pub fn Driver.new(material: Material, profile: Profile) -> Driver {
-  claim result.net_steps() == home and result.destination() == home and result.level() == 0
+  claim result.net_steps() == home and result.destination() == home
+  claim result.is_stopped() and not result.is_held
 
   at_home = Stance { pose: Pose.home(profile) }
   Driver { profile, material, course: Stepper(home, profile), now: at_home, planned: at_home }
@@ -131,31 +160,12 @@ fn speed_of(pace: Pace, profile: Profile) -> Speed {
 pub fn Driver.next(edit self, has_grip: Bool) -> Signal {
   claim never allocates
   claim terminates
-  claim is_step_between(result, (old self).net_steps(), @net_steps())
-  claim @now.is_blade_down
-    == (result is :lower(_) or (old @now.is_blade_down and result is not :lift(_)))
+  claim @follows(old self, result) and @heeds_grip(old self, has_grip, result)
   claim @destination() == (old self).destination()
 
   // Returning home nets exactly zero steps.
   claim if result is :idle and @destination() == home { @net_steps() == home }
   claim if result is :idle { (old self).has_room() }
-
-  // The speed never leaps, even if commands run short.
-  claim is_ramped(result, (old self).level(), @level())
-
-  // The motors wait for the blade to come down, and do nothing but brake until it's clear again.
-  claim if result is :lower(wait) { wait == @profile.blade_time }
-  claim @is_blade_rising == (old self).leaves_blade_rising(result)
-  claim if @is_blade_rising and result is :step(_) { @level() == (old self).level() - 1 }
-  claim if result is :idle { not @is_blade_rising }
-
-  // The cut stops when grip is lost, until the operator resumes.
-  claim @is_held == (old @is_held or not has_grip)
-  claim if @is_held {
-    is_stopping(result, old @now.is_blade_down, (old self).level(), @level())
-  }
-
-  claim if result is :paused { @is_held }
 
   spec before = self
   if not has_grip {
@@ -195,7 +205,7 @@ pub fn Driver.resume(edit self) {
 // Drops every command so far, and ends any pause. The next signals lift the blade, brake, and go
 // home.
 pub fn Driver.cancel(edit self) {
-  claim @is_unmoved_since(old self) and @destination() == home
+  claim @is_unmoved_since(old self) and @destination() == home and not @is_held
 
   @leave_course()
   @planned = Stance { pose: Pose.home(@profile) }
