@@ -75,6 +75,8 @@ that offset.
   a Job or a Driver stays paused until it's resumed or canceled. Nothing else pauses it. `job.run()`
   reads the sensor before each signal, passes every signal on, and returns `:lost_grip` just when
   it's paused. The blade isn't clear at once: see "What a slip leaves behind".
+- **A canceled job cuts no more.** If the blade is down, the next signal lifts it, and it's never
+  lowered again.
 - **Holes are sorted first.** The sort loses no outline, and puts each before any whose bounding
   rectangle is larger and encloses its own. A hole with the very same rectangle, and the plan's
   keeping to that order, are only tested.

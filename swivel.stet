@@ -58,6 +58,8 @@ pub type Job { commands: List<Command>, sent: Size = 0, device: Driver }
     @commands[@commands.size - 1].to == home
   }
 
+spec fn Job.is_done_cutting(self) -> Bool { @sent == @commands.size and @device.is_done_cutting() }
+
 pub type Outcome = finished | lost_grip
 
 // Plans a stencil for a cutter that's at home with its blade up. Nothing moves yet.
@@ -112,6 +114,9 @@ pub fn Job.next(edit self, has_grip: Bool) -> Signal {
   claim if result is :idle { @device.net_steps() == home and @sent == @commands.size }
   claim @device.follows(old @device, result) and @device.heeds_grip(old @device, has_grip, result)
 
+  // After a cancel, the blade lifts with the first signal, and never comes down again.
+  claim if (old self).is_done_cutting() { @is_done_cutting() and not @device.is_blade_down() }
+
   while @sent < @commands.size and @device.has_room() {
     @device.push(@commands[@sent]) catch _ { panic("a plan stays on its material") }
     @sent += 1
@@ -125,6 +130,7 @@ pub fn Job.resume(edit self) {
   claim not @device.is_held and @device.is_unmoved_since(old @device)
   claim @commands == old @commands and @sent == old @sent
   claim @device.destination() == (old @device).destination()
+  claim @is_done_cutting() == (old self).is_done_cutting()
 
   @device.resume()
 }
@@ -132,7 +138,7 @@ pub fn Job.resume(edit self) {
 // Gives up the rest of the stencil. The next signals lift the blade, brake, and go home.
 pub fn Job.cancel(edit self) {
   claim not @device.is_held and @device.is_unmoved_since(old @device)
-  claim @sent == @commands.size and @device.destination() == home
+  claim @is_done_cutting() and @device.destination() == home
 
   @sent = @commands.size
   @device.cancel()

@@ -52,6 +52,10 @@ pub spec fn Buffer.entry_of(self, index: Int) -> Int {
 
 pub spec fn Buffer.starts_with_lift(self) -> Bool { @size > 0 and @slot(0).action is :lift }
 
+pub spec fn Buffer.never_lowers(self) -> Bool {
+  every index in 0..@size { @slot(index).action is not :lower }
+}
+
 // Whether a slot ends at `next`, and is long enough to slow down in from its entry level to `exit`.
 pub spec fn Slot.leads_to(self, next: Point, exit: Int) -> Bool {
   @to == next
@@ -85,6 +89,7 @@ pub fn Buffer.push_move(edit self, to: Point, top: Level, ramp: Ramp) {
   claim @end == to and @start_of(0) == (old self).start_of(0) and @size <= old @size + 1
   claim @entry_of(0) >= (old self).entry_of(0)
   claim if (old self).starts_with_lift() { @starts_with_lift() }
+  claim if (old self).never_lowers() { @never_lowers() }
   claim every area: Bounds {
     if (old self).stays_in(area) and area.has(to) { @stays_in(area) }
   }
@@ -116,6 +121,7 @@ pub fn Buffer.push_blade(edit self, is_down: Bool) {
   require @size < capacity
   claim @end == old @end and @start_of(0) == (old self).start_of(0) and @size == old @size + 1
   claim @entry_of(0) == (old self).entry_of(0)
+  claim if (old self).never_lowers() and not is_down { @never_lowers() }
   claim every area: Bounds {
     if (old self).stays_in(area) { @stays_in(area) }
   }
@@ -127,6 +133,7 @@ pub fn Buffer.push_blade(edit self, is_down: Bool) {
 
 pub fn Buffer.pop(edit self) -> Slot? {
   claim @end == old @end and (result is none) == (old @size == 0)
+  claim if (old self).never_lowers() { @never_lowers() and result?.action != :lower }
   claim if result is some(slot) {
     slot.from == (old self).start_of(0)
       and slot.entry == (old self).entry_of(0)

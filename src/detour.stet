@@ -21,6 +21,10 @@ pub spec fn Detour.stays_on(self, material: Material, profile: Profile) -> Bool 
   @destination.pose.is_on(material, profile) and @motors.stays_in(motor_area(material, profile))
 }
 
+pub spec fn Detour.never_lowers(self) -> Bool {
+  not @destination.is_blade_down and if @is_returning { @motors.never_lowers() }
+}
+
 // Whether a signal is the right one for stopping: lift the blade, then brake, and then pause.
 pub spec fn is_stopping(signal: Signal, is_blade_down: Bool, level: Int, next_level: Int) -> Bool {
   if is_blade_down {
@@ -54,6 +58,7 @@ pub fn Detour.next(edit self, now: Stance, is_held: Bool, profile: Profile) -> S
   claim @destination == old @destination and @motors.blade_time == profile.blade_time
   claim if result is :lower(wait) { wait == profile.blade_time }
   claim if @is_returning and not old @is_returning { result == :lift(profile.blade_time) }
+  claim if (old self).never_lowers() { @never_lowers() and result is not :lower(_) }
   claim if result is :paused { is_held }
   claim if result is :idle { @motors.at() == @destination.pose.motors() }
   claim if is_held and not old @is_returning {

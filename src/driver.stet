@@ -62,6 +62,8 @@ pub spec fn Driver.net_steps(self) -> Point { @now.pose.motors() }
 // Where the latest command sends the holder.
 pub spec fn Driver.destination(self) -> Point { @planned.pose.holder() }
 
+pub spec fn Driver.is_blade_down(self) -> Bool { @now.is_blade_down }
+
 spec fn Driver.level(self) -> Int {
   if @detour is some(trip) { trip.motors.level } else { @course.level }
 }
@@ -106,6 +108,12 @@ pub spec fn Driver.heeds_grip(self, before: Driver, has_grip: Bool, signal: Sign
 
 // Whether the motors are at rest, and the blade has been told to lift.
 pub spec fn Driver.is_stopped(self) -> Bool { @level() == 0 and not @now.is_blade_down }
+
+// Whether the blade has been told to lift, or will be next, and nothing is waiting to lower it.
+pub spec fn Driver.is_done_cutting(self) -> Bool {
+  trip = @detour else return @course.never_lowers() and not @now.is_blade_down
+  @course.never_lowers() and trip.never_lowers() and not (trip.is_returning and @now.is_blade_down)
+}
 
 // Returns a driver for a cutter that's at home with its blade up.
 pub fn Driver.new(material: Material, profile: Profile) -> Driver {
@@ -162,6 +170,7 @@ pub fn Driver.next(edit self, has_grip: Bool) -> Signal {
   claim terminates
   claim @follows(old self, result) and @heeds_grip(old self, has_grip, result)
   claim @destination() == (old self).destination()
+  claim if (old self).is_done_cutting() { @is_done_cutting() and not @is_blade_down() }
 
   // Returning home nets exactly zero steps.
   claim if result is :idle and @destination() == home { @net_steps() == home }
@@ -206,6 +215,7 @@ pub fn Driver.resume(edit self) {
 // home.
 pub fn Driver.cancel(edit self) {
   claim @is_unmoved_since(old self) and @destination() == home and not @is_held
+  claim @is_done_cutting()
 
   @leave_course()
   @planned = Stance { pose: Pose.home(@profile) }

@@ -33,6 +33,8 @@ pub spec fn Stepper.stays_in(self, area: Bounds) -> Bool {
   area.has(@line.at) and @buffer.stays_in(area)
 }
 
+pub spec fn Stepper.never_lowers(self) -> Bool { @buffer.never_lowers() }
+
 // Whether this is what a stepper may become by giving out one signal.
 pub spec fn Stepper.follows(self, before: Stepper, signal: Signal) -> Bool {
   @end() == before.end()
@@ -42,6 +44,7 @@ pub spec fn Stepper.follows(self, before: Stepper, signal: Signal) -> Bool {
     and (if signal is :lower(wait) | :lift(wait) { wait == @blade_time })
     and (signal is not :idle or (@at() == @end() and before.room() == buffer.capacity))
     and signal is not :paused
+    and (if before.never_lowers() { @never_lowers() and signal is not :lower(_) })
     and every area: Bounds {
       if before.stays_in(area) { @stays_in(area) }
     }
