@@ -65,7 +65,8 @@ that offset.
 - **Home nets zero.** When a job finishes, even after pauses or a cancel, each motor's steps add up
   to exactly zero.
 - **The holder stays on the material,** with the blade up or down, if the cutter starts at home and
-  has the profile's slack. A command is refused exactly when it would go off the material.
+  has the profile's slack. A command is refused exactly when it would go off the material, and no
+  plan has such a command, so a Job's are never refused.
 - **The motors never stop dead.** Each step changes their speed by at most one level of the ramp,
   and they're at the lowest whenever commands run out, however late those come. Turning levels into
   step times, and how fast a corner may be taken, are only tested.
@@ -92,5 +93,6 @@ The simulator judges the rest from the signals alone, on chosen and generated jo
 - The blade is down for just the `cut` commands, and while it's rising, it only drags along those.
 - In a job that's paused and resumed, the holder makes exactly the same moves with the blade down.
 
-That a plan's own commands stay on the material is checked at run time, as each is pushed.
+That the holder leads the tip by no more than the blade's offset is checked for each point while
+planning, before anything moves, and the proofs about plans rely on that check.
 Overflow and indexes are checked at run time too, where the compiler hasn't ruled them out.

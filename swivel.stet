@@ -52,6 +52,7 @@ pub fn plan(outlines: [List<Point>], material: Material, profile: Profile) -> Li
 // A stencil that's being cut.
 pub type Job { commands: List<Command>, sent: Size = 0, device: Driver }
   claim @sent <= @commands.size
+  claim every command in @commands { @device.material.has(command.to) }
   claim if @sent == @commands.size {
     @device.destination() == home
   } else {
@@ -111,6 +112,7 @@ pub fn Job.run(edit self) -> Outcome uses Cutter {
 // Returns one signal, for a caller with a loop or a timer of its own. `idle` means that it's done.
 pub fn Job.next(edit self, has_grip: Bool) -> Signal {
   claim never allocates
+  claim Driver.push never failed
   claim if result is :idle { @device.net_steps() == home and @sent == @commands.size }
   claim @device.follows(old @device, result) and @device.heeds_grip(old @device, has_grip, result)
 

@@ -4,7 +4,7 @@
 import vectors { Vec2, vec2 }
 import ./caster { Caster }
 import ./driver { Command }
-import ./geometry { Point, home }
+import ./geometry { Point, home, steps_between }
 import ./machine { Length, Profile }
 import ./outline { Outline }
 
@@ -12,7 +12,7 @@ import ./outline { Outline }
 const chord_sag = 0.25
 
 pub type Blade {
-  offset: Length,
+  pub readonly offset: Length,
   tolerance: F64,
   model: Caster,
 
@@ -45,14 +45,58 @@ pub fn Blade.new(profile: Profile) -> Blade {
   }
 }
 
+// Whether a command cuts to somewhere that the holder could be, with the blade's tip at this point.
+spec fn cuts_near(command: Command, tip: Point, offset: Int) -> Bool {
+  command.pace is :cut and steps_between(command.to, tip) <= offset
+}
+
+// Whether the commands travel to an outline's first corner, and then cut to each corner and nowhere
+// else, ending back at the first.
+pub spec fn is_trace_of(commands: [Command], corners: [Point], offset: Int) -> Bool {
+  commands.size > corners.size > 0
+    and commands[0].pace is :travel
+    and steps_between(commands[0].to, corners[0]) <= offset
+    and (every i in 1..commands.size {
+      any corner in corners { cuts_near(commands[i], corner, offset) }
+    })
+    and (every corner in corners {
+      any i in 1..commands.size { cuts_near(commands[i], corner, offset) }
+    })
+    and cuts_near(commands[commands.size - 1], corners[0], offset)
+}
+
 // Adds the commands that cut an outline. The blade keeps its heading while it's up, so it comes
 // down with its tip on the first corner, and swivels there as it would at any other.
 pub fn Blade.trace(edit self, shape: Outline, edit commands: List<Command>) {
+  spec start = old commands.size
+
+  claim @offset == old @offset and (old commands).is_prefix_of(commands)
+  claim is_trace_of(commands[start..], shape.corners, @offset)
+
   corners = shape.corners
   @aim = @heading
   @holder = @holder_for(corners[0])
   commands.push(Command { pace: :travel, to: @holder })
   for index, corner in corners {
+    invariant (old commands).is_prefix_of(commands) and commands.size > start + index
+    invariant commands[start].pace is :travel
+      and steps_between(commands[start].to, corners[0]) <= @offset
+    invariant steps_between(@holder, corners[if index < corners.size { index } else { 0 }])
+      <= @offset
+    invariant if index > 0 {
+      commands[commands.size - 1] == Command { pace: :cut, to: @holder }
+    }
+
+    invariant every i in start + 1..commands.size {
+      any tip in corners { cuts_near(commands[i], tip, @offset) }
+    }
+
+    invariant every done in 1..index + 1 {
+      any i in start + 1..commands.size {
+        cuts_near(commands[i], corners[if done < corners.size { done } else { 0 }], @offset)
+      }
+    }
+
     next = corners[if index + 1 < corners.size { index + 1 } else { 0 }]
     @swivel(corner, corner.direction_to(next), edit commands)
     @cut_to(@holder_for(next), edit commands)
@@ -61,6 +105,10 @@ pub fn Blade.trace(edit self, shape: Outline, edit commands: List<Command>) {
 
 // Turns the blade about its tip to a new aim, the shorter way round.
 fn Blade.swivel(edit self, tip: Point, aim: Vec2<F64>, edit commands: List<Command>) {
+  proved require steps_between(@holder, tip) <= @offset
+  claim @offset == old @offset and (old commands).is_prefix_of(commands)
+  claim every i in old commands.size..commands.size { cuts_near(commands[i], tip, @offset) }
+
   // An arc at each slight corner of a curve would all but stop the motors there.
   if (aim - @aim).length() * F64(@offset) <= @tolerance {
     @aim = aim
@@ -70,6 +118,9 @@ fn Blade.swivel(edit self, tip: Point, aim: Vec2<F64>, edit commands: List<Comma
   cosine = @chord.x
   sine = if @aim.cross(aim) < 0.0 { -@chord.y } else { @chord.y }
   while @aim.dot(aim) < cosine {
+    invariant steps_between(@holder, tip) <= @offset and (old commands).is_prefix_of(commands)
+    invariant every i in old commands.size..commands.size { cuts_near(commands[i], tip, @offset) }
+
     @aim = @aim * cosine + vec2(-@aim.y, @aim.x) * sine
     @cut_to(@steadiest_holder_for(tip), edit commands)
   }
@@ -93,6 +144,8 @@ fn Blade.holder_for(self, tip: Point) -> Point {
 // The same, but rounded whichever way leaves the tip nearest to where it should be. Nothing else
 // corrects the blade during an arc, so on fine detail, plain rounding adds up until it flips round.
 fn Blade.steadiest_holder_for(self, tip: Point) -> Point {
+  claim result == @holder or steps_between(result, tip) <= @offset
+
   // A float that's a hair over 1 mustn't be rounded up to a step beyond the offset.
   lead = @aim.map(part => part.clamp(-1.0, 1.0)) * F64(@offset)
   var best = @holder, least = F64.infinity()
@@ -110,6 +163,8 @@ fn Blade.steadiest_holder_for(self, tip: Point) -> Point {
 }
 
 fn Blade.ahead_of(self, tip: Point, x: F64, y: F64) -> Point {
+  claim steps_between(result, tip) <= @offset
+
   steps_x = x.to_int(-@offset, @offset) else panic("the aim is a unit vector")
   steps_y = y.to_int(-@offset, @offset) else panic("the aim is a unit vector")
   Point { x: tip.x + steps_x, y: tip.y + steps_y }

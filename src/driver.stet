@@ -25,7 +25,7 @@ const slots_per_command = 3
 
 pub type Driver {
   profile: Profile,
-  material: Material,
+  pub readonly material: Material,
   course: Stepper,
 
   // How things stand now, and how they will when every command so far is done.
@@ -131,7 +131,7 @@ pub fn Driver.has_room(self) -> Bool { @course.room() >= slots_per_command }
 pub fn Driver.push(edit self, command: Command) fails OffMaterial {
   require @has_room()
   claim never allocates
-  claim succeeds == (0 <= command.to.x <= @material.length and 0 <= command.to.y <= @material.width)
+  claim succeeds == @material.has(command.to)
   claim if succeeds { @destination() == command.to } else { identical(self, old self) }
   claim @is_unmoved_since(old self) and @is_held == old @is_held
 

@@ -3,6 +3,8 @@
 // Lengths are in motor steps. The roller feeds the material along x, and the carriage crosses it
 // along y. Home is (0, 0), a corner at the start of the material.
 
+import ./geometry { Point }
+
 // At 40 steps to the millimetre, this is 26 km. It keeps a product of two lengths inside an Int.
 pub type Length = Int where 0 <= it <= 1 << 30
 
@@ -50,6 +52,10 @@ pub data Profile {
 // The material that's loaded. It covers x from 0 to `length`, and y from 0 to `width`. A loose
 // sheet isn't a roll, and needs no unrolling.
 pub data Material { length: Length, width: Length, is_roll: Bool = true }
+
+pub spec fn Material.has(self, point: Point) -> Bool {
+  0 <= point.x <= @length and 0 <= point.y <= @width
+}
 
 pub type Turn = Int where -1 <= it <= 1
 

@@ -9,7 +9,7 @@ pub type Outline {
   pub readonly bounds: Bounds,
   double_area: i128,
 }
-  claim are_bounds_of(@bounds, @corners)
+  claim @corners.size >= 3 and are_bounds_of(@bounds, @corners)
 
 // Whether this is the smallest rectangle that has all of the points.
 spec fn are_bounds_of(bounds: Bounds, points: [Point]) -> Bool {

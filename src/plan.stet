@@ -37,10 +37,15 @@ pub fn plan(outlines: [List<Point>], material: Material, profile: Profile) -> Li
     fails Refusal {
   claim if succeeds { result.is_empty() == outlines.is_empty() }
   claim if succeeds and result.size > 0 { result[result.size - 1].to == home }
+  claim if succeeds {
+    every command in result { material.has(command.to) }
+  }
 
   area = cuttable_area(material, profile)
   var shapes = List<Outline>()
   for index, points in outlines {
+    invariant every shape in shapes { area.has(shape.bounds.low) and area.has(shape.bounds.high) }
+
     if not points.all(point => area.has(point)) { fail :outside_cuttable_area(index) }
     shapes.push(Outline(points) else fail :too_few_corners(index))
   }
@@ -53,6 +58,9 @@ pub fn plan(outlines: [List<Point>], material: Material, profile: Profile) -> Li
   var commands = List<Command>(), knife = Blade(profile)
   var unrolled: Int = if material.is_roll { 0 } else { end }
   for index, shape in shapes {
+    invariant knife.offset == profile.blade_offset and 0 <= unrolled <= end
+    invariant every command in commands { material.has(command.to) }
+
     if reach(shape, profile) > unrolled {
       y = shape.corners[0].y
       commands.push(Command { pace: :travel, to: Point { x: unrolled, y } })
