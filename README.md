@@ -81,7 +81,8 @@ that offset.
 - **Holes are sorted first.** The sort loses no outline, and puts each before any whose bounding
   rectangle is larger and encloses its own. A hole with the very same rectangle, and the plan's
   keeping to that order, are only tested.
-- Pushing a command and getting a signal never allocate.
+- Pushing a command and getting a signal never allocate. `job.next` can't panic, except in eight
+  helpers that swivel.stet lists, whose arithmetic is checked at run time.
 
 ## What's only tested
 The simulator judges the rest from the signals alone, on chosen and generated jobs and cutters.

@@ -119,6 +119,18 @@ pub fn Job.next(edit self, has_grip: Bool) -> Signal {
   // After a cancel, the blade lifts with the first signal, and never comes down again.
   claim if (old self).is_done_cutting() { @is_done_cutting() and not @device.is_blade_down() }
 
+  // A panic here would come with the motors running. These keep their guards against overflow.
+  claim never panics except [
+    slack.Axis.motor_for,
+    slack.Axis.follow,
+    slack.Pose.motors_engaged,
+    stepper.Stepper.advance,
+    buffer.Buffer.look_ahead,
+    line.Share.advance,
+    geometry.Point.steps_to,
+    prelude.Int.abs,
+  ]
+
   while @sent < @commands.size and @device.has_room() {
     @device.push(@commands[@sent]) catch _ { panic("a plan stays on its material") }
     @sent += 1

@@ -13,6 +13,7 @@ import ./machine { Profile, Speed }
 pub type Level = Size
 
 pub type Ramp { start_speed: F64, acceleration: F64 }
+  claim 1.0 <= @start_speed <= 1e6 and 1.0 <= @acceleration <= 1e19
 
 pub fn Ramp.new(profile: Profile) -> Ramp {
   Ramp { start_speed: F64(profile.start_speed), acceleration: F64(profile.acceleration) }
@@ -20,6 +21,8 @@ pub fn Ramp.new(profile: Profile) -> Ramp {
 
 // In steps a second.
 pub fn Ramp.speed(self, level: Level) -> F64 {
+  claim 0.5 <= result <= 1e18
+
   (@start_speed * @start_speed + @acceleration * F64(level)).sqrt()
 }
 
@@ -32,6 +35,9 @@ fn Ramp.level_of_square(self, square: F64, top: Level) -> Level {
 
 // How long a step takes, if its speed changes steadily. It's rounded up, to stay within the limits.
 pub fn step_nanoseconds(speed_before: F64, speed_after: F64) -> Int {
+  proved require 0.5 <= speed_before <= 1e18 and 0.5 <= speed_after <= 1e18
+  claim never panics
+
   (2e9 / (speed_before + speed_after)).ceil().to_int() else panic("no speed is below 1")
 }
 
