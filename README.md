@@ -78,9 +78,9 @@ that offset.
   it's paused. The blade isn't clear at once: see "What a slip leaves behind".
 - **A canceled job cuts no more.** If the blade is down, the next signal lifts it, and it's never
   lowered again.
-- **Holes are sorted first.** The sort loses no outline, and puts each before any whose bounding
-  rectangle is larger and encloses its own. A hole with the very same rectangle, and the plan's
-  keeping to that order, are only tested.
+- **Holes are cut first.** A plan cuts each outline once, and finishes it before starting any whose
+  bounding rectangle is larger and encloses its own. A Job hands its driver that plan in order. A
+  hole with the very same rectangle, and the driver's keeping to that order, are only tested.
 - Pushing a command and getting a signal never allocate. `job.next` can't panic, except in eight
   helpers that swivel.stet lists, whose arithmetic is checked at run time.
 

@@ -46,6 +46,10 @@ pub fn cuttable_area(material: Material, profile: Profile) -> Bounds {
 // of points in either direction, and a hole is just another outline.
 pub fn plan(outlines: [List<Point>], material: Material, profile: Profile) -> List<Command>
     fails Refusal {
+  claim if succeeds {
+    planning.cuts_holes_first(result, outlines, profile.blade_offset)
+  }
+
   planning.plan(outlines, material, profile)
 }
 
@@ -65,6 +69,10 @@ pub type Outcome = finished | lost_grip
 
 // Plans a stencil for a cutter that's at home with its blade up. Nothing moves yet.
 pub fn Job.new(outlines: [List<Point>], material: Material, profile: Profile) -> Job fails Refusal {
+  claim if succeeds {
+    planning.cuts_holes_first(result.commands, outlines, profile.blade_offset) and result.sent == 0
+  }
+
   claim if succeeds {
     result.device.net_steps() == home and result.device.is_stopped() and not result.device.is_held
   }
@@ -112,9 +120,16 @@ pub fn Job.run(edit self) -> Outcome uses Cutter {
 // Returns one signal, for a caller with a loop or a timer of its own. `idle` means that it's done.
 pub fn Job.next(edit self, has_grip: Bool) -> Signal {
   claim never allocates
-  claim Driver.push never failed
   claim if result is :idle { @device.net_steps() == home and @sent == @commands.size }
   claim @device.follows(old @device, result) and @device.heeds_grip(old @device, has_grip, result)
+
+  // The driver gets the commands in order, and accepts every one.
+  claim before Driver.push(_, command) {
+    command == (old @commands).get(old @sent + Driver.push.calls.size)
+  }
+
+  claim @commands == old @commands and @sent == old @sent + Driver.push.calls.size
+  claim Driver.push never failed
 
   // After a cancel, the blade lifts with the first signal, and never comes down again.
   claim if (old self).is_done_cutting() { @is_done_cutting() and not @device.is_blade_down() }

@@ -28,9 +28,21 @@ spec fn could_be_hole(hole: Outline, around: Outline) -> Bool {
     and hole.bounds != around.bounds
 }
 
+pub spec fn has_holes_first(outlines: [Outline]) -> Bool {
+  every later in 0..outlines.size {
+    every earlier in 0..later { not could_be_hole(outlines[later], outlines[earlier]) }
+  }
+}
+
+// Whether these points, and no others, are its corners.
+pub spec fn Outline.joins(self, points: [Point]) -> Bool {
+  (every point in points { @corners.has(point) })
+    and every corner in @corners { points.has(corner) }
+}
+
 // Joins the points in a loop, leaving out repeats. Returns none unless that makes three corners.
 pub fn Outline.new(points: [Point]) -> Outline? {
-  claim if result is some(shape) { are_bounds_of(shape.bounds, points) }
+  claim if result is some(shape) { shape.joins(points) and are_bounds_of(shape.bounds, points) }
 
   var corners = copy points
   corners.dedup()
@@ -70,9 +82,7 @@ fn double_area_of(corners: [Point]) -> i128 {
 // it, so it comes first at whichever side they first differ. If they're the same, it has less area.
 pub fn sort_for_cutting(edit outlines: List<Outline>) {
   claim is_permutation(outlines, old outlines)
-  claim every later in 0..outlines.size {
-    every earlier in 0..later { not could_be_hole(outlines[later], outlines[earlier]) }
-  }
+  claim has_holes_first(outlines)
 
   outlines.sort_by(each => {
     Bounds { low, high } = each.bounds

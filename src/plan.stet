@@ -1,11 +1,11 @@
 // Plans a whole stencil: the commands that cut its outlines, starting and ending at home.
 
-import ./blade { Blade }
+import ./blade { Blade, is_trace_of }
 import ./caster { settling_offsets }
 import ./driver { Command }
 import ./geometry { Bounds, Point, home }
 import ./machine { Material, Profile }
-import ./outline { Outline, sort_for_cutting }
+import ./outline { Outline, has_holes_first, sort_for_cutting }
 
 // Why a stencil can't be cut. Each case has the position of the outline in the caller's list.
 pub type Refusal = too_few_corners(Int) | outside_cuttable_area(Int)
@@ -32,34 +32,95 @@ pub fn cuttable_area(material: Material, profile: Profile) -> Bounds {
   }
 }
 
+// Whether the commands cut each of these outlines once, and none after an outline around it.
+pub spec fn cuts_holes_first(commands: [Command], outlines: [List<Point>], offset: Int) -> Bool {
+  any given: [Outline] {
+    are_outlines_of(given, outlines) and any sorted: [Outline] {
+      is_permutation(sorted, given)
+        and has_holes_first(sorted)
+        and cuts_in_turn(commands, sorted, offset)
+    }
+  }
+}
+
+spec fn are_outlines_of(shapes: [Outline], outlines: [List<Point>]) -> Bool {
+  shapes.size == outlines.size and every index, shape in shapes { shape.joins(outlines[index]) }
+}
+
+// Whether the commands finish each outline before they start the next, and cut nothing else once
+// they've started the first.
+spec fn cuts_in_turn(commands: [Command], shapes: [Outline], offset: Int) -> Bool {
+  any spans: [Span] { are_spans_of(spans, commands, shapes, offset) }
+}
+
+// The part of a list of commands that cuts one outline.
+spec data Span { start: Int, end: Int }
+
+spec fn are_spans_of(spans: [Span], commands: [Command], shapes: [Outline], offset: Int) -> Bool {
+  spans.size == shapes.size and every index, span in spans {
+    next = if index + 1 < spans.size { spans[index + 1].start } else { commands.size }
+    0 <= span.start <= span.end <= next <= commands.size
+      and is_trace_of(commands[span.start..span.end], shapes[index].corners, offset)
+      and every between in span.end..next { commands[between].pace is not :cut }
+  }
+}
+
 // Returns the commands that cut these outlines. Each is a loop of points, in either direction.
 pub fn plan(outlines: [List<Point>], material: Material, profile: Profile) -> List<Command>
     fails Refusal {
   claim if succeeds { result.is_empty() == outlines.is_empty() }
   claim if succeeds and result.size > 0 { result[result.size - 1].to == home }
+  claim if succeeds { cuts_holes_first(result, outlines, profile.blade_offset) }
   claim if succeeds {
     every command in result { material.has(command.to) }
   }
 
-  area = cuttable_area(material, profile)
+  var shapes = outlines_in(cuttable_area(material, profile), outlines)
+  sort_for_cutting(edit shapes)
+  cut_in_turn(shapes, material, profile)
+}
+
+spec fn are_inside(shapes: [Outline], area: Bounds) -> Bool {
+  every shape in shapes { area.has(shape.bounds.low) and area.has(shape.bounds.high) }
+}
+
+fn outlines_in(area: Bounds, outlines: [List<Point>]) -> List<Outline> fails Refusal {
+  claim if succeeds {
+    are_outlines_of(result, outlines) and are_inside(result, area)
+  }
+
   var shapes = List<Outline>()
   for index, points in outlines {
-    invariant every shape in shapes { area.has(shape.bounds.low) and area.has(shape.bounds.high) }
+    invariant are_outlines_of(shapes, outlines[..index]) and are_inside(shapes, area)
 
     if not points.all(point => area.has(point)) { fail :outside_cuttable_area(index) }
     shapes.push(Outline(points) else fail :too_few_corners(index))
   }
 
-  if shapes.is_empty() { return [] }
-  sort_for_cutting(edit shapes)
+  shapes
+}
 
-  // The outlines are in order of how far they reach, so the last one needs the most material.
-  end = reach(shapes[shapes.size - 1], profile)
+fn cut_in_turn(shapes: [Outline], material: Material, profile: Profile) -> List<Command> {
+  proved require are_inside(shapes, cuttable_area(material, profile))
+
+  // The last outline needs the most material.
+  proved require every shape in shapes {
+    shape.bounds.high.x <= shapes[shapes.size - 1].bounds.high.x
+  }
+
+  claim cuts_in_turn(result, shapes, profile.blade_offset)
+  claim every command in result { material.has(command.to) }
+
   var commands = List<Command>(), knife = Blade(profile)
+  spec var spans: [Span] = []
+  prove if shapes.is_empty() { are_spans_of(spans, commands, shapes, profile.blade_offset) }
+  last = shapes.last() else return commands
+  end = reach(last, profile)
   var unrolled: Int = if material.is_roll { 0 } else { end }
   for index, shape in shapes {
     invariant knife.offset == profile.blade_offset and 0 <= unrolled <= end
     invariant every command in commands { material.has(command.to) }
+    invariant are_spans_of(spans, commands, shapes[..index], profile.blade_offset)
 
     if reach(shape, profile) > unrolled {
       y = shape.corners[0].y
@@ -68,11 +129,18 @@ pub fn plan(outlines: [List<Point>], material: Material, profile: Profile) -> Li
       commands.push(Command { pace: :unroll, to: Point { x: unrolled, y } })
     }
 
-    if index == 0 { line_up_blade(area, profile, edit commands) }
+    if index == 0 {
+      line_up_blade(cuttable_area(material, profile), profile, edit commands)
+    }
+
+    prove are_spans_of(spans, commands, shapes[..index], profile.blade_offset)
+    spec start = commands.size
     knife.trace(shape, edit commands)
+    spec spans += [Span { start, end: commands.size }]
   }
 
   commands.push(Command { pace: :travel, to: home })
+  prove are_spans_of(spans, commands, shapes, profile.blade_offset)
   commands
 }
 

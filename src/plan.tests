@@ -1,4 +1,5 @@
 import math { pi }
+import random
 import ../simulator { Simulator }
 import ./driver { Driver }
 import ./helpers { error_of, points_of, rectangle, stream }
@@ -21,6 +22,23 @@ test "a letter is cut hole first and sharp, whichever way the blade started" {
   expect error_of(first, hole) < 1.5 and error_of(second, around) < 1.5
   expect (cutter.roller.steps, cutter.carriage.steps) == (0, 0)
   expect cutter.fault is none and not cutter.is_blade_down
+}
+
+test "nested outlines are cut from the inside out, in whatever order they're given" (seed: u32) {
+  wanted = [
+    rectangle(290, 190, 310, 210),
+    rectangle(260, 160, 340, 240),
+    // It touches each side of the next.
+    points_of([(300, 100), (400, 200), (300, 300), (200, 200)]),
+    rectangle(200, 100, 400, 300),
+    rectangle(150, 100, 400, 300),
+  ]
+
+  var given = copy wanted[..], rng = random.new(seed), cutter = Simulator(roll, Profile {})
+  rng.shuffle(edit given)
+  cut(given, roll, Profile {}, edit cutter)
+  expect cutter.cuts.size == 1 + wanted.size and cutter.fault is none
+  for index, points in wanted { expect error_of(cutter.cuts[1 + index], points) < 1.5 }
 }
 
 test "an empty stencil needs no commands" { expect plan([], roll, Profile {}) == [] }
