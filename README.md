@@ -81,6 +81,8 @@ that offset.
 - **Holes are cut first.** A plan cuts each outline once, and finishes it before starting any whose
   bounding rectangle is larger and encloses its own. A Job hands its driver that plan in order. A
   hole with the very same rectangle, and the driver's keeping to that order, are only tested.
+- **Material is unrolled before it's cut.** In a plan for a roll, only an `unroll` command ever goes
+  beyond what's been unrolled so far.
 - Pushing a command and getting a signal never allocate. `job.next` can't panic, except in eight
   helpers that swivel.stet lists, whose arithmetic is checked at run time.
 

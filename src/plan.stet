@@ -65,12 +65,24 @@ spec fn are_spans_of(spans: [Span], commands: [Command], shapes: [Outline], offs
   }
 }
 
+// Whether only an `unroll` command ever goes further along the material than those before it.
+spec fn unrolls_ahead(commands: [Command]) -> Bool {
+  every index, command in commands {
+    command.pace is :unroll or has_unrolled(commands[..index], command.to.x)
+  }
+}
+
+spec fn has_unrolled(commands: [Command], x: Int) -> Bool {
+  x <= 0 or any command in commands { command.pace is :unroll and command.to.x >= x }
+}
+
 // Returns the commands that cut these outlines. Each is a loop of points, in either direction.
 pub fn plan(outlines: [List<Point>], material: Material, profile: Profile) -> List<Command>
     fails Refusal {
   claim if succeeds { result.is_empty() == outlines.is_empty() }
   claim if succeeds and result.size > 0 { result[result.size - 1].to == home }
   claim if succeeds { cuts_holes_first(result, outlines, profile.blade_offset) }
+  claim if succeeds and material.is_roll { unrolls_ahead(result) }
   claim if succeeds {
     every command in result { material.has(command.to) }
   }
@@ -109,6 +121,7 @@ fn cut_in_turn(shapes: [Outline], material: Material, profile: Profile) -> List<
   }
 
   claim cuts_in_turn(result, shapes, profile.blade_offset)
+  claim if material.is_roll { unrolls_ahead(result) }
   claim every command in result { material.has(command.to) }
 
   var commands = List<Command>(), knife = Blade(profile)
@@ -120,6 +133,7 @@ fn cut_in_turn(shapes: [Outline], material: Material, profile: Profile) -> List<
   for index, shape in shapes {
     invariant knife.offset == profile.blade_offset and 0 <= unrolled <= end
     invariant every command in commands { material.has(command.to) }
+    invariant if material.is_roll { unrolls_ahead(commands) and has_unrolled(commands, unrolled) }
     invariant are_spans_of(spans, commands, shapes[..index], profile.blade_offset)
 
     if reach(shape, profile) > unrolled {
