@@ -78,11 +78,13 @@ that offset.
   it's paused. The blade isn't clear at once: see "What a slip leaves behind".
 - **A canceled job cuts no more.** If the blade is down, the next signal lifts it, and it's never
   lowered again.
-- **Holes are cut first.** A plan cuts each outline once, and finishes it before starting any whose
-  bounding rectangle is larger and encloses its own. A Job hands its driver that plan in order. A
-  hole with the very same rectangle, and the driver's keeping to that order, are only tested.
+- **Holes are cut first.** Apart from a hook in the waste, a plan has one cut for each outline, which
+  goes to all of its corners. That cut comes before that of any outline whose bounding rectangle is
+  larger and encloses its own. A Job hands its driver the plan in order. A hole with the very same
+  rectangle, the order of an outline's corners, and the driver's keeping to the plan are only tested.
 - **Material is unrolled before it's cut.** In a plan for a roll, only an `unroll` command ever goes
   beyond what's been unrolled so far.
+- A stencil is accepted if each outline has three different points, and lies in `cuttable_area`.
 - Pushing a command and getting a signal never allocate. `job.next` can't panic, except in eight
   helpers that swivel.stet lists, whose arithmetic is checked at run time.
 

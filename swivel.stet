@@ -46,9 +46,7 @@ pub fn cuttable_area(material: Material, profile: Profile) -> Bounds {
 // of points in either direction, and a hole is just another outline.
 pub fn plan(outlines: [List<Point>], material: Material, profile: Profile) -> List<Command>
     fails Refusal {
-  claim if succeeds {
-    planning.cuts_holes_first(result, outlines, profile.blade_offset)
-  }
+  claim same as planning.plan
 
   planning.plan(outlines, material, profile)
 }
@@ -69,8 +67,13 @@ pub type Outcome = finished | lost_grip
 
 // Plans a stencil for a cutter that's at home with its blade up. Nothing moves yet.
 pub fn Job.new(outlines: [List<Point>], material: Material, profile: Profile) -> Job fails Refusal {
+  claim succeeds == (plan(outlines, material, profile) returns _)
   claim if succeeds {
-    planning.cuts_holes_first(result.commands, outlines, profile.blade_offset) and result.sent == 0
+    result.commands == plan(outlines, material, profile) and result.sent == 0
+  }
+
+  claim if succeeds {
+    result.device.material == material and result.device.profile == profile
   }
 
   claim if succeeds {

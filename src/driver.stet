@@ -24,7 +24,7 @@ pub OffMaterial is Shown {
 const slots_per_command = 3
 
 pub type Driver {
-  profile: Profile,
+  pub readonly profile: Profile,
   pub readonly material: Material,
   course: Stepper,
 
@@ -41,6 +41,8 @@ pub type Driver {
   // Whether the blade has been told to lift, and no signal has yet waited for it to come clear.
   is_blade_rising: ProofOnly<Bool> = proof_only(false),
 }
+  claim every method { @profile == old @profile and @material == old @material }
+
   // The holder never leaves the material.
   claim @now.pose.is_on(@material, @profile) and @planned.pose.is_on(@material, @profile)
   claim @course.stays_in(motor_area(@material, @profile))
@@ -118,6 +120,7 @@ pub spec fn Driver.is_done_cutting(self) -> Bool {
 // Returns a driver for a cutter that's at home with its blade up.
 pub fn Driver.new(material: Material, profile: Profile) -> Driver {
   claim result.net_steps() == home and result.destination() == home
+  claim result.material == material and result.profile == profile
   claim result.is_stopped() and not result.is_held
 
   at_home = Stance { pose: Pose.home(profile) }

@@ -40,8 +40,17 @@ pub spec fn Outline.joins(self, points: [Point]) -> Bool {
     and every corner in @corners { points.has(corner) }
 }
 
+pub spec fn has_three_different(points: [Point]) -> Bool {
+  any a in points {
+    any b in points {
+      any c in points { a != b and b != c and a != c }
+    }
+  }
+}
+
 // Joins the points in a loop, leaving out repeats. Returns none unless that makes three corners.
 pub fn Outline.new(points: [Point]) -> Outline? {
+  claim if has_three_different(points) { result is not none }
   claim if result is some(shape) { shape.joins(points) and are_bounds_of(shape.bounds, points) }
 
   var corners = copy points

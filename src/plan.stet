@@ -5,7 +5,7 @@ import ./caster { settling_offsets }
 import ./driver { Command }
 import ./geometry { Bounds, Point, home }
 import ./machine { Material, Profile }
-import ./outline { Outline, has_holes_first, sort_for_cutting }
+import ./outline { Outline, has_holes_first, has_three_different, sort_for_cutting }
 
 // Why a stencil can't be cut. Each case has the position of the outline in the caller's list.
 pub type Refusal = too_few_corners(Int) | outside_cuttable_area(Int)
@@ -47,8 +47,8 @@ spec fn are_outlines_of(shapes: [Outline], outlines: [List<Point>]) -> Bool {
   shapes.size == outlines.size and every index, shape in shapes { shape.joins(outlines[index]) }
 }
 
-// Whether the commands finish each outline before they start the next, and cut nothing else once
-// they've started the first.
+// Whether the commands finish each outline before they start the next, and cut nothing else but
+// the waste at the start of the material.
 spec fn cuts_in_turn(commands: [Command], shapes: [Outline], offset: Int) -> Bool {
   any spans: [Span] { are_spans_of(spans, commands, shapes, offset) }
 }
@@ -57,11 +57,29 @@ spec fn cuts_in_turn(commands: [Command], shapes: [Outline], offset: Int) -> Boo
 spec data Span { start: Int, end: Int }
 
 spec fn are_spans_of(spans: [Span], commands: [Command], shapes: [Outline], offset: Int) -> Bool {
-  spans.size == shapes.size and every index, span in spans {
-    next = if index + 1 < spans.size { spans[index + 1].start } else { commands.size }
-    0 <= span.start <= span.end <= next <= commands.size
-      and is_trace_of(commands[span.start..span.end], shapes[index].corners, offset)
-      and every between in span.end..next { commands[between].pace is not :cut }
+  first = spans.first()?.start else commands.size
+  spans.size == shapes.size
+    and 0 <= first <= commands.size
+    and cuts_only_waste(commands[..first], offset)
+    and every index, span in spans {
+      next = if index + 1 < spans.size { spans[index + 1].start } else { commands.size }
+      0 <= span.start <= span.end <= next <= commands.size
+        and is_trace_of(commands[span.start..span.end], shapes[index].corners, offset)
+        and every between in span.end..next { commands[between].pace is not :cut }
+    }
+}
+
+spec fn cuts_only_waste(commands: [Command], offset: Int) -> Bool {
+  every index, command in commands {
+    if command.pace is :cut {
+      index > 0 and max(commands[index - 1].to.x, command.to.x) <= 11 * offset
+    }
+  }
+}
+
+spec fn are_cuttable(outlines: [List<Point>], area: Bounds) -> Bool {
+  every points in outlines {
+    has_three_different(points) and every point in points { area.has(point) }
   }
 }
 
@@ -79,6 +97,7 @@ spec fn has_unrolled(commands: [Command], x: Int) -> Bool {
 // Returns the commands that cut these outlines. Each is a loop of points, in either direction.
 pub fn plan(outlines: [List<Point>], material: Material, profile: Profile) -> List<Command>
     fails Refusal {
+  claim if are_cuttable(outlines, cuttable_area(material, profile)) { succeeds }
   claim if succeeds { result.is_empty() == outlines.is_empty() }
   claim if succeeds and result.size > 0 { result[result.size - 1].to == home }
   claim if succeeds { cuts_holes_first(result, outlines, profile.blade_offset) }
@@ -97,6 +116,7 @@ spec fn are_inside(shapes: [Outline], area: Bounds) -> Bool {
 }
 
 fn outlines_in(area: Bounds, outlines: [List<Point>]) -> List<Outline> fails Refusal {
+  claim if are_cuttable(outlines, area) { succeeds }
   claim if succeeds {
     are_outlines_of(result, outlines) and are_inside(result, area)
   }
