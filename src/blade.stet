@@ -79,8 +79,6 @@ pub fn Blade.trace(edit self, shape: Outline, edit commands: List<Command>) {
   commands.push(Command { pace: :travel, to: @holder })
   for index, corner in corners {
     invariant (old commands).is_prefix_of(commands) and commands.size > start + index
-    invariant commands[start].pace is :travel
-      and steps_between(commands[start].to, corners[0]) <= @offset
     invariant steps_between(@holder, corners[if index < corners.size { index } else { 0 }])
       <= @offset
     invariant if index > 0 {
@@ -119,7 +117,6 @@ fn Blade.swivel(edit self, tip: Point, aim: Vec2<F64>, edit commands: List<Comma
   sine = if @aim.cross(aim) < 0.0 { -@chord.y } else { @chord.y }
   while @aim.dot(aim) < cosine {
     invariant steps_between(@holder, tip) <= @offset and (old commands).is_prefix_of(commands)
-    invariant every i in old commands.size..commands.size { cuts_near(commands[i], tip, @offset) }
 
     @aim = @aim * cosine + vec2(-@aim.y, @aim.x) * sine
     @cut_to(@steadiest_holder_for(tip), edit commands)

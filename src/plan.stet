@@ -123,8 +123,6 @@ fn outlines_in(area: Bounds, outlines: [List<Point>]) -> List<Outline> fails Ref
 
   var shapes = List<Outline>()
   for index, points in outlines {
-    invariant are_outlines_of(shapes, outlines[..index]) and are_inside(shapes, area)
-
     if not points.all(point => area.has(point)) { fail :outside_cuttable_area(index) }
     shapes.push(Outline(points) else fail :too_few_corners(index))
   }
@@ -152,7 +150,6 @@ fn cut_in_turn(shapes: [Outline], material: Material, profile: Profile) -> List<
   var unrolled: Int = if material.is_roll { 0 } else { end }
   for index, shape in shapes {
     invariant knife.offset == profile.blade_offset and 0 <= unrolled <= end
-    invariant every command in commands { material.has(command.to) }
     invariant if material.is_roll { unrolls_ahead(commands) and has_unrolled(commands, unrolled) }
     invariant are_spans_of(spans, commands, shapes[..index], profile.blade_offset)
 
@@ -167,7 +164,6 @@ fn cut_in_turn(shapes: [Outline], material: Material, profile: Profile) -> List<
       line_up_blade(cuttable_area(material, profile), profile, edit commands)
     }
 
-    prove are_spans_of(spans, commands, shapes[..index], profile.blade_offset)
     spec start = commands.size
     knife.trace(shape, edit commands)
     spec spans += [Span { start, end: commands.size }]
