@@ -25,7 +25,7 @@
 - Each job first cuts a small hook at the start of the material, to learn which way the blade points.
   So outlines begin at least 11 blade offsets along, and keep one offset from the other edges, plus
   the slack at the two far ones. An empty job does nothing.
-- A lifted blade is taken to keep its heading.
+- A blade is taken to keep its heading once it's clear. The holder never sets off before that.
 - Outlines are cut in order of how far along the roll they reach, each from its first point and in
   its own direction. Where two have the same bounding rectangle, the smaller area goes first.
 - Outlines may cross or overlap, and are cut as given. Repeated points are dropped.

@@ -77,11 +77,12 @@ that offset.
   reads the sensor before each signal, passes every signal on, and returns `:lost_grip` just when
   it's paused. The blade isn't clear at once: see "What a slip leaves behind".
 - **A canceled job cuts no more.** If the blade is down, the next signal lifts it, and it's never
-  lowered again.
+  lowered again. It can still drag as it rises.
 - **Holes are cut first.** Apart from a hook in the waste, a plan has one cut for each outline, which
-  goes to all of its corners. That cut comes before that of any outline whose bounding rectangle is
-  larger and encloses its own. A Job hands its driver the plan in order. A hole with the very same
-  rectangle, the order of an outline's corners, and the driver's keeping to the plan are only tested.
+  takes the holder to within the blade's offset of every corner. That cut comes before that of any
+  outline whose bounding rectangle is larger and encloses its own. A Job hands its driver the plan in
+  order. A hole with the very same rectangle, the order of an outline's corners, and the driver's
+  keeping to the plan are only tested.
 - **Material is unrolled before it's cut.** In a plan for a roll, only an `unroll` command ever goes
   beyond what's been unrolled so far.
 - A stencil is accepted if each outline has three different points, and lies in `cuttable_area`.
@@ -97,6 +98,8 @@ The simulator judges the rest from the signals alone, on chosen and generated jo
 - The roll is only pulled slowly, with the blade up.
 - The blade is down for just the `cut` commands, and while it's rising, it only drags along those.
 - In a job that's paused and resumed, the holder makes exactly the same moves with the blade down.
+  The nick's size is only tested at one corner on the default profile, where it's under 5 steps.
+- A job that keeps its grip comes to an end.
 
 That the holder leads the tip by no more than the blade's offset is checked for each point while
 planning, before anything moves, and the proofs about plans rely on that check.
