@@ -69,6 +69,18 @@ test "a scribble much smaller than the blade doesn't flip it round" {
   expect worst_error([scribble], Profile { blade_offset: each(3, 10, 40) }) < 2.0
 }
 
+test "a small blade doesn't turn round on a short stroke that's gone over many times" {
+  stroke = List.filled_by(20, i => Point { x: 100 + i % 2, y: 100 + 2 * (i % 2) })
+  outline = stroke + [Point { x: 103, y: 102 }]
+  expect worst_error([outline], Profile { blade_offset: 6 }) <= 4.0
+}
+
+test "a wide tolerance doesn't let a blade turn round on a small hook" {
+  hook = points_of([(500, 500), (497, 498), (497, 497), (498, 496), (500, 493), (501, 493)])
+  tail = points_of([(502, 494), (502, 495), (501, 496), (502, 495), (500, 497), (501, 496)])
+  expect worst_error([hook + tail], Profile { blade_offset: 31, tolerance: 31 }) <= 33.0
+}
+
 type Offset = Int where 0 <= it <= 40
 type Tolerance = Int where 0 <= it <= 4
 type Corners = List<(u8, u8)> where it.size <= 12
