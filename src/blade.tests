@@ -81,6 +81,11 @@ test "a wide tolerance doesn't let a blade turn round on a small hook" {
   expect worst_error([hook + tail], Profile { blade_offset: 31, tolerance: 31 }) <= 33.0
 }
 
+// The grid is too coarse to steer a blade of one step, which may end up facing backward.
+fn allowed_error(profile: Profile) -> F64 {
+  if profile.blade_offset == 1 { 3.0 } else { F64(profile.tolerance + 2) }
+}
+
 type Offset = Int where 0 <= it <= 40
 type Tolerance = Int where 0 <= it <= 4
 type Corners = List<(u8, u8)> where it.size <= 12
@@ -91,7 +96,69 @@ test "the tip stays near any outline" (shapes: Shapes, blade_offset: Offset, tol
     .map(corners => corners.map(((x, y)) => Point { x: 100 + Int(x), y: 100 + Int(y) }))
     .filter(points => Outline(points) is not none)
 
-  // The grid is too coarse to steer a blade of one or two steps, which may end up facing backward.
-  limit = 2 + if blade_offset is 1 | 2 { 2 * blade_offset } else { tolerance }
-  expect worst_error(outlines, Profile { blade_offset, tolerance }) <= F64(limit)
+  profile = Profile { blade_offset, tolerance }
+  expect worst_error(outlines, profile) <= allowed_error(profile)
+}
+
+// The start of an outline, and the blade that has cut it so far.
+type Trail { corners: List<Point>, knife: Blade }
+
+fn Trail.end(self) -> Point { @corners[@corners.size - 1] }
+
+fn Trail.cut_edge(edit self, x: Int, y: Int) {
+  var commands = List<Command>()
+  next = Point { x: @end().x + x, y: @end().y + y }
+  @knife.swivel(@end(), @end().direction_to(next), edit commands)
+  @knife.cut_to(@knife.holder_for(next), edit commands)
+  @corners.push(next)
+}
+
+// Where the tip is, from the corner that it should be at.
+fn Trail.miss(self) -> Vec2<F64> {
+  @end().offset_to(@knife.holder) - @knife.heading * F64(@knife.offset)
+}
+
+// Two trails go on alike if they have the same aim, and the same miss to a tenth of a step.
+fn Trail.state(self) -> (Int, Int, Int) {
+  angle = @knife.aim.y.atan2(@knife.aim.x)
+  (rounded(100.0 * angle), rounded(10.0 * @miss().x), rounded(10.0 * @miss().y))
+}
+
+// Tries every short edge from every state that short edges lead to, and returns the trail whose
+// tip is furthest off. It stops early at one that's off by more than `limit`.
+//
+// An error only builds up if the edges keep nudging it the same way, which random ones don't.
+fn worst_trail(profile: Profile, limit: F64) -> Trail {
+  var worst = Trail { corners: [Point { x: 500, y: 500 }], knife: Blade(profile) }
+  worst.knife.holder = worst.knife.holder_for(worst.end())
+  var waiting = Deque<Trail>(), seen = Set<(Int, Int, Int)>()
+  waiting.push_back(worst)
+  while waiting.pop_front() is some(before) {
+    for x in -3..=3 {
+      for y in -3..=3 {
+        if x == 0 and y == 0 { continue }
+        var trail = copy before
+        trail.cut_edge(x, y)
+        if trail.miss().length() > limit { return trail }
+        if trail.miss().length() > worst.miss().length() { worst = trail }
+        if seen.add(trail.state()) { waiting.push_back(trail) }
+      }
+    }
+  }
+
+  worst
+}
+
+fn rounded(x: F64) -> Int { x.round().to_int() else panic("finite") }
+
+test "no run of short edges takes the tip away from the outline" {
+  set_time_limit(120s)
+  blade_offset = each(1, 2, 3, 4, 5, 6, 7, 8, 9, 10, 11, 12, 14, 16, 20, 31, 40)
+  profile = Profile { blade_offset, tolerance: each(0, 2, blade_offset) }
+  trail = worst_trail(profile, allowed_error(profile))
+  expect trail.miss().length() <= allowed_error(profile)
+
+  // The search goes by the planner's own model of the blade, so the simulator judges its find too.
+  outline = trail.corners + [Point { x: 400, y: 400 }]
+  expect worst_error([outline], profile) <= allowed_error(profile)
 }
