@@ -28,6 +28,8 @@
 - A blade is taken to keep its heading once it's clear. The holder never sets off before that.
 - Outlines are cut in order of how far along the roll they reach, each from its first point and in
   its own direction. Where two have the same bounding rectangle, the smaller area goes first.
+- A corner gets a swivel arc, however wide `tolerance` is, if it's sharper than one chord of an arc.
+  That's 26° for a blade of up to 10 steps, and less for a longer one: 13° at 40 steps.
 - Outlines may cross or overlap, and are cut as given. Repeated points are dropped.
 - Each job unrolls from its own start, and no further than its stencil's end.
 - Ramps use half of `acceleration`, and keep the rest for curves. A speed limit is rounded down to a

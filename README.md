@@ -91,8 +91,9 @@ that offset.
 
 ## What's only tested
 The simulator judges the rest from the signals alone, on chosen and generated jobs and cutters.
-- The blade's tip stays within `tolerance` plus two steps of the outline. That's for a job with no
-  slip, and a blade offset of 0 or at least 3 steps, since the grid is too coarse to steer 1 or 2.
+- In a job with no slip, the blade's tip stays within `tolerance` plus two steps of the outline. A
+  search through runs of short edges tests that too, on blades of up to 40 steps. The grid is too
+  coarse to steer a blade of one step, which stays within three steps at any tolerance.
 - Each motor keeps within its acceleration in real time, and within the speed for what it's doing:
   cutting, traveling or unrolling, whichever of them is the fastest.
 - The roll is only pulled slowly, with the blade up.

@@ -11,10 +11,17 @@ import ./outline { Outline }
 // In steps, how far the chords of an arc may fall inside it.
 const chord_sag = 0.25
 
+// In radians. The tip is only corrected once for each chord, which on a small blade would otherwise
+// be too seldom to keep it from turning round.
+const widest_chord = 0.45
+
 pub type Blade {
   pub readonly offset: Length,
-  tolerance: F64,
   model: Caster,
+
+  // How far a corner may swing the holder without an arc. It's never more than one chord, since a
+  // wider swing onto a short edge can leave the tip further off than an arc can bring back.
+  tolerance: F64,
 
   // The cosine and sine of the angle that one chord of an arc turns through.
   chord: Vec2<F64>,
@@ -35,11 +42,11 @@ pub type Blade {
 // Returns a blade that's heading along x.
 pub fn Blade.new(profile: Profile) -> Blade {
   offset = profile.blade_offset
-  angle = 2.0 * (1.0 - chord_sag / F64(max(offset, 1))).acos()
+  angle = min(2.0 * (1.0 - chord_sag / F64(max(offset, 1))).acos(), widest_chord)
   Blade {
     offset,
-    tolerance: F64(profile.tolerance),
     model: Caster(offset),
+    tolerance: min(F64(profile.tolerance), angle * F64(offset)),
     chord: vec2(angle.cos(), angle.sin()),
     sideways_weight: 3.0 / angle,
   }

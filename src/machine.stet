@@ -23,7 +23,8 @@ pub data Profile {
   // How long the blade takes to go up or down.
   blade_time: Duration = 20ms,
 
-  // A corner that would swing the holder no further than this is taken without a swivel arc.
+  // A corner that would swing the holder no further than this is taken without a swivel arc, unless
+  // it's too sharp for the blade to follow that way.
   tolerance: Length = 2,
 
   // How far each motor turns, after it reverses, before its load follows.
