@@ -29,6 +29,16 @@ test "a job that loses grip can be resumed or canceled" {
   expect (cutter.roller.steps, cutter.carriage.steps) == (0, 0) and cutter.fault is none
 }
 
+test "a cutter that unrolls faster than it travels can take a second job" {
+  profile = Profile { travel_speed: 1000 }
+  var cutter = Simulator(roll, profile)
+  for _ in 0..2 {
+    var job = Job(letter(), roll, profile)
+    expect (with Cutter = edit cutter { job.run() }) is :finished
+    expect cutter.fault is none
+  }
+}
+
 fn refusal_of(outlines: [List<Point>]) -> Text {
   _ = Job(outlines, roll, Profile {}) catch refusal { return "{refusal}" }
   "accepted"
