@@ -81,17 +81,19 @@ fn Machine.profile(self) -> Profile {
   }
 }
 
+fn outlines_of(shapes: Shapes) -> List<List<Point>> {
+  shapes
+    .map(corners => corners.map(((x, y)) => Point { x: 200 + 2 * Int(x), y: 20 + 2 * Int(y) }))
+    .filter(points => Set.of(points).keys().size >= 3)
+}
+
 test "any cutter gets through any stencil and a slip without a fault" (
   model: Machine,
   shapes: Shapes,
   slip_at: u16,
 ) {
   profile = model.profile()
-  outlines = shapes
-    .map(corners => corners.map(((x, y)) => Point { x: 200 + 2 * Int(x), y: 20 + 2 * Int(y) }))
-    .filter(points => Set.of(points).keys().size >= 3)
-
-  var job = Job(outlines, roll, profile), cutter = Simulator(roll, profile)
+  var job = Job(outlines_of(shapes), roll, profile), cutter = Simulator(roll, profile)
   for _ in 0..slip_at % 4000 { cutter.perform(job.next(true)) }
   cutter.has_grip = false
   expect (with Cutter = edit cutter { job.run() }) is :lost_grip
@@ -99,4 +101,41 @@ test "any cutter gets through any stencil and a slip without a fault" (
   job.resume()
   expect (with Cutter = edit cutter { job.run() }) is :finished
   expect (cutter.roller.steps, cutter.carriage.steps) == (0, 0) and cutter.fault is none
+}
+
+type Delay = Int where 0 <= it <= 1500
+type Event = slip | resume | cancel
+
+// Shapes to cut along with a letter, and what happens meanwhile. Each event comes that many signals
+// after the last.
+data Order { shapes: Shapes, events: List<(Delay, Event)> } where events.size <= 4
+
+test "any cutter gets through job after job without a fault, whatever the operator does" (
+  model: Machine,
+  orders: [Order; 3],
+  starts_loose: Bool,
+) {
+  profile = model.profile()
+  var cutter = Simulator(roll, profile)
+  if starts_loose { cutter.loosen() }
+  for order in orders {
+    var job = Job(letter() + outlines_of(order.shapes), roll, profile)
+    for (delay, event) in order.events {
+      for _ in 0..delay { cutter.perform(job.next(cutter.has_grip)) }
+      match event {
+        :slip => cutter.has_grip = false
+        :resume => {
+          cutter.has_grip = true
+          job.resume()
+        }
+        :cancel => job.cancel()
+      }
+    }
+
+    cutter.has_grip = true
+    job.resume()
+    expect (with Cutter = edit cutter { job.run() }) is :finished
+    expect (cutter.roller.steps, cutter.carriage.steps) == (0, 0) and not cutter.is_blade_down
+    expect cutter.fault is none
+  }
 }
