@@ -70,9 +70,11 @@ pub type Simulator {
   // How much material has come off the roll.
   pub readonly unrolled: Int,
 
-  // How much of that has come off since the blade was last lowered. After a slip, the roller may go
-  // over some of it again as part of the same unrolling.
-  newly_unrolled: Int = 0,
+  // The furthest that the roller has gone since it left home, and what that was when the blade was
+  // last lowered. Beyond the second, it may go at the unrolling speed, even over material that has
+  // already come off: it backs up after a slip, and a job can't know what an earlier one unrolled.
+  furthest: Int = 0,
+  unrolling_from: Int = 0,
 
   // The path of the blade's tip, for each time that it was lowered. It takes 16 bytes a step, so
   // for a long stencil, clear `keeps_paths` to record only where each cut starts.
@@ -126,7 +128,7 @@ pub Simulator is Cutter {
       :lower(wait) => {
         @is_blade_down = true
         @is_scratching = false
-        @newly_unrolled = 0
+        @unrolling_from = @furthest
         @blade_ready_at = @nanoseconds + @profile.blade_time.micros() * 1000
         @cuts.push([@tip()])
         @check_blade()
@@ -176,7 +178,12 @@ fn Simulator.step(edit self, step: Step) {
     // The roller can only turn the heavy roll slowly, and without the blade's drag.
     if is_brisk or not @is_blade_clear() { @report(:roll_dragged) }
     @unrolled = @roller.position
-    @newly_unrolled += 1
+  }
+
+  @furthest = max(@furthest, @roller.position)
+  if @roller.steps == 0 and @carriage.steps == 0 {
+    @furthest = @roller.position
+    @unrolling_from = @furthest
   }
 
   if not @is_blade_clear() and (x != 0 or y != 0) { @drag_blade(vec2(F64(x), F64(y))) }
@@ -215,7 +222,8 @@ fn dragged(heading: Vec2<F64>, motion: Vec2<F64>, offset: F64) -> Vec2<F64> {
 
 fn Simulator.check_speed(edit self, step: Step) {
   limit = if @is_in_cut { @profile.cut_speed } else { @profile.travel_speed }
-  is_unrolling = step.x > 0 and @roller.position >= @unrolled - @newly_unrolled and not @is_in_cut
+  is_unrolling =
+    @material.is_roll and step.x > 0 and @roller.position >= @unrolling_from and not @is_in_cut
   roller_limit = if is_unrolling { max(limit, @profile.unroll_speed) } else { limit }
   if step.x != 0 and @roller.would_exceed(roller_limit, @nanoseconds) { @report(:too_fast) }
   if step.y != 0 and @carriage.would_exceed(limit, @nanoseconds) { @report(:too_fast) }

@@ -173,6 +173,22 @@ test "the roller may only go at the unrolling speed while it unrolls" {
   expect cutter.fault == :too_fast
 }
 
+test "a job after the first may unroll from home again, but only once" {
+  var cutter =
+    Simulator(Material { ..sheet, is_roll: true }, Profile { ..tight, travel_speed: 400 })
+  for length in [80, 50] {
+    cutter.jog(-1, 0, cutter.roller.steps)
+    cutter.jog(1, 0, length, speed: 700)
+    cutter.perform(:lower(20ms))
+    cutter.perform(:lift(20ms))
+  }
+
+  cutter.jog(-1, 0, 20)
+  expect cutter.fault is none
+  cutter.jog(1, 0, 1, speed: 401)
+  expect cutter.fault == :too_fast
+}
+
 test "the roll drags unless it's pulled slowly with the blade up" {
   var cutter =
     Simulator(Material { ..sheet, is_roll: true }, Profile { ..tight, unroll_speed: 500 })
