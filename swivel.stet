@@ -87,6 +87,7 @@ pub fn Job.new(outlines: [List<Point>], material: Material, profile: Profile) ->
 // and then run it again.
 pub fn Job.run(edit self) -> Outcome uses Cutter {
   claim if result is :finished { @device.net_steps() == home } else { @device.is_stopped() }
+  claim if result is :finished { @sent == @commands.size and @commands == old @commands }
   claim (result is :lost_grip) == @device.is_held
   claim @device.is_held == (old @device.is_held or Cutter.is_gripping returned false)
 

@@ -69,10 +69,13 @@ spec fn are_spans_of(spans: [Span], commands: [Command], shapes: [Outline], offs
     }
 }
 
+// Where the waste at the start of the material ends.
+spec fn end_of_waste(offset: Int) -> Int { 11 * offset }
+
 spec fn cuts_only_waste(commands: [Command], offset: Int) -> Bool {
   every index, command in commands {
     if command.pace is :cut {
-      index > 0 and max(commands[index - 1].to.x, command.to.x) <= 11 * offset
+      index > 0 and max(commands[index - 1].to.x, command.to.x) <= end_of_waste(offset)
     }
   }
 }
@@ -104,6 +107,13 @@ pub fn plan(outlines: [List<Point>], material: Material, profile: Profile) -> Li
   claim if succeeds and material.is_roll { unrolls_ahead(result) }
   claim if succeeds {
     every command in result { material.has(command.to) }
+  }
+
+  // No outline lies where the hook is cut.
+  claim if succeeds {
+    every points in outlines {
+      every point in points { point.x >= end_of_waste(profile.blade_offset) }
+    }
   }
 
   var shapes = outlines_in(cuttable_area(material, profile), outlines)
