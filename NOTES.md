@@ -5,6 +5,13 @@
   rule 5, because the blade drags and swivels while it rises and the motors brake. README.md has the
   sizes. The driver can't correct for it, as it can't sense when the blade left the material. It
   resumes from where the lift began, since a nick spoils a stencil less than an uncut 5 mm would.
+- Does a shape count as a hole if it touches all four sides of its outline's bounding rectangle? It
+  would split the letter apart, so it should be rare. Such a pair is ordered by area, which is wrong
+  if either one crosses or retraces itself: a diamond that's given as two laps is cut after the
+  square around it. The alternative is a slower test of what's inside what, and a rule for which
+  side of a crossed outline is its inside.
+- Will any cutter have a blade offset of one step? The grid is too coarse to steer it, so it can
+  miss by three steps. It's accepted, and the alternative is to refuse that profile.
 - The spec names no cutter. So its sizes and limits are a `Profile` that the caller fills in, and
   the defaults are those of a small vinyl cutter with 40 steps to the millimetre.
 - The spec doesn't say what follows a pause. The cutter has a grip sensor but can't measure how far
@@ -25,6 +32,8 @@
 - Each job first cuts a small hook at the start of the material, to learn which way the blade points.
   So outlines begin at least 11 blade offsets along, and keep one offset from the other edges, plus
   the slack at the two far ones. An empty job does nothing.
+- The hook can leave a blade facing backward, if it starts at one unlucky angle. On material that's
+  only a few offsets wide, about one angle in 10,000 does that, and nicks the first outline.
 - A blade is taken to keep its heading once it's clear. The holder never sets off before that.
 - Outlines are cut in order of how far along the roll they reach, each from its first point and in
   its own direction. Where two have the same bounding rectangle, the smaller area goes first.

@@ -57,16 +57,16 @@ it can drag further along the cut that it was making. At full speed on the defau
 
 Resuming cuts that stretch again from its start. If the blade left the material at once, the cuts
 are exactly those of a job with no slip. If it dragged round a curve or a corner, it has swiveled,
-and comes down to one side of the line. The worst nick that was measured on the default profile is 7
-steps, or 0.2 mm. On detail finer than its offset, a blade can turn right round, and miss by twice
-that offset.
+and comes down to one side of the line. On the default profile, the worst nick that was measured on
+lettering and other plain shapes is 7 steps, or 0.2 mm. On detail finer than its offset, any blade
+can turn right round, and miss by about twice that offset. On the default profile, that's 0.5 mm.
 
 ## What's proved
 - **Home nets zero.** When a job finishes, even after pauses or a cancel, each motor's steps add up
   to exactly zero.
-- **The holder stays on the material,** with the blade up or down, if the cutter starts at home and
-  has the profile's slack. A command is refused exactly when it would go off the material, and no
-  plan has such a command, so a Job's are never refused.
+- **The holder stays on the material,** with the blade up or down, if the cutter has the profile's
+  slack, and starts at home having last moved toward it. A command is refused exactly when it would
+  go off the material, and no plan has such a command, so a Job's are never refused.
 - **The motors never stop dead.** Each step changes their speed by at most one level of the ramp,
   and they're at the lowest whenever commands run out, however late those come. Turning levels into
   step times, and how fast a corner may be taken, are only tested.
@@ -78,11 +78,13 @@ that offset.
   it's paused. The blade isn't clear at once: see "What a slip leaves behind".
 - **A canceled job cuts no more.** If the blade is down, the next signal lifts it, and it's never
   lowered again. It can still drag as it rises.
-- **Holes are cut first.** Apart from a hook in the waste, a plan has one cut for each outline, which
-  takes the holder to within the blade's offset of every corner. That cut comes before that of any
-  outline whose bounding rectangle is larger and encloses its own. A Job hands its driver the plan in
-  order. A hole with the very same rectangle, the order of an outline's corners, and the driver's
-  keeping to the plan are only tested.
+- **Holes are cut first.** Apart from a hook in the waste before the outlines begin, a plan has one
+  cut for each outline, which takes the holder to within the blade's offset of every corner, on each
+  axis. That cut comes before that of any outline whose bounding rectangle is larger and encloses its
+  own, which covers every hole that doesn't touch its outline. A Job hands its driver the plan in
+  order, and all of it before it finishes, unless it's canceled. The order of an outline's corners,
+  and the driver's keeping to the plan, are only tested. So is a hole with the very same rectangle as
+  its outline, and that can come second if either one crosses or retraces itself.
 - **Material is unrolled before it's cut.** In a plan for a roll, only an `unroll` command ever goes
   beyond what's been unrolled so far.
 - A stencil is accepted if each outline has three different points, and lies in `cuttable_area`.
@@ -96,6 +98,8 @@ The simulator judges the rest from the signals alone, on chosen and generated jo
   coarse to steer a blade of one step, which stays within three steps at any tolerance.
 - Each motor keeps within its acceleration in real time, and within the speed for what it's doing:
   cutting, traveling or unrolling, whichever of them is the fastest.
+- A Job stays on the material even if its drives start loose. A Driver that's sent right to a far
+  edge would then pass it by up to its slack.
 - The roll is only pulled slowly, with the blade up.
 - The blade is down for just the `cut` commands, and while it's rising, it only drags along those.
 - In a job that's paused and resumed, the holder makes exactly the same moves with the blade down.

@@ -88,7 +88,8 @@ fn double_area_of(corners: [Point]) -> i128 {
 // Puts each hole before the outlines around it, and otherwise works along the roll.
 //
 // This needs no test of what's inside what. A hole's bounds are within those of an outline around
-// it, so it comes first at whichever side they first differ. If they're the same, it has less area.
+// it, so it comes first at whichever side they first differ. If they're the same, it has less area,
+// unless one of the two crosses or retraces itself.
 pub fn sort_for_cutting(edit outlines: List<Outline>) {
   claim is_permutation(outlines, old outlines)
   claim has_holes_first(outlines)
