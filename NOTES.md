@@ -1,21 +1,9 @@
 # Notes
 
 ## Open questions
-- Is a small mark acceptable where a roller slips? Rules 1 and 7 can't fully hold there along with
-  rule 5, because the blade drags and swivels while it rises and the motors brake. README.md has the
-  sizes. The driver can't correct for it, as it can't sense when the blade left the material. It
-  resumes from where the lift began, since a nick spoils a stencil less than an uncut 5 mm would.
-- Does a shape count as a hole if it touches all four sides of its outline's bounding rectangle? It
-  would split the letter apart, so it should be rare. Such a pair is ordered by area, which is wrong
-  if either one crosses or retraces itself: a diamond that's given as two laps is cut after the
-  square around it. The alternative is a slower test of what's inside what, and a rule for which
-  side of a crossed outline is its inside.
-- Will any cutter have a blade offset of one step? The grid is too coarse to steer it, so it can
-  miss by three steps. It's accepted, and the alternative is to refuse that profile.
-- The spec names no cutter. So its sizes and limits are a `Profile` that the caller fills in, and
-  the defaults are those of a small vinyl cutter with 40 steps to the millimetre.
-- The spec doesn't say what follows a pause. The cutter has a grip sensor but can't measure how far
-  the material slipped, so the operator lines it up again, and then resumes or cancels the job.
+- Should a tip of ink that pokes into a band, without crossing it, stay in the sheet? If it borders
+  the hole, the rule for bridges says so, and it does stay. It ties nothing, so rule 9's width is
+  taken to be that of its band.
 
 ## Rules that must always hold
 1. Corners come out sharp: the blade's tip follows my outline, despite its swivel and the slack.
@@ -25,6 +13,14 @@
 5. The motors stay within their limits, and if commands run short they slow to a stop.
 6. Material is unrolled gently before it's cut, so the roll never drags on the roller.
 7. When a roller loses grip the cutter pauses, and cuts nothing until I resume it.
+8. With bridges, only ink comes loose: every middle stays joined to the sheet, and no piece lies
+   inside another.
+9. Apart from rounding new corners to a step, what falls out is exactly my lettering less its
+   bridges, and no bridge is narrower than I asked.
+
+A slip may leave a nick, despite rules 1 and 7, so long as README.md gives its size. A blade of one
+step is accepted, with the limit that README.md states. For rule 2, a shape that touches all four
+sides of its outline's rectangle isn't a hole.
 
 ## Other rules
 - A job takes the cutter to be at home with its blade up, and last moved toward home, as a job leaves
@@ -46,3 +42,10 @@
 - Motors that are braking out of a cut keep to `cut_speed`, which may be above `travel_speed`.
 - Grip coming back doesn't end a pause, and resuming or canceling without grip pauses again.
 - If commands run short in the middle of a cut, the blade stays down while the motors wait.
+- The caller describes the cutter. After a slip, the operator lines the material up, and the job
+  resumes from where the lift began.
+- Ink borders a hole if they share a stretch of edge, even along the band's side. A point isn't enough.
+- Ink that a bridge pinches down to a point is two pieces. So pieces may touch, and are still cut.
+- A piece leaves out any point that was given partway along a straight edge parallel to the bands.
+- The preview lists pieces in the order of their letters. A letter without holes keeps even its
+  repeated points there.
