@@ -35,3 +35,23 @@ pub data Bounds { low: Point, high: Point }
 pub fn Bounds.has(self, point: Point) -> Bool {
   @low.x <= point.x <= @high.x and @low.y <= point.y <= @high.y
 }
+
+pub fn Bounds.meets(self, other: Bounds) -> Bool {
+  @low.x <= other.high.x
+    and other.low.x <= @high.x
+    and @low.y <= other.high.y
+    and other.low.y <= @high.y
+}
+
+// The smallest rectangle that has both.
+pub fn Bounds.joined_with(self, other: Bounds) -> Bounds {
+  Bounds {
+    low: Point { x: min(@low.x, other.low.x), y: min(@low.y, other.low.y) },
+    high: Point { x: max(@high.x, other.high.x), y: max(@high.y, other.high.y) },
+  }
+}
+
+// The rectangle with these opposite corners.
+pub fn Bounds.between(a: Point, b: Point) -> Bounds {
+  Bounds { low: a, high: a }.joined_with(Bounds { low: b, high: b })
+}
