@@ -23,3 +23,8 @@ pub fn Edge.meets(self, other: Edge) -> Bool {
 pub fn Edge.is_retraced_by(self, next: Edge) -> Bool {
   @side_of(next.to) == 0 and (@bounds().has(next.to) or next.bounds().has(@from))
 }
+
+// Whether some of the edge is strictly between these values of x.
+pub fn Edge.enters(self, left: Int, right: Int) -> Bool {
+  min(@from.x, @to.x) < right and left < max(@from.x, @to.x)
+}

@@ -2,7 +2,7 @@
 
 import ./box_tree { BoxTree }
 import ./edge { Edge }
-import ./geometry { Point }
+import ./geometry { Bounds, Point }
 
 // An edge, with the positions of its outline and of the link that follows it there.
 pub data Link { edge: Edge, outline: Int, next: Int }
@@ -44,4 +44,42 @@ fn Layout.clash(self, first: Int, second: Int) -> Bool {
   if a.next == second { return a.edge.is_retraced_by(b.edge) }
   if b.next == first { return b.edge.is_retraced_by(a.edge) }
   a.edge.meets(b.edge)
+}
+
+// The positions of the links that go all the way from this x to the next.
+pub fn Layout.links_across(self, x: Int) -> List<Int> {
+  line = Bounds { low: Point { x, y: Int.min_value() }, high: Point { x, y: Int.max_value() } }
+  @tree.meeting(line).filter(at => @links[at].edge.enters(x, x + 1))
+}
+
+// The outlines that this one is inside. Each has an odd number of edges above its first corner.
+pub fn Layout.outlines_around(self, outline: Int) -> List<Int> {
+  corner = @links[@first_links[outline]].edge.from
+  var around = Set<Int>()
+  for at in @links_across(corner.x) {
+    Link { edge, outline: other, .. } = @links[at]
+    is_above = edge.side_of(corner) == (edge.from.x - edge.to.x).sign()
+    if other == outline or not is_above { continue }
+    if around.has(other) { around.swap_remove(other) } else { around.add(other) }
+  }
+
+  around.keys()
+}
+
+// The positions of a letter's outline and of its holes.
+pub data Letter { outline: Int, holes: List<Int> = [] }
+
+// Sorts outlines that don't touch into letters. One that's inside an odd number of others is a hole
+// in the innermost of them.
+pub fn Layout.letters(self) -> List<Letter> {
+  depths = List.filled_by(@first_links.size, outline => @outlines_around(outline).size)
+  var letters = List.filled_by(depths.size, outline => Letter { outline })
+  for hole, depth in depths {
+    if depth % 2 == 0 { continue }
+    around = @outlines_around(hole)
+    innermost = around.max_by(outline => depths[outline]) else panic("a hole is inside a letter")
+    letters[innermost].holes.push(hole)
+  }
+
+  letters.filter(letter => depths[letter.outline] % 2 == 0)
 }
