@@ -28,3 +28,27 @@ pub fn Edge.is_retraced_by(self, next: Edge) -> Bool {
 pub fn Edge.enters(self, left: Int, right: Int) -> Bool {
   min(@from.x, @to.x) < right and left < max(@from.x, @to.x)
 }
+
+pub type Side = left | right
+
+// The y at which an edge passes some x, which is exactly `y / run`. A step away, on the side that
+// it's seen from, the edge's line is `lean / run` higher.
+pub type Level { y: Int, lean: Int, run: Int } where run > 0
+
+// An edge that stays at this x is taken at its middle.
+pub fn Edge.level_at(self, x: Int, seen_from: Side) -> Level {
+  if @from.x == @to.x { return Level { y: @from.y + @to.y, lean: 0, run: 2 } }
+
+  (left, right) = if @from.x < @to.x { (@from, @to) } else { (@to, @from) }
+  (run, rise) = (right.x - left.x, right.y - left.y)
+  lean = if seen_from is :right { rise } else { -rise }
+  Level { y: left.y * run + rise * (x - left.x), lean, run }
+}
+
+// Two edges that meet at a corner are put in the order that they have just beside it.
+pub fn Level.is_below(self, other: Level) -> Bool {
+  (i128(@y) * other.run, @lean * other.run) < (i128(other.y) * @run, other.lean * @run)
+}
+
+// Halves are rounded up.
+pub fn Level.nearest_step(self) -> Int { (2 * @y + @run).floor_div(2 * @run) }

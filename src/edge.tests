@@ -24,3 +24,18 @@ test "edges on a small grid meet just when they share a point" {
     for b in small_edges() { expect a.meets(b) == meets_by_search(a, b) }
   }
 }
+
+fn nearest_at(x: Int, from: (Int, Int), to: (Int, Int)) -> Int {
+  edge = Edge { from: Point { x: from.0, y: from.1 }, to: Point { x: to.0, y: to.1 } }
+  edge.level_at(x, :left).nearest_step()
+}
+
+test nearest_at {
+  4, (0, 0), (10, 1) => 0
+  5, (0, 0), (10, 1) => 1
+  5, (10, 1), (0, 0) => 1
+  5, (0, 1), (10, 0) => 1
+  6, (0, 1), (10, 0) => 0
+}
+
+expect nearest_at(1, (0, 1 << 30), (1 << 30, 0)) == (1 << 30) - 1

@@ -52,3 +52,14 @@ pub fn stream(commands: [Command], edit device: Driver, edit cutter: Simulator) 
     if signal is :idle { return }
   }
 }
+
+// Puts outlines in a standard order and direction, each from its least corner, to compare them.
+pub fn shapes_of(outlines: [List<Point>]) -> List<List<(Int, Int)>> {
+  shapes = outlines.map(points => {
+    pairs = points.map(point => (point.x, point.y))
+    rotations = List.filled_by(pairs.size, first => pairs[first..] + pairs[..first])
+    (rotations + rotations.map(rotation => rotation.reversed())).min() else panic("no corners")
+  })
+
+  shapes.sorted()
+}
