@@ -63,3 +63,11 @@ pub fn shapes_of(outlines: [List<Point>]) -> List<List<(Int, Int)>> {
 
   shapes.sorted()
 }
+
+// Reads a long outline, written as "0,0 9,0 0,9".
+pub fn polygon(text: Str) -> List<Point> {
+  text.words().map(word => {
+    [x, y] = word.split(',').filter_map(number => number.to_int()) else panic("not a point")
+    Point { x, y }
+  })
+}

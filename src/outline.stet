@@ -57,7 +57,7 @@ pub fn Outline.new(points: [Point]) -> Outline? {
   corners.dedup()
   if corners.size > 1 and corners.last() == corners.first() { _ = corners.pop() }
   if corners.size < 3 { return none }
-  Outline { bounds: bounds_of(corners), double_area: double_area_of(corners), corners }
+  Outline { bounds: bounds_of(corners), double_area: double_area_of(corners).abs(), corners }
 }
 
 fn bounds_of(points: [Point]) -> Bounds {
@@ -73,7 +73,8 @@ fn bounds_of(points: [Point]) -> Bounds {
   Bounds { low, high }
 }
 
-fn double_area_of(corners: [Point]) -> i128 {
+// It's negative if the corners go clockwise.
+pub fn double_area_of(corners: [Point]) -> i128 {
   require corners.size > 0
 
   var sum: i128 = 0, before = corners[corners.size - 1]
@@ -82,7 +83,7 @@ fn double_area_of(corners: [Point]) -> i128 {
     before = corner
   }
 
-  sum.abs()
+  sum
 }
 
 // Puts each hole before the outlines around it, and otherwise works along the roll.

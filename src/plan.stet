@@ -8,13 +8,20 @@ import ./machine { Material, Profile }
 import ./outline { Outline, has_holes_first, has_three_different, sort_for_cutting }
 
 // Why a stencil can't be cut. Each case has the position of the outline in the caller's list.
-pub type Refusal = too_few_corners(Int) | outside_cuttable_area(Int)
+pub type Refusal =
+  | too_few_corners(Int)
+  | outside_cuttable_area(Int)
+  // The rest only apply with bridges.
+  | touching(Int)
+  | hole_too_narrow(Int)
 
 pub Refusal is Shown {
   fn text(self) -> Text {
     match self {
       :too_few_corners(index) => "outline {index} has fewer than three corners"
       :outside_cuttable_area(index) => "outline {index} goes outside the cuttable area"
+      :touching(index) => "outline {index} touches, crosses or retraces itself or another"
+      :hole_too_narrow(index) => "outline {index} is a hole that's no wider than a bridge"
     }
   }
 }
@@ -125,7 +132,7 @@ spec fn are_inside(shapes: [Outline], area: Bounds) -> Bool {
   every shape in shapes { area.has(shape.bounds.low) and area.has(shape.bounds.high) }
 }
 
-fn outlines_in(area: Bounds, outlines: [List<Point>]) -> List<Outline> fails Refusal {
+pub fn outlines_in(area: Bounds, outlines: [List<Point>]) -> List<Outline> fails Refusal {
   claim if are_cuttable(outlines, area) { succeeds }
   claim if succeeds {
     are_outlines_of(result, outlines) and are_inside(result, area)

@@ -1,0 +1,133 @@
+import ./helpers { points_of, polygon, rectangle, shapes_of }
+
+const area = Bounds { low: Point { x: 0, y: 0 }, high: Point { x: 1 << 30, y: 1 << 30 } }
+
+fn bridged(outlines: [List<Point>], width: BridgeWidth) -> List<List<Point>> {
+  add_bridges(outlines, area, Bridges { width })
+}
+
+fn letter_o() -> List<List<Point>> {
+  [rectangle(1000, 1000, 3000, 4000), rectangle(1500, 1500, 2500, 3500)]
+}
+
+test "an O gives two pieces, in any order and direction" {
+  outlines = letter_o().map(points => if each(true, false) { points.reversed() } else { points })
+  given = if each(true, false) { outlines.reversed() } else { outlines }
+  expect shapes_of(bridged(given, 200)) == shapes_of([
+    polygon("1000,1000 1900,1000 1900,1500 1500,1500 1500,3500 1900,3500 1900,4000 1000,4000"),
+    polygon("2100,1000 3000,1000 3000,4000 2100,4000 2100,3500 2500,3500 2500,1500 2100,1500"),
+  ])
+}
+
+test "bands can run along the roll" {
+  pieces = add_bridges(letter_o(), area, Bridges { width: 200, direction: :along })
+  expect shapes_of(pieces) == shapes_of([
+    polygon("1000,1000 1000,2400 1500,2400 1500,1500 2500,1500 2500,2400 3000,2400 3000,1000"),
+    polygon("1000,2600 1000,4000 3000,4000 3000,2600 2500,2600 2500,3500 1500,3500 1500,2600"),
+  ])
+}
+
+test "new corners on an A's slanting edges go to the nearest step" {
+  around = polygon("400,400 3600,400 2000,4400")
+  hole = polygon("1500,1200 2500,1200 2000,2500")
+  expect shapes_of(bridged([around, hole], 101)) == shapes_of([
+    polygon("400,400 1949,400 1949,1200 1500,1200 1949,2367 1949,4273"),
+    polygon("2050,400 3600,400 2050,4275 2050,2370 2500,1200 2050,1200"),
+  ])
+}
+
+test "the bridges between a B's holes merge" {
+  b = [
+    rectangle(1000, 1000, 3000, 5000),
+    rectangle(1500, 1500, 2500, 2500),
+    rectangle(1600, 3500, 2600, 4500),
+  ]
+  expect shapes_of(bridged(b, 200)) == shapes_of([
+    polygon(
+      "1000,1000 1900,1000 1900,1500 1500,1500 1500,2500 1900,2500 "
+        + "1900,3500 1600,3500 1600,4500 2000,4500 2000,5000 1000,5000"
+    ),
+    polygon(
+      "2100,1000 3000,1000 3000,5000 2200,5000 2200,4500 2600,4500 "
+        + "2600,3500 2200,3500 2200,2500 2500,2500 2500,1500 2100,1500"
+    ),
+  ])
+
+  // These only share a side.
+  expect bridged(b, 100).size == 2 and bridged(b, 98).size == 3
+}
+
+test "an e's tail gets no bridge, and a dot in its mouth is a letter" {
+  e = polygon("1000,1000 3000,1000 3000,1500 1500,1500 1500,2500 3000,2500 3000,4500 1000,4500")
+  dot = rectangle(1950, 1900, 2050, 2000)
+  pieces = bridged([e, rectangle(1500, 3000, 2500, 4000), dot], 200)
+  expect pieces.size == 3 and pieces[2] == dot
+  expect shapes_of(pieces[..2]) == shapes_of([
+    polygon(
+      "1000,1000 3000,1000 3000,1500 1500,1500 1500,2500 1900,2500 "
+        + "1900,3000 1500,3000 1500,4000 1900,4000 1900,4500 1000,4500"
+    ),
+    polygon("2100,2500 3000,2500 3000,4500 2100,4500 2100,4000 2500,4000 2500,3000 2100,3000"),
+  ])
+}
+
+test "a letter in a ring gets bridges of its own" {
+  outlines = [
+    rectangle(1000, 1000, 5000, 5000),
+    rectangle(1500, 1500, 4500, 4500),
+    rectangle(2000, 2000, 4000, 4000),
+    rectangle(2200, 2500, 2800, 3500),
+  ]
+  expect shapes_of(bridged(outlines, 200)) == shapes_of([
+    polygon("1000,1000 2900,1000 2900,1500 1500,1500 1500,4500 2900,4500 2900,5000 1000,5000"),
+    polygon("3100,1000 5000,1000 5000,5000 3100,5000 3100,4500 4500,4500 4500,1500 3100,1500"),
+    polygon("2000,2000 2400,2000 2400,2500 2200,2500 2200,3500 2400,3500 2400,4000 2000,4000"),
+    polygon("2600,2000 4000,2000 4000,4000 2600,4000 2600,3500 2800,3500 2800,2500 2600,2500"),
+  ])
+}
+
+test "a hole has to be wider than its bridges" {
+  expect bridged(letter_o(), each(1000, Int.max_value())) fails :hole_too_narrow(1)
+  expect shapes_of(bridged(letter_o(), 999)) == shapes_of([
+    polygon("1000,1000 1500,1000 1500,4000 1000,4000"),
+    polygon("2499,1000 3000,1000 3000,4000 2499,4000 2499,3500 2500,3500 2500,1500 2499,1500"),
+  ])
+}
+
+test "with bands along the roll, it's a hole's height that counts" {
+  expect add_bridges(letter_o(), area, Bridges { width: 1999, direction: :along }) succeeds
+  too_wide = Bridges { width: 2000, direction: :along }
+  expect add_bridges(letter_o(), area, too_wide) fails :hole_too_narrow(1)
+}
+
+test "repeated points are no touch, and a letter without holes keeps them" {
+  outlines =
+    (letter_o() + [rectangle(10, 10, 20, 20)]).map(points => points + [points[3], points[0]])
+  expect bridged(outlines, 200) == bridged(letter_o(), 200) + [outlines[2]]
+}
+
+test "a refusal names the earliest outline with the first kind of fault" {
+  // The first letter has the later hole.
+  var outlines: List<List<Point>> = [
+    rectangle(0, 0, 30, 30),
+    rectangle(50, 10, 60, 20),
+    rectangle(10, 10, 20, 20),
+    rectangle(40, 0, 70, 30),
+  ]
+  expect bridged(outlines, 10) fails :hole_too_narrow(1)
+  outlines.push(rectangle(70, 30, 80, 40))
+  expect bridged(outlines, 10) fails :touching(3)
+  outlines.push([])
+  expect bridged(outlines, 10) fails :too_few_corners(5)
+}
+
+test "a letter can fill the largest material" {
+  (far, half) = (1 << 30, 1 << 29)
+  around = points_of([(0, 0), (far, 0), (far, far)])
+  hole = points_of([(3, 1), (far - 3, 1), (far - 3, far - 5)])
+  (a, b) = (half - 1, half + 1)
+  expect shapes_of(bridged([around, hole], 2)) == shapes_of([
+    polygon("0,0 {a},0 {a},1 3,1 {a},{a - 2} {a},{a}"),
+    polygon("{b},0 {far},0 {far},{far} {b},{b} {b},{b - 2} {far - 3},{far - 5} {far - 3},1 {b},1"),
+  ])
+}

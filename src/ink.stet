@@ -1,0 +1,95 @@
+// Takes the bridges out of one letter's ink. Here, bands always run across the roll.
+
+import ./edge { Edge, Level, Side }
+import ./geometry { Bounds, Point }
+import ./layout { Layout }
+import ./outline { double_area_of }
+import ./pieces { Stretch, pieces_between }
+
+// What's strictly between two values of x.
+pub data Band { left: Int, right: Int }
+
+pub data Hole { corners: List<Point>, band: Band }
+
+// Returns the outline of each piece of ink that isn't a bridge.
+pub fn pieces_of(around: [Point], holes: [Hole]) -> List<List<Point>> {
+  // This puts the ink on the left of every edge.
+  var outlines: List<List<Point>> = [counterclockwise(around)]
+  for hole in holes { outlines.push(counterclockwise(hole.corners).reversed()) }
+
+  letter = Layout(outlines)
+  var bridged_in = List.filled(letter.links.size, List<Band>())
+  for index, hole in holes {
+    for at in links_of_bridges(letter, index + 1, hole.band) { bridged_in[at].push(hole.band) }
+  }
+
+  var stretches = List<Stretch>()
+  for at, link in letter.links {
+    stretches.append(stretches_outside(link.edge, bridged_in[at]))
+  }
+
+  pieces_between(stretches)
+}
+
+fn counterclockwise(corners: [Point]) -> List<Point> {
+  if double_area_of(corners) > 0 { copy corners } else { corners.reversed() }
+}
+
+// The links that border a hole's bridges. It walks round each bridge, starting from the hole, so
+// it never reaches other ink in the band.
+fn links_of_bridges(letter: Layout, hole: Int, band: Band) -> Set<Int> {
+  var found = Set<Int>()
+  for first in letter.links_of(hole) {
+    if not band.has_ink_beside(letter.links[first].edge) { continue }
+    var at = first
+
+    // allow(may-not-terminate): Each pass finds another of the letter's links.
+    while found.add(at) { at = next_within(letter, band, at) }
+  }
+
+  found
+}
+
+fn Band.has_ink_beside(self, edge: Edge) -> Bool {
+  inward_side = if edge.to.y < edge.from.y { @left } else { @right }
+  edge.enters(@left, @right) or edge.from.x == edge.to.x == inward_side
+}
+
+// The link that comes next, counterclockwise round a part of the ink in a band. Where an edge
+// reaches a side, the way on is up the right one or down the left one, to the nearest other edge.
+fn next_within(letter: Layout, band: Band, at: Int) -> Int {
+  edge = letter.links[at].edge
+  if band.left < edge.to.x < band.right { return letter.links[at].next }
+
+  goes_up = edge.to.x >= band.right
+  (x, inside) = if goes_up { (band.right, Side.left) } else { (band.left, Side.right) }
+  start = edge.level_at(x, inside)
+  var nearest: (Int, Level)? = none
+  for other in letter.links_across(if goes_up { x - 1 } else { x }) {
+    level = letter.links[other].edge.level_at(x, inside)
+    if not comes_before(start, level, goes_up) { continue }
+    if nearest is some((_, best)) and comes_before(best, level, goes_up) { continue }
+    nearest = (other, level)
+  }
+
+  (next, _) = nearest else panic("ink lies between two edges")
+  next
+}
+
+fn comes_before(first: Level, second: Level, goes_up: Bool) -> Bool {
+  if goes_up { first.is_below(second) } else { second.is_below(first) }
+}
+
+// The parts of an edge that are in none of these bands. One that stays at one x has none.
+fn stretches_outside(edge: Edge, bands: [Band]) -> List<Stretch> {
+  Bounds { low, high } = edge.bounds()
+  var stretches = List<Stretch>(), left = low.x
+  for band in bands.sorted_by(band => band.left) {
+    right = min(band.left, high.x)
+    if left < right { stretches.push(Stretch { edge, left, right }) }
+    left = max(left, band.right)
+  }
+
+  if left < high.x { stretches.push(Stretch { edge, left, right: high.x }) }
+  stretches
+}
