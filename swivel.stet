@@ -5,6 +5,7 @@
 
 pub module
 
+import ./src/bridges as bridging
 import ./src/driver
 import ./src/geometry { home }
 import ./src/machine
@@ -22,6 +23,10 @@ pub type Signal = machine.Signal
 pub type Point = geometry.Point
 pub type Bounds = geometry.Bounds
 pub type Refusal = planning.Refusal
+
+pub type Bridges = bridging.Bridges
+pub type BridgeWidth = bridging.BridgeWidth
+pub type Direction = bridging.Direction
 
 pub type Pace = driver.Pace
 pub type Command = driver.Command
@@ -42,13 +47,47 @@ pub fn cuttable_area(material: Material, profile: Profile) -> Bounds {
   planning.cuttable_area(material, profile)
 }
 
+// Returns the outlines that a job with these bridges would cut, as a preview.
+pub fn bridged_outlines(
+  outlines: [List<Point>],
+  material: Material,
+  profile: Profile,
+  bridges: Bridges,
+) -> List<List<Point>> fails Refusal {
+  bridging.add_bridges(outlines, cuttable_area(material, profile), bridges)
+}
+
 // Returns the commands that cut these outlines, starting and ending at home. Each outline is a loop
 // of points in either direction, and a hole is just another outline.
-pub fn plan(outlines: [List<Point>], material: Material, profile: Profile) -> List<Command>
-    fails Refusal {
-  claim same as planning.plan
+pub fn plan(
+  outlines: [List<Point>],
+  material: Material,
+  profile: Profile,
+  bridges: Bridges? = none,
+) -> List<Command> fails Refusal {
+  // Without bridges, the outlines are planned or refused as they are.
+  claim if bridges is none and succeeds {
+    planning.plan(outlines, material, profile) returns commands and result == commands
+  }
 
-  planning.plan(outlines, material, profile)
+  claim if bridges is none and fails refusal {
+    planning.plan(outlines, material, profile) fails refusal
+  }
+
+  // With them, the preview's outlines are planned, and its refusal is the plan's.
+  claim if bridges is some(wanted) and succeeds {
+    bridged_outlines(outlines, material, profile, wanted) returns pieces
+      and planning.plan(pieces, material, profile) returns commands
+      and result == commands
+  }
+
+  claim if bridges is some(wanted)
+      and bridged_outlines(outlines, material, profile, wanted) fails refusal {
+    fails refusal
+  }
+
+  wanted = bridges else return planning.plan(outlines, material, profile)
+  planning.plan(bridged_outlines(outlines, material, profile, wanted), material, profile)
 }
 
 // A stencil that's being cut.
@@ -66,10 +105,15 @@ spec fn Job.is_done_cutting(self) -> Bool { @sent == @commands.size and @device.
 pub type Outcome = finished | lost_grip
 
 // Plans a stencil for a cutter that's at home with its blade up. Nothing moves yet.
-pub fn Job.new(outlines: [List<Point>], material: Material, profile: Profile) -> Job fails Refusal {
-  claim succeeds == (plan(outlines, material, profile) returns _)
+pub fn Job.new(
+  outlines: [List<Point>],
+  material: Material,
+  profile: Profile,
+  bridges: Bridges? = none,
+) -> Job fails Refusal {
+  claim succeeds == (plan(outlines, material, profile, bridges) returns _)
   claim if succeeds {
-    result.commands == plan(outlines, material, profile) and result.sent == 0
+    result.commands == plan(outlines, material, profile, bridges) and result.sent == 0
   }
 
   claim if succeeds {
@@ -80,7 +124,7 @@ pub fn Job.new(outlines: [List<Point>], material: Material, profile: Profile) ->
     result.device.net_steps() == home and result.device.is_stopped() and not result.device.is_held
   }
 
-  Job { commands: plan(outlines, material, profile), device: Driver(material, profile) }
+  Job { commands: plan(outlines, material, profile, bridges), device: Driver(material, profile) }
 }
 
 // Drives the cutter until it's home again, or has paused. After a pause, call `resume` or `cancel`,

@@ -1,5 +1,5 @@
 import ./simulator { Simulator }
-import ./src/helpers { error_of, rectangle }
+import ./src/helpers { error_of, polygon, rectangle }
 
 const roll = Material { length: 2000, width: 600 }
 
@@ -138,4 +138,88 @@ test "any cutter gets through job after job without a fault, whatever the operat
     expect (cutter.roller.steps, cutter.carriage.steps) == (0, 0) and not cutter.is_blade_down
     expect cutter.fault is none
   }
+}
+
+const wide_roll = Material { length: 40_000, width: 24_000 }
+
+fn letter_o() -> List<List<Point>> {
+  [rectangle(1000, 1000, 3000, 4000), rectangle(1500, 1500, 2500, 3500)]
+}
+
+fn bridged_job(outlines: [List<Point>]) -> Job {
+  Job(outlines, wide_roll, Profile {}, Bridges { width: 200 })
+}
+
+test "a bridged job cuts the hook and the pieces of its preview" {
+  pieces = bridged_outlines(letter_o(), wide_roll, Profile {}, Bridges { width: 200 })
+  var job = bridged_job(letter_o()), cutter = Simulator(wide_roll, Profile {})
+  expect (with Cutter = edit cutter { job.run() }) is :finished
+  expect pieces.size == 2 and cutter.cuts.size == 3
+  for index, piece in pieces { expect error_of(cutter.cuts[1 + index], piece) <= 4.0 }
+
+  expect (cutter.roller.steps, cutter.carriage.steps) == (0, 0) and cutter.fault is none
+}
+
+fn is_on_bridge_side(cutter: Simulator) -> Bool {
+  cutter.is_blade_down
+    and (cutter.tip().x - 1900.0).abs() < 2.0
+    and 1240.0 < cutter.tip().y < 1260.0
+}
+
+test "a job that slips on a bridge's side can be resumed or canceled" {
+  pieces = bridged_outlines(letter_o(), wide_roll, Profile {}, Bridges { width: 200 })
+  var job = bridged_job(letter_o()), cutter = Simulator(wide_roll, Profile {})
+  while not is_on_bridge_side(cutter) { cutter.perform(job.next(true)) }
+  cutter.has_grip = false
+  expect (with Cutter = edit cutter { job.run() }) is :lost_grip
+
+  cutter.has_grip = true
+  is_resumed = each(true, false)
+  if is_resumed { job.resume() } else { job.cancel() }
+  expect (with Cutter = edit cutter { job.run() }) is :finished
+  expect (cutter.roller.steps, cutter.carriage.steps) == (0, 0) and cutter.fault is none
+  expect cutter.cuts.size == if is_resumed { 4 } else { 2 }
+  if is_resumed {
+    expect error_of(cutter.cuts[1] + cutter.cuts[2], pieces[0]) <= 4.0
+    expect error_of(cutter.cuts[3], pieces[1]) <= 4.0
+  }
+}
+
+// What the preview, a plan and a job all say to these outlines.
+fn bridged_refusal_of(outlines: [List<Point>], width: BridgeWidth) -> Text {
+  bridges = Bridges { width }
+  _ = bridged_outlines(outlines, wide_roll, Profile {}, bridges) catch refusal {
+    expect plan(outlines, wide_roll, Profile {}, bridges) fails refusal
+    expect Job(outlines, wide_roll, Profile {}, bridges) fails refusal
+    return "{refusal}"
+  }
+
+  expect Job(outlines, wide_roll, Profile {}, bridges) succeeds
+  "accepted"
+}
+
+test "outlines that touch are only refused with bridges, and after any other fault" {
+  outlines = letter_o() + [rectangle(3000, 4000, 3500, 4500)]
+  width = each(200, 1000)
+  expect bridged_refusal_of(outlines, width)
+    == "outline 0 touches, crosses or retraces itself or another"
+  expect bridged_refusal_of(outlines + [rectangle(0, 0, 50, 50)], width)
+    == "outline 3 goes outside the cuttable area"
+
+  var job = Job(outlines, wide_roll, Profile {}), cutter = Simulator(wide_roll, Profile {})
+  expect (with Cutter = edit cutter { job.run() }) is :finished
+  expect cutter.cuts.size == 4
+}
+
+expect bridged_refusal_of(letter_o(), 1000) == "outline 1 is a hole that's no wider than a bridge"
+
+test "pieces that touch are still cut" {
+  // The notch's tip is on the bridge's side.
+  notched = polygon("1000,1000 3000,1000 3000,4000 1000,4000 1000,1300 1900,1200 1000,1100")
+  expect bridged_refusal_of([notched, letter_o()[1]], 200) == "accepted"
+}
+
+test "a bridged job with no outlines does nothing" {
+  var job = bridged_job([])
+  expect job.next(true) is :idle
 }
