@@ -1,6 +1,11 @@
 # Notes
 
 ## Open questions
+- What should happen where the rules for bridges would break rule 8? It takes odd shapes. Holes that
+  wrap round each other can be tied only to one another, and rounding can close a neck of the sheet
+  that's under a step wide, or swallow a speck of a letter. Rule 8 is kept, by a fourth refusal that
+  names the letter, and comes after the others. The alternative is to add or move bridges.
+  A crumb that's nowhere more than a step thick, as in a sharp notch, counts as rounding, and is cut.
 - Should a tip of ink that pokes into a band, without crossing it, stay in the sheet? If it borders
   the hole, the rule for bridges says so, and it does stay. It ties nothing, so rule 9's width is
   taken to be that of its band.

@@ -5,6 +5,7 @@ import ./ink { Band, Hole, pieces_of }
 import ./layout { Layout, Letter }
 import ./outline { Outline }
 import ./plan { Refusal, outlines_in }
+import ./sheet { enclosing_pieces, tangles_of }
 
 pub type BridgeWidth = Int where it >= 1
 
@@ -37,14 +38,23 @@ fn Bridges.band_for(self, hole: Bounds) -> Band? {
 pub fn add_bridges(outlines: [List<Point>], area: Bounds, bridges: Bridges) -> List<List<Point>>
     fails Refusal {
   shapes = outlines_in(area, outlines)
-  letters = letters_of(shapes, bridges)
-  letters.flat_map(letter => {
+  var pieces = List<List<Point>>(), sources = List<Int>()
+  for letter in letters_of(shapes, bridges) {
     if letter.holes.is_empty() {
-      [outlines[letter.outline]]
+      pieces.push(outlines[letter.outline])
     } else {
-      split(letter, shapes, bridges)
+      pieces.append(split(letter, shapes, bridges))
     }
-  })
+
+    sources.grow_to(pieces.size, letter.outline)
+  }
+
+  cuts = outlines_in(area, pieces) catch _ { panic("a piece is within its letter's bounds") }
+  if first_to_cut_sheet_loose(cuts, bridges) is some(piece) {
+    fail :middle_left_loose(sources[piece])
+  }
+
+  pieces
 }
 
 // Sorts outlines into letters, unless they can't have these bridges.
@@ -69,4 +79,15 @@ fn split(letter: Letter, shapes: [Outline], bridges: Bridges) -> List<List<Point
 
   around = bridges.turned(shapes[letter.outline].corners)
   pieces_of(around, holes).map(piece => bridges.turned(piece))
+}
+
+// The rules for bridges don't quite ensure that only ink comes loose. Holes that wrap round each
+// other can be tied to nothing else, and rounding can close a neck of the sheet.
+fn first_to_cut_sheet_loose(pieces: [Outline], bridges: Bridges) -> Int? {
+  at_fault = tangles_of(pieces).flat_map(tangle => {
+    turned = tangle.map(piece => bridges.turned(pieces[piece].corners))
+    enclosing_pieces(turned).map(index => tangle[index])
+  })
+
+  at_fault.min()
 }

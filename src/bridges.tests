@@ -131,3 +131,40 @@ test "a letter can fill the largest material" {
     polygon("{b},0 {far},0 {far},{far} {b},{b} {b},{b - 2} {far - 3},{far - 5} {far - 3},1 {b},1"),
   ])
 }
+
+// A hole with a hook above it, which shelters two more. Each one's upper bridge ends on the next.
+fn hooked_holes(has_lower_hook: Bool) -> List<List<Point>> {
+  upper = polygon("100,510 1060,510 1060,700 800,700 800,720 1100,720")
+  lower = polygon("1100,280 800,280 800,300 1060,300 1060,490 100,490")
+  [
+    upper + if has_lower_hook { lower } else { polygon("1100,490 100,490") },
+    rectangle(550, 560, 950, 580),
+    rectangle(700, 620, 1000, 640),
+    rectangle(550, 420, 950, 440),
+    rectangle(700, 360, 1000, 380),
+  ]
+}
+
+test "a letter is refused if its holes would only be tied to each other" {
+  others = [rectangle(200, 495, 210, 505), rectangle(0, 0, 1200, 1000)]
+  bridges = Bridges { width: 10, direction: each(Direction.all) }
+  tied = (others + hooked_holes(has_lower_hook: false)).map(points => bridges.turned(points))
+  adrift = (others + hooked_holes(has_lower_hook: true)).map(points => bridges.turned(points))
+  expect add_bridges(tied, area, bridges) succeeds
+  expect add_bridges(adrift, area, bridges) fails :middle_left_loose(1)
+}
+
+test "a letter is refused if rounding would close the neck of its middle" {
+  // At the band's left side, the neck is from 100.5 to 101.
+  hole = polygon("10,50 80,100 100,101 190,50 190,150 90,101 10,150")
+  expect bridged([hole, rectangle(0, 0, 200, 200)], 20) fails :middle_left_loose(1)
+  expect bridged([hole, rectangle(0, 0, 200, 200)], 30).size == 2
+}
+
+test "a hole's sharp tip that rounding closes is still cut" {
+  pieces = bridged([rectangle(0, 0, 200, 200), polygon("88,100 112,99 112,103")], 20)
+  expect shapes_of(pieces) == shapes_of([
+    polygon("0,0 90,0 90,100 88,100 90,100 90,200 0,200"),
+    polygon("110,0 200,0 200,200 110,200 110,103 112,103 112,99 110,99"),
+  ])
+}

@@ -35,6 +35,8 @@ pub type Side = left | right
 // it's seen from, the edge's line is `lean / run` higher.
 pub type Level { y: Int, lean: Int, run: Int } where run > 0
 
+pub fn Level.new(y: Int) -> Level { Level { y, lean: 0, run: 1 } }
+
 // An edge that stays at this x is taken at its middle.
 pub fn Edge.level_at(self, x: Int, seen_from: Side) -> Level {
   if @from.x == @to.x { return Level { y: @from.y + @to.y, lean: 0, run: 2 } }
@@ -48,6 +50,11 @@ pub fn Edge.level_at(self, x: Int, seen_from: Side) -> Level {
 // Two edges that meet at a corner are put in the order that they have just beside it.
 pub fn Level.is_below(self, other: Level) -> Bool {
   (i128(@y) * other.run, @lean * other.run) < (i128(other.y) * @run, other.lean * @run)
+}
+
+// Whether it's more than this many steps above the other.
+pub fn Level.clears(self, other: Level, steps: Int = 0) -> Bool {
+  i128(@y - steps * @run) * other.run > i128(other.y) * @run
 }
 
 // Halves are rounded up.

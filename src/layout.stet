@@ -33,9 +33,13 @@ pub fn Layout.links_of(self, outline: Int) -> List<Int> {
 
 // Whether an outline touches, crosses or retraces itself or another.
 pub fn Layout.is_touching(self, outline: Int) -> Bool {
-  @links_of(outline).any(at => {
-    @tree.meeting(@links[at].edge.bounds()).any(other => other != at and @clash(at, other))
-  })
+  @links_of(outline).any(at => not @touched_by(at).is_empty())
+}
+
+// The outlines that a link touches, which may include its own.
+pub fn Layout.touched_by(self, at: Int) -> List<Int> {
+  near = @tree.meeting(@links[at].edge.bounds())
+  near.filter(other => other != at and @clash(at, other)).map(other => @links[other].outline)
 }
 
 // Whether two links meet anywhere but at a corner between them.

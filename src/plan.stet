@@ -14,6 +14,7 @@ pub type Refusal =
   // The rest only apply with bridges.
   | touching(Int)
   | hole_too_narrow(Int)
+  | middle_left_loose(Int)
 
 pub Refusal is Shown {
   fn text(self) -> Text {
@@ -22,6 +23,7 @@ pub Refusal is Shown {
       :outside_cuttable_area(index) => "outline {index} goes outside the cuttable area"
       :touching(index) => "outline {index} touches, crosses or retraces itself or another"
       :hole_too_narrow(index) => "outline {index} is a hole that's no wider than a bridge"
+      :middle_left_loose(index) => "outline {index} has a middle that its bridges wouldn't hold"
     }
   }
 }
