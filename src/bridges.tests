@@ -1,3 +1,6 @@
+import ./bridge_model {
+  fallen_pieces, first_narrow_hole, places_in, random_lettering, stretch, stretched,
+}
 import ./helpers { points_of, polygon, rectangle, shapes_of }
 
 const area = Bounds { low: Point { x: 0, y: 0 }, high: Point { x: 1 << 30, y: 1 << 30 } }
@@ -167,4 +170,51 @@ test "a hole's sharp tip that rounding closes is still cut" {
     polygon("0,0 90,0 90,100 88,100 90,100 90,200 0,200"),
     polygon("110,0 200,0 200,200 110,200 110,103 112,103 112,99 110,99"),
   ])
+}
+
+test "ink that only borders a hole along the band's side is a bridge" {
+  // The hole's upper arm ends on its band's left side, above a second hole.
+  hole = polygon("10,10 90,10 90,20 20,20 20,50 45,50 45,60 10,60")
+  pieces = bridged([rectangle(0, 0, 100, 70), hole, rectangle(40, 30, 96, 40)], 10)
+  expect shapes_of(pieces).has([(55, 40), (55, 70), (63, 70), (63, 40)])
+}
+
+test "what falls out is the lettering less its bridges, and the sheet stays whole" (seed: u32) {
+  outlines = random_lettering(seed).map(points => stretched(points))
+  for width in 1..=5 {
+    if first_narrow_hole(outlines, width) is some(hole) {
+      expect bridged(outlines, width) fails :hole_too_narrow(hole)
+      continue
+    }
+
+    pieces: List<List<Point>>? = bridged(outlines, width) catch :middle_left_loose(_) { none }
+    places = pieces?.map(piece => places_in(piece)).sorted()
+    expect places == fallen_pieces(outlines, width)
+  }
+}
+
+// The pieces, without the check that the sheet stays whole.
+fn unchecked_pieces(outlines: [List<Point>], bridges: Bridges) -> List<List<Point>> {
+  shapes = outlines_in(area, outlines)
+  letters_of(shapes, bridges).flat_map(letter => split(letter, shapes, bridges))
+}
+
+fn rounded(piece: [Point]) -> List<Point>? {
+  shape = try Outline(piece.map(at => Point { x: at.x, y: (at.y + stretch / 2) / stretch }))
+  if places_in(stretched(shape.corners)).is_empty() { none } else { shape.corners }
+}
+
+test "pieces are the exact ones rounded, whichever way the bands and outlines run" (seed: u32) {
+  outlines = random_lettering(seed)
+  tall = outlines.map(points => stretched(points))
+  for width in 1..=5 {
+    if first_narrow_hole(tall, width) is not none { break }
+    wanted = unchecked_pieces(tall, Bridges { width }).filter_map(piece => rounded(piece))
+    expect shapes_of(unchecked_pieces(outlines, Bridges { width })) == shapes_of(wanted)
+
+    along = Bridges { width, direction: :along }
+    sideways = outlines.reversed().map(points => along.turned(points[1..] + points[..1]))
+    pieces = unchecked_pieces(sideways, along).map(piece => along.turned(piece))
+    expect shapes_of(pieces) == shapes_of(wanted)
+  }
 }
