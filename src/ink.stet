@@ -64,16 +64,23 @@ fn next_within(letter: Layout, band: Band, at: Int) -> Int {
   goes_up = edge.to.x >= band.right
   (x, inside) = if goes_up { (band.right, Side.left) } else { (band.left, Side.right) }
   start = edge.level_at(x, inside)
-  var nearest: (Int, Level)? = none
-  for other in letter.links_across(if goes_up { x - 1 } else { x }) {
-    level = letter.links[other].edge.level_at(x, inside)
-    if not comes_before(start, level, goes_up) { continue }
-    if nearest is some((_, best)) and comes_before(best, level, goes_up) { continue }
-    nearest = (other, level)
+  y = start.nearest_step()
+
+  // It looks nearby first, as a band along a bordered roll crosses thousands of edges.
+  for power in 1..=31 by 3 {
+    reach = 1 << power
+    var nearest: (Int, Level)? = none
+    for other in letter.links_across(if goes_up { x - 1 } else { x }, y, reach) {
+      level = letter.links[other].edge.level_at(x, inside)
+      if not comes_before(start, level, goes_up) { continue }
+      if nearest is some((_, best)) and comes_before(best, level, goes_up) { continue }
+      nearest = (other, level)
+    }
+
+    if nearest is some((next, level)) and (level.nearest_step() - y).abs() < reach { return next }
   }
 
-  (next, _) = nearest else panic("ink lies between two edges")
-  next
+  panic("ink lies between two edges")
 }
 
 fn comes_before(first: Level, second: Level, goes_up: Bool) -> Bool {

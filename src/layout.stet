@@ -50,9 +50,10 @@ fn Layout.clash(self, first: Int, second: Int) -> Bool {
   a.edge.meets(b.edge)
 }
 
-// The positions of the links that go all the way from this x to the next.
-pub fn Layout.links_across(self, x: Int) -> List<Int> {
-  line = Bounds { low: Point { x, y: Int.min_value() }, high: Point { x, y: Int.max_value() } }
+// The positions of the links that go all the way from this x to the next. It may leave out those
+// that don't pass x within `reach` of y.
+pub fn Layout.links_across(self, x: Int, y: Int = 0, reach: Int = 1 << 30) -> List<Int> {
+  line = Bounds { low: Point { x, y: y - reach }, high: Point { x, y: y + reach } }
   @tree.meeting(line).filter(at => @links[at].edge.enters(x, x + 1))
 }
 

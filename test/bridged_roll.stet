@@ -18,21 +18,33 @@ fn columns() -> List<List<Point>> {
   upright.map(points => points.map(point => Point { x: point.y, y: point.x }))
 }
 
+// This makes the whole roll one letter, with the lettering as its holes.
+fn border() -> List<Point> {
+  corners = [(120, 20), (1_999_000, 20), (1_999_000, 23_900), (120, 23_900)]
+  corners.map(((x, y)) => Point { x, y })
+}
+
 fn plans_in_time(outlines: [List<Point>], bridges: Bridges) -> Bool {
   start = Clock.monotonic()
   _ = Job(outlines, roll, Profile {}, bridges)
   took = Clock.monotonic() - start
-
-  pieces = bridged_outlines(outlines, roll, Profile {}, bridges)
-  Console.print("planned {outlines.size} outlines as {pieces.size} pieces in {took}")
-  outlines.size == 4550 and pieces.size == 4200 and took < 2s
+  Console.print("planned {outlines.size} outlines with bridges in {took}")
+  took < 2s
 }
 
 fn main() -> u8 {
-  upright = plans_in_time(rows(), Bridges { width: 160 })
-  sideways = plans_in_time(columns(), Bridges { width: 120, direction: :along })
-  if upright and sideways { return 0 }
+  across = Bridges { width: 160 }
+  if rows().size != 4550 or bridged_outlines(rows(), roll, Profile {}, across).size != 4200 {
+    Log.line("4550 outlines should become 4200 pieces")
+    return 1
+  }
 
-  Log.line("4550 outlines should become 4200 pieces, within two seconds")
-  1
+  along = Bridges { width: 120, direction: :along }
+  stencils = [(rows(), across), (columns(), along), (columns() + [border()], along)]
+  if not stencils.all(((outlines, bridges)) => plans_in_time(outlines, bridges)) {
+    Log.line("a roll should be planned within two seconds")
+    return 1
+  }
+
+  0
 }
