@@ -74,7 +74,7 @@ pub fn plan(
     planning.plan(outlines, material, profile) fails refusal
   }
 
-  // With them, the preview's outlines are planned, and its refusal is the plan's.
+  // With them, the preview's outlines are planned, and the two refuse alike.
   claim if bridges is some(wanted) and succeeds {
     bridged_outlines(outlines, material, profile, wanted) returns pieces
       and planning.plan(pieces, material, profile) returns commands
@@ -84,6 +84,10 @@ pub fn plan(
   claim if bridges is some(wanted)
       and bridged_outlines(outlines, material, profile, wanted) fails refusal {
     fails refusal
+  }
+
+  claim if bridges is some(wanted) and fails refusal {
+    bridged_outlines(outlines, material, profile, wanted) fails refusal
   }
 
   wanted = bridges else return planning.plan(outlines, material, profile)

@@ -24,6 +24,19 @@ fn Bridges.turned(self, points: [Point]) -> List<Point> {
 
 // The band through the middle of a hole, or none if the hole is too narrow for one.
 fn Bridges.band_for(self, hole: Bounds) -> Band? {
+  spec low = if @direction is :across { hole.low.x } else { hole.low.y }
+  spec high = if @direction is :across { hole.high.x } else { hole.high.y }
+
+  claim (result is none) == (high - low <= @width)
+
+  // It's as wide as was asked, within the hole, and no more than half a step short of its middle.
+  claim if result is some(band) {
+    band.right - band.left == @width
+      and low <= band.left
+      and band.right < high
+      and 0 <= (high - band.right) - (band.left - low) <= 1
+  }
+
   (least, greatest) = match @direction {
     :across => (hole.low.x, hole.high.x)
     :along => (hole.low.y, hole.high.y)
@@ -37,6 +50,12 @@ fn Bridges.band_for(self, hole: Bounds) -> Band? {
 // Returns the outlines of what falls out of this lettering, once its bridges are left in.
 pub fn add_bridges(outlines: [List<Point>], area: Bounds, bridges: Bridges) -> List<List<Point>>
     fails Refusal {
+  // What's refused without bridges is refused alike, and no piece would be.
+  claim if outlines_in(area, outlines) fails refusal { fails refusal }
+  claim if succeeds {
+    outlines_in(area, result) returns checked and first_to_cut_sheet_loose(checked, bridges) is none
+  }
+
   shapes = outlines_in(area, outlines)
   var pieces = List<List<Point>>(), sources = List<Int>()
   for letter in letters_of(shapes, bridges) {

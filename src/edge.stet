@@ -59,3 +59,18 @@ pub fn Level.clears(self, other: Level, steps: Int = 0) -> Bool {
 
 // Halves are rounded up.
 pub fn Level.nearest_step(self) -> Int { (2 * @y + @run).floor_div(2 * @run) }
+
+// A new corner is less than half a step below its edge, or at most half a step above it. So at
+// either end of the edge, the corner stays where it was.
+pub proof fn rounds_to_nearest_step(edge: Edge, x: Int, side: Side) {
+  require edge.from.x != edge.to.x
+
+  spec run = edge.to.x - edge.from.x
+  spec rise = edge.to.y - edge.from.y
+  spec y = edge.level_at(x, side).nearest_step()
+  spec twice_error = 2 * ((y - edge.from.y) * run - rise * (x - edge.from.x))
+
+  claim if run > 0 { -run < twice_error <= run } else { run <= twice_error < -run }
+  claim if x == edge.from.x { y == edge.from.y }
+  claim if x == edge.to.x { y == edge.to.y }
+}

@@ -89,9 +89,32 @@ fn comes_before(first: Level, second: Level, goes_up: Bool) -> Bool {
 
 // The parts of an edge that are in none of these bands. One that stays at one x has none.
 fn stretches_outside(edge: Edge, bands: [Band]) -> List<Stretch> {
+  // Nothing in a band is cut.
+  claim every stretch in result {
+    stretch.edge == edge
+      and min(edge.from.x, edge.to.x) <= stretch.left
+      and stretch.right <= max(edge.from.x, edge.to.x)
+      and every band in bands { stretch.right <= band.left or band.right <= stretch.left }
+  }
+
+  // All the rest is.
+  claim every x in min(edge.from.x, edge.to.x)..max(edge.from.x, edge.to.x) {
+    (any band in bands { band.left <= x < band.right })
+      or any stretch in result { stretch.left <= x < stretch.right }
+  }
+
   Bounds { low, high } = edge.bounds()
   var stretches = List<Stretch>(), left = low.x
-  for band in bands.sorted_by(band => band.left) {
+  in_order = bands.sorted_by(band => band.left)
+  for done, band in in_order {
+    invariant left >= low.x and every passed in in_order[..done] { passed.right <= left }
+    invariant every stretch in stretches {
+      stretch.edge == edge
+        and low.x <= stretch.left
+        and stretch.right <= high.x
+        and every other in in_order { stretch.right <= other.left or other.right <= stretch.left }
+    }
+
     right = min(band.left, high.x)
     if left < right { stretches.push(Stretch { edge, left, right }) }
     left = max(left, band.right)

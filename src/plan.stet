@@ -110,6 +110,7 @@ spec fn has_unrolled(commands: [Command], x: Int) -> Bool {
 pub fn plan(outlines: [List<Point>], material: Material, profile: Profile) -> List<Command>
     fails Refusal {
   claim if are_cuttable(outlines, cuttable_area(material, profile)) { succeeds }
+  claim succeeds == (outlines_in(cuttable_area(material, profile), outlines) returns _)
   claim if succeeds { result.is_empty() == outlines.is_empty() }
   claim if succeeds and result.size > 0 { result[result.size - 1].to == home }
   claim if succeeds { cuts_holes_first(result, outlines, profile.blade_offset) }
