@@ -7,8 +7,8 @@
   names the letter, and comes after the others. The alternative is to add or move bridges.
   A crumb that's nowhere more than a step thick, as in a sharp notch, counts as rounding, and is cut.
 - Should a tip of ink that pokes into a band, without crossing it, stay in the sheet? If it borders
-  the hole, the rule for bridges says so, and it does stay. It ties nothing, so rule 9's width is
-  taken to be that of its band.
+  the hole, the rule for bridges says so, and it does stay. The hole also has bridges that go right
+  across, so rule 9's width is taken to be that of the band.
 
 ## Rules that must always hold
 1. Corners come out sharp: the blade's tip follows my outline, despite its swivel and the slack.
@@ -40,7 +40,7 @@ sides of its outline's rectangle isn't a hole.
   its own direction. Where two have the same bounding rectangle, the smaller area goes first.
 - A corner gets a swivel arc, however wide `tolerance` is, if it's sharper than one chord of an arc.
   That's 26° for a blade of up to 10 steps, and less for a longer one: 13° at 40 steps.
-- Outlines may cross or overlap, and are cut as given. Repeated points are dropped.
+- Without bridges, outlines may cross or overlap, and are cut as given. Repeated points are dropped.
 - Each job unrolls from its own start, and no further than its stencil's end.
 - Ramps use half of `acceleration`, and keep the rest for curves. A speed limit is rounded down to a
   level of the ramp, so one that the motor would reach within a step gives `start_speed`.
@@ -49,7 +49,8 @@ sides of its outline's rectangle isn't a hole.
 - If commands run short in the middle of a cut, the blade stays down while the motors wait.
 - The caller describes the cutter. After a slip, the operator lines the material up, and the job
   resumes from where the lift began.
-- Ink borders a hole if they share a stretch of edge, even along the band's side. A point isn't enough.
+- Ink borders a hole if they share a stretch of edge, even along the band's side, but not if they
+  only share a point.
 - Ink that a bridge pinches down to a point is two pieces. So pieces may touch, and are still cut.
 - A piece leaves out any point that was given partway along a straight edge parallel to the bands.
 - The preview lists pieces in the order of their letters. A letter without holes keeps even its

@@ -2,6 +2,7 @@
 A driver for a stencil cutter whose blade trails behind its holder like a caster. Give it outlines,
 and it gives you timed motor steps and blade lifts. It swings the blade round sharp corners, takes
 up slack, cuts holes first, unrolls material ahead of the cut, and pauses if a roller loses grip.
+It can also leave bridges, which hold the middles of letters in.
 
 ## Using it
 Add it to a Stet program with `stet add PATH/TO/THIS/FOLDER shop/swivel`. This cuts an A on the
@@ -38,17 +39,48 @@ millimetre. An outline is a loop of points, so flatten curves first.
 | Call | What it does |
 |-|-|
 | `Job(outlines, material, profile)` | Plans a stencil. It fails if an outline has under three corners, or leaves `cuttable_area(material, profile)`. |
+| `bridged_outlines(…, bridges)` | Previews what a job with bridges would cut. |
 | `job.run()` | Drives the `Cutter` port until the job ends or pauses. For real hardware, provide that port's two operations. |
 | `job.next(has_grip)` | Returns one signal, for a loop or a timer of your own. |
 | `job.resume()`, `job.cancel()` | Carries on after a pause, or brakes and goes home. |
 | `plan(…)`, `Driver(material, profile)` | A Job's two halves, for each end of a cable. `push` the plan's commands while the driver `has_room()`, and keep calling `next`. Its buffer has 16 slots. |
 
-The demo draws AKWAABA as it's cut with swivel arcs, and without:
+The demo draws AKWAABA as it's cut with swivel arcs, without them, and with bridges:
 
     stet run demo/main.stet > akwaaba.svg
 
 test/long_roll.stet cuts 50 m of lettering, which is three hours of motion. Planning its 4,550
 outlines took about 50 ms, and the driver took about 10 ns for each of its 86 million steps.
+
+## Bridges
+A bridge is a strip of uncut material that ties the middle of a letter to the sheet. The painter
+fills it in afterwards. Import `Bridges` and `bridged_outlines` too, and in the example above, write:
+
+```stet
+bridges = Bridges { width: 160 }
+pieces = bridged_outlines(letter, roll, profile, bridges)  // A preview: the A's two halves.
+var job = Job(letter, roll, profile, bridges)  // `plan` takes them in the same way.
+```
+
+An outline inside no other is a letter, one directly inside that is its hole, and one inside a hole
+is a letter again. A letter less its holes is its ink. Each hole has a band through its middle,
+`width` steps wide, which runs across the roll. Each part of the letter's ink in that band stays in
+the sheet if it borders the hole, so an O gets two bridges. The rest is cut out in pieces, with
+their new corners on the nearest step. A letter without holes is cut as given. For lettering that's
+turned sideways, use `Bridges { width: 160, direction: :along }`.
+
+The width is one step or more. Before anything moves, a job, a plan or a preview refuses these, in
+this order, and names the earliest outline at fault:
+
+| Refusal | Why |
+|-|-|
+| `too_few_corners`, `outside_cuttable_area` | As without bridges. |
+| `touching` | An outline touches, crosses or retraces itself or another. Repeated points are fine. |
+| `hole_too_narrow` | A hole's greatest x less its least is no more than `width`. With `:along`, it's y. |
+| `middle_left_loose` | A letter's bridges wouldn't hold all of its middles. That takes holes that wrap round each other, or a gap under a step wide that rounding closes. Try the other direction, or another width. |
+
+test/bridged_roll.stet plans the 50 m roll with bridges, which took about 0.3 s. The time goes by
+the number of points: a roll of 25 mm letters, with 16 times as many, took 6 s.
 
 ## What a slip leaves behind
 The motors can't stop dead, and the blade takes `blade_time` to rise. So after a slip or a cancel,
@@ -83,11 +115,17 @@ can turn right round, and miss by about twice that offset. On the default profil
   axis. That cut comes before that of any outline whose bounding rectangle is larger and encloses its
   own, which covers every hole that doesn't touch its outline. A Job hands its driver the plan in
   order, and all of it before it finishes, unless it's canceled. The order of an outline's corners,
-  and the driver's keeping to the plan, are only tested. So is a hole with the very same rectangle as
-  its outline, and that can come second if either one crosses or retraces itself.
+  and the driver's keeping to the plan, are only tested. A shape that touches all four sides of its
+  outline's rectangle isn't a hole, and can come second if either one crosses or retraces itself.
 - **Material is unrolled before it's cut.** In a plan for a roll, only an `unroll` command ever goes
   beyond what's been unrolled so far.
-- A stencil is accepted if each outline has three different points, and lies in `cuttable_area`.
+- **A bridged job cuts its preview.** Its plan is the ordinary plan of those outlines, so all of the
+  above holds for it, and it's refused just when and as the preview is.
+- Three parts of making bridges are proved. A band has the width that was asked for, and is centred
+  on the rectangle that it's given. An edge loses just what's in the bands that it's given. A point
+  on an edge is rounded to the nearest step. Putting those together into pieces is only tested.
+- Without bridges, a stencil is accepted if each outline has three different points, and lies in
+  `cuttable_area`.
 - Pushing a command and getting a signal never allocate. `job.next` can't panic, except in eight
   helpers that swivel.stet lists, whose arithmetic is checked at run time.
 
@@ -105,6 +143,12 @@ The simulator judges the rest from the signals alone, on chosen and generated jo
 - In a job that's paused and resumed, the holder makes exactly the same moves with the blade down.
   The nick's size is only tested at one corner on the default profile, where it's under 5 steps.
 - A job that keeps its grip comes to an end.
+
+With bridges, that what falls out is the lettering less its bridges is tested against a slow model,
+on generated lettering. Which outlines touch, and which are holes, are only tested too.
+That only ink comes loose, and that no piece lies inside another, is checked on the finished pieces
+on every call, and the check itself is only tested. It lets through a crumb that's nowhere more than
+a step thick, which rounding can cut from the tip of a sharp notch.
 
 That the holder leads the tip by no more than the blade's offset is checked for each point while
 planning, before anything moves, and the proofs about plans rely on that check.
