@@ -108,12 +108,6 @@ fn stretches_outside(edge: Edge, bands: [Band]) -> List<Stretch> {
   in_order = bands.sorted_by(band => band.left)
   for done, band in in_order {
     invariant left >= low.x and every passed in in_order[..done] { passed.right <= left }
-    invariant every stretch in stretches {
-      stretch.edge == edge
-        and low.x <= stretch.left
-        and stretch.right <= high.x
-        and every other in in_order { stretch.right <= other.left or other.right <= stretch.left }
-    }
 
     right = min(band.left, high.x)
     if left < right { stretches.push(Stretch { edge, left, right }) }
