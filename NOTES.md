@@ -4,8 +4,8 @@
 - What should happen where the rules for bridges would break rule 8? It takes odd shapes. Holes that
   wrap round each other can be tied only to one another, and rounding can close a neck of the sheet
   that's under a step wide, or swallow a speck of a letter. Rule 8 is kept, by a fourth refusal that
-  names the letter, and comes after the others. The alternative is to add or move bridges.
-  A crumb that's nowhere more than a step thick, as in a sharp notch, counts as rounding, and is cut.
+  names the letter, and comes after the others. The alternative is to add or move bridges. A crumb
+  that's nowhere more than a step thick, as in a sharp notch, counts as rounding, and is cut.
 - Should a tip of ink that pokes into a band, without crossing it, stay in the sheet? If it borders
   the hole, the rule for bridges says so, and it does stay. The hole also has bridges that go right
   across, so rule 9's width is taken to be that of the band.
@@ -28,11 +28,11 @@ step is accepted, with the limit that README.md states. For rule 2, a shape that
 sides of its outline's rectangle isn't a hole.
 
 ## Other rules
-- A job takes the cutter to be at home with its blade up, and last moved toward home, as a job leaves
-  it. If a drive starts loose, the whole stencil shifts by up to its slack, and still fits.
-- Each job first cuts a small hook at the start of the material, to learn which way the blade points.
-  So outlines begin at least 11 blade offsets along, and keep one offset from the other edges, plus
-  the slack at the two far ones. An empty job does nothing.
+- A job takes the cutter to be at home with its blade up, and last moved toward home, as a job
+  leaves it. If a drive starts loose, the whole stencil shifts by up to its slack, and still fits.
+- Each job first cuts a small hook at the start of the material, to learn which way the blade
+  points. So outlines begin at least 11 blade offsets along, and keep one offset from the other
+  edges, plus the slack at the two far ones. An empty job does nothing.
 - The hook can leave a blade facing backward, if it starts at one unlucky angle. On material that's
   only a few offsets wide, about one angle in 10,000 does that, and nicks the first outline.
 - A blade is taken to keep its heading once it's clear. The holder never sets off before that.
