@@ -1,14 +1,14 @@
 # Notes
 
 ## Open questions
-- What should happen where the rules for bridges would break rule 8? It takes odd shapes. Holes that
-  wrap round each other can be tied only to one another, and rounding can close a neck of the sheet
-  that's under a step wide, or swallow a speck of a letter. Rule 8 is kept, by a fourth refusal that
-  names the letter, and comes after the others. The alternative is to add or move bridges. A crumb
-  that's nowhere more than a step thick, as in a sharp notch, counts as rounding, and is cut.
-- Should a tip of ink that pokes into a band, without crossing it, stay in the sheet? If it borders
-  the hole, the rule for bridges says so, and it does stay. The hole also has bridges that go right
-  across, so rule 9's width is taken to be that of the band.
+- What should happen where copies tuck in so far that they'd break rule 2, 8 or 9? The ticket allows
+  any pitch, and doesn't say. Those rules are kept by three more refusals, which come last, and which
+  README.md lists. Copies that touch or cross without breaking a rule are cut. With bridges, the
+  alternative is to refuse all copies that touch, as happens to those that are placed by hand.
+- Without bridges, is an outline that lands inside one of an earlier copy a hole in it? It's taken to
+  be, as it is when they're placed by hand. Rules 2 and 12 can't both hold then, so it's refused. Two
+  of the ticket's Os meet that at a pitch of 500 or less. The alternative is to cut it in its turn,
+  in material that has already come loose.
 
 ## Rules that must always hold
 1. Corners come out sharp: the blade's tip follows my outline, despite its swivel and the slack.
@@ -22,10 +22,15 @@
    inside another.
 9. Apart from rounding new corners to a step, what falls out is exactly my lettering less its
    bridges, and no bridge is narrower than I asked.
+10. A job that runs to its end cuts as many copies as I asked for, all alike and one pitch apart.
+11. With one copy, every plan and refusal is the same as without asking for copies.
+12. Each copy is finished before the next is begun, so a cancel leaves me whole stencils.
 
 A slip may leave a nick, despite rules 1 and 7, so long as README.md gives its size. A blade of one
 step is accepted, with the limit that README.md states. For rule 2, a shape that touches all four
-sides of its outline's rectangle isn't a hole.
+sides of its outline's rectangle isn't a hole. For rule 8, a crumb that's nowhere more than a step
+thick counts as rounding, and is cut. For rule 9, a bridge's width is that of its band: a tip of ink
+that pokes into a band and borders the hole stays in the sheet.
 
 ## Other rules
 - A job takes the cutter to be at home with its blade up, and last moved toward home, as a job
@@ -36,12 +41,12 @@ sides of its outline's rectangle isn't a hole.
 - The hook can leave a blade facing backward, if it starts at one unlucky angle. On material that's
   only a few offsets wide, about one angle in 10,000 does that, and nicks the first outline.
 - A blade is taken to keep its heading once it's clear. The holder never sets off before that.
-- Outlines are cut in order of how far along the roll they reach, each from its first point and in
-  its own direction. Where two have the same bounding rectangle, the smaller area goes first.
+- A copy's outlines are cut in order of how far along the roll they reach, each from its first point
+  and in its own direction. Where two have the same bounding rectangle, the smaller area goes first.
 - A corner gets a swivel arc, however wide `tolerance` is, if it's sharper than one chord of an arc.
   That's 26° for a blade of up to 10 steps, and less for a longer one: 13° at 40 steps.
 - Without bridges, outlines may cross or overlap, and are cut as given. Repeated points are dropped.
-- Each job unrolls from its own start, and no further than its stencil's end.
+- Each job unrolls from its own start, and no further than its last copy's end.
 - Ramps use half of `acceleration`, and keep the rest for curves. A speed limit is rounded down to a
   level of the ramp, so one that the motor would reach within a step gives `start_speed`.
 - Motors that are braking out of a cut keep to `cut_speed`, which may be above `travel_speed`.
@@ -53,5 +58,7 @@ sides of its outline's rectangle isn't a hole.
   only share a point.
 - Ink that a bridge pinches down to a point is two pieces. So pieces may touch, and are still cut.
 - A piece leaves out any point that was given partway along a straight edge parallel to the bands.
-- The preview lists pieces in the order of their letters. A letter without holes keeps even its
-  repeated points there.
+- The preview lists each copy's pieces in the order of their letters. A letter without holes keeps
+  even its repeated points there.
+- How many copies would fit goes by the outlines as given, with or without bridges, and by the
+  cuttable area alone. That many may still be refused for how they overlap.
