@@ -6,6 +6,7 @@
 pub module
 
 import ./src/bridges as bridging
+import ./src/copies as copying { one_copy }
 import ./src/driver
 import ./src/geometry { home }
 import ./src/machine
@@ -28,6 +29,10 @@ pub type Bridges = bridging.Bridges
 pub type BridgeWidth = bridging.BridgeWidth
 pub type Direction = bridging.Direction
 
+pub type Copies = copying.Copies
+pub type CopyCount = copying.CopyCount
+pub type Pitch = copying.Pitch
+
 pub type Pace = driver.Pace
 pub type Command = driver.Command
 pub type OffMaterial = driver.OffMaterial
@@ -47,14 +52,16 @@ pub fn cuttable_area(material: Material, profile: Profile) -> Bounds {
   planning.cuttable_area(material, profile)
 }
 
-// Returns the outlines that a job with these bridges would cut, as a preview.
+// Returns the outlines that a job with these bridges would cut, copy by copy, as a preview.
 pub fn bridged_outlines(
   outlines: [List<Point>],
   material: Material,
   profile: Profile,
   bridges: Bridges,
+  copies: Copies = one_copy,
 ) -> List<List<Point>> fails Refusal {
-  bridging.add_bridges(outlines, cuttable_area(material, profile), bridges)
+  first = bridging.add_bridges(outlines, cuttable_area(material, profile), bridges, copies)
+  copying.repeat_outlines(first, copies)
 }
 
 // Returns the commands that cut these outlines, starting and ending at home. Each outline is a loop
@@ -64,34 +71,41 @@ pub fn plan(
   material: Material,
   profile: Profile,
   bridges: Bridges? = none,
+  copies: Copies = one_copy,
 ) -> List<Command> fails Refusal {
   // Without bridges, the outlines are planned or refused as they are.
   claim if bridges is none and succeeds {
-    planning.plan(outlines, material, profile) returns commands and result == commands
+    planning.plan(outlines, material, profile, copies) returns commands and result == commands
   }
 
   claim if bridges is none and fails refusal {
-    planning.plan(outlines, material, profile) fails refusal
+    planning.plan(outlines, material, profile, copies) fails refusal
   }
 
-  // With them, the preview's outlines are planned, and the two refuse alike.
+  // With them, the preview's first copy is planned in the same way, and the two refuse alike.
   claim if bridges is some(wanted) and succeeds {
-    bridged_outlines(outlines, material, profile, wanted) returns pieces
-      and planning.plan(pieces, material, profile) returns commands
+    bridged_outlines(outlines, material, profile, wanted, copies) returns pieces
+      and planning.plan(
+        pieces[..pieces.size / copies.count],
+        material,
+        profile,
+        copies,
+      ) returns commands
       and result == commands
   }
 
   claim if bridges is some(wanted)
-      and bridged_outlines(outlines, material, profile, wanted) fails refusal {
+      and bridged_outlines(outlines, material, profile, wanted, copies) fails refusal {
     fails refusal
   }
 
   claim if bridges is some(wanted) and fails refusal {
-    bridged_outlines(outlines, material, profile, wanted) fails refusal
+    bridged_outlines(outlines, material, profile, wanted, copies) fails refusal
   }
 
-  wanted = bridges else return planning.plan(outlines, material, profile)
-  planning.plan(bridged_outlines(outlines, material, profile, wanted), material, profile)
+  wanted = bridges else return planning.plan(outlines, material, profile, copies)
+  first = bridging.add_bridges(outlines, cuttable_area(material, profile), wanted, copies)
+  planning.plan(first, material, profile, copies)
 }
 
 // A stencil that's being cut.
@@ -114,10 +128,11 @@ pub fn Job.new(
   material: Material,
   profile: Profile,
   bridges: Bridges? = none,
+  copies: Copies = one_copy,
 ) -> Job fails Refusal {
-  claim succeeds == (plan(outlines, material, profile, bridges) returns _)
+  claim succeeds == (plan(outlines, material, profile, bridges, copies) returns _)
   claim if succeeds {
-    result.commands == plan(outlines, material, profile, bridges) and result.sent == 0
+    result.commands == plan(outlines, material, profile, bridges, copies) and result.sent == 0
   }
 
   claim if succeeds {
@@ -128,7 +143,10 @@ pub fn Job.new(
     result.device.net_steps() == home and result.device.is_stopped() and not result.device.is_held
   }
 
-  Job { commands: plan(outlines, material, profile, bridges), device: Driver(material, profile) }
+  Job {
+    commands: plan(outlines, material, profile, bridges, copies),
+    device: Driver(material, profile),
+  }
 }
 
 // Drives the cutter until it's home again, or has paused. After a pause, call `resume` or `cancel`,

@@ -1,10 +1,11 @@
 // Ties the middles of letters to the sheet, by leaving bridges of their ink uncut.
 
+import ./copies { Copies, one_copy }
 import ./geometry { Bounds, Point }
 import ./ink { Band, Hole, pieces_of }
 import ./layout { Layout, Letter }
 import ./outline { Outline }
-import ./plan { Refusal, outlines_in }
+import ./plan { Refusal, check_room, outlines_in }
 import ./sheet { enclosing_pieces, tangles_of }
 
 pub type BridgeWidth = Int where it >= 1
@@ -47,13 +48,20 @@ fn Bridges.band_for(self, hole: Bounds) -> Band? {
   Band { left, right: left + @width }
 }
 
-// Returns the outlines of what falls out of this lettering, once its bridges are left in.
-pub fn add_bridges(outlines: [List<Point>], area: Bounds, bridges: Bridges) -> List<List<Point>>
-    fails Refusal {
+// Returns the outlines of what falls out of this lettering, once its bridges are left in. Those are
+// the pieces of one copy, but it fails unless all of the copies can be cut.
+pub fn add_bridges(
+  outlines: [List<Point>],
+  area: Bounds,
+  bridges: Bridges,
+  copies: Copies = one_copy,
+) -> List<List<Point>> fails Refusal {
   // What's refused without bridges is refused alike, and no piece would be.
   claim if outlines_in(area, outlines) fails refusal { fails refusal }
   claim if succeeds {
-    outlines_in(area, result) returns checked and first_to_cut_sheet_loose(checked, bridges) is none
+    outlines_in(area, result) returns checked
+      and first_to_cut_sheet_loose(checked, bridges) is none
+      and check_room(area, checked, copies) returns _
   }
 
   shapes = outlines_in(area, outlines)
@@ -73,6 +81,8 @@ pub fn add_bridges(outlines: [List<Point>], area: Bounds, bridges: Bridges) -> L
     fail :middle_left_loose(sources[piece])
   }
 
+  check_room(area, shapes, copies)
+  check_room(area, cuts, copies) catch _ { panic("a piece is within its letter's bounds") }
   pieces
 }
 

@@ -6,6 +6,9 @@ pub data Point { x: Int, y: Int }
 
 pub const home = Point { x: 0, y: 0 }
 
+// The point that's this much further along the roll.
+pub fn Point.moved(self, along: Int) -> Point { Point { x: @x + along, y: @y } }
+
 // The number of steps in a straight move, which is that of the motor with further to go.
 pub fn Point.steps_to(self, other: Point) -> Int {
   claim result == steps_between(self, other)
@@ -41,6 +44,10 @@ pub fn Bounds.meets(self, other: Bounds) -> Bool {
     and other.low.x <= @high.x
     and @low.y <= other.high.y
     and other.low.y <= @high.y
+}
+
+pub fn Bounds.moved(self, along: Int) -> Bounds {
+  Bounds { low: @low.moved(along), high: @high.moved(along) }
 }
 
 // The smallest rectangle that has both.

@@ -60,6 +60,23 @@ pub fn Outline.new(points: [Point]) -> Outline? {
   Outline { bounds: bounds_of(corners), double_area: double_area_of(corners).abs(), corners }
 }
 
+// Whether these are the same points in the same order, but this much further along the roll.
+pub spec fn are_moved_from(points: [Point], before: [Point], along: Int) -> Bool {
+  points.size == before.size
+    and every at, point in points { point.x == before[at].x + along and point.y == before[at].y }
+}
+
+pub spec fn Outline.is_moved_from(self, before: Outline, along: Int) -> Bool {
+  are_moved_from(@corners, before.corners, along)
+}
+
+pub fn Outline.moved(self, along: Int) -> Outline {
+  claim result.is_moved_from(self, along)
+
+  corners = @corners.map(corner => corner.moved(along))
+  Outline { corners, bounds: @bounds.moved(along), double_area: @double_area }
+}
+
 fn bounds_of(points: [Point]) -> Bounds {
   require points.size > 0
   claim are_bounds_of(result, points)

@@ -2,15 +2,18 @@
 
 import ./blade { Blade, is_trace_of }
 import ./caster { settling_offsets }
+import ./copies { Copies, are_copies_of, count_within, one_copy, repeat_shapes }
 import ./driver { Command }
 import ./geometry { Bounds, Point, home }
 import ./machine { Material, Profile }
 import ./outline { Outline, has_holes_first, has_three_different, sort_for_cutting }
 
-// Why a stencil can't be cut. Each case has the position of the outline in the caller's list.
+// Why a stencil can't be cut. Each case has the position of the outline in the caller's list,
+// except for `too_many_copies`, which has how many would fit.
 pub type Refusal =
   | too_few_corners(Int)
   | outside_cuttable_area(Int)
+  | too_many_copies(Int)
   // The rest only apply with bridges.
   | touching(Int)
   | hole_too_narrow(Int)
@@ -21,6 +24,8 @@ pub Refusal is Shown {
     match self {
       :too_few_corners(index) => "outline {index} has fewer than three corners"
       :outside_cuttable_area(index) => "outline {index} goes outside the cuttable area"
+      :too_many_copies(fit) =>
+        "only {fit.with_noun("copy", "copies")} would fit in the cuttable area"
       :touching(index) => "outline {index} touches, crosses or retraces itself or another"
       :hole_too_narrow(index) => "outline {index} is a hole that's no wider than a bridge"
       :middle_left_loose(index) => "outline {index} has a middle that its bridges wouldn't hold"
@@ -41,13 +46,19 @@ pub fn cuttable_area(material: Material, profile: Profile) -> Bounds {
   }
 }
 
-// Whether the commands cut each of these outlines once, and none after an outline around it.
-pub spec fn cuts_holes_first(commands: [Command], outlines: [List<Point>], offset: Int) -> Bool {
+// Whether the commands cut one copy after another. In each, they cut each of these outlines once,
+// and none after an outline around it.
+pub spec fn cuts_holes_first(
+  commands: [Command],
+  outlines: [List<Point>],
+  copies: Copies,
+  offset: Int,
+) -> Bool {
   any given: [Outline] {
     are_outlines_of(given, outlines) and any sorted: [Outline] {
-      is_permutation(sorted, given)
-        and has_holes_first(sorted)
-        and cuts_in_turn(commands, sorted, offset)
+      is_permutation(sorted, given) and has_holes_first(sorted) and any all: [Outline] {
+        are_copies_of(all, sorted, copies) and cuts_in_turn(commands, all, offset)
+      }
     }
   }
 }
@@ -107,13 +118,25 @@ spec fn has_unrolled(commands: [Command], x: Int) -> Bool {
 }
 
 // Returns the commands that cut these outlines. Each is a loop of points, in either direction.
-pub fn plan(outlines: [List<Point>], material: Material, profile: Profile) -> List<Command>
-    fails Refusal {
-  claim if are_cuttable(outlines, cuttable_area(material, profile)) { succeeds }
-  claim succeeds == (outlines_in(cuttable_area(material, profile), outlines) returns _)
+pub fn plan(
+  outlines: [List<Point>],
+  material: Material,
+  profile: Profile,
+  copies: Copies = one_copy,
+) -> List<Command> fails Refusal {
+  spec cuttable = cuttable_area(material, profile)
+
+  claim if are_cuttable(outlines, cuttable) and copies.count == 1 { succeeds }
+  claim if outlines_in(cuttable, outlines) fails refusal { fails refusal }
+  claim succeeds
+    == (outlines_in(cuttable, outlines) returns given
+      and check_room(cuttable, given, copies) returns _)
   claim if succeeds { result.is_empty() == outlines.is_empty() }
   claim if succeeds and result.size > 0 { result[result.size - 1].to == home }
-  claim if succeeds { cuts_holes_first(result, outlines, profile.blade_offset) }
+  claim if succeeds {
+    cuts_holes_first(result, outlines, copies, profile.blade_offset)
+  }
+
   claim if succeeds and material.is_roll { unrolls_ahead(result) }
   claim if succeeds {
     every command in result { material.has(command.to) }
@@ -126,9 +149,19 @@ pub fn plan(outlines: [List<Point>], material: Material, profile: Profile) -> Li
     }
   }
 
-  var shapes = outlines_in(cuttable_area(material, profile), outlines)
+  area = cuttable_area(material, profile)
+  var shapes = outlines_in(area, outlines)
+  check_room(area, shapes, copies)
   sort_for_cutting(edit shapes)
-  cut_in_turn(shapes, material, profile)
+
+  // Each copy is traced afresh, since the blade comes to it with the heading that the last one
+  // left.
+  cut_in_turn(repeat_shapes(shapes, copies), material, profile)
+}
+
+pub fn check_room(area: Bounds, shapes: [Outline], copies: Copies) fails Refusal {
+  fit = count_within(area, shapes, copies)
+  if fit < copies.count { fail :too_many_copies(fit) }
 }
 
 spec fn are_inside(shapes: [Outline], area: Bounds) -> Bool {

@@ -1,0 +1,152 @@
+// Copies of a stencil, as a caller sees them.
+
+import swivel { Bridges, Copies, Cutter, Job, Material, Point, Profile, bridged_outlines, plan }
+import ../simulator { Simulator }
+import ../src/helpers { error_of, polygon, rectangle, shapes_of }
+
+const roll = Material { length: 40_000, width: 24_000 }
+const profile = Profile {}
+const narrow = Bridges { width: 200 }
+const with_and_without: List<Bridges?> = [narrow, none]
+
+fn letter_o(along: Int = 0) -> List<List<Point>> {
+  [
+    rectangle(1000 + along, 1000, 3000 + along, 4000),
+    rectangle(1500 + along, 1500, 2500 + along, 3500),
+  ]
+}
+
+fn three_os_holes_first() -> List<List<Point>> {
+  [0, 2500, 5000].flat_map(along => letter_o(along).reversed())
+}
+
+fn finish(edit job: Job, edit cutter: Simulator) {
+  expect (with Cutter = edit cutter { job.run() }) is :finished
+  expect (cutter.roller.steps, cutter.carriage.steps) == (0, 0) and cutter.fault is none
+}
+
+// Runs a job, which should cut the hook and then just these outlines, in order.
+fn expect_cuts(take job: Job, wanted: [List<Point>]) -> Simulator {
+  var cutter = Simulator(roll, profile)
+  finish(edit job, edit cutter)
+  expect cutter.cuts.size == 1 + wanted.size
+  for index, points in wanted { expect error_of(cutter.cuts[1 + index], points) <= 4.0 }
+  cutter
+}
+
+// What a plan, a job and any preview all say to these copies.
+fn answer_to(outlines: [List<Point>], bridges: Bridges?, count: Int, pitch: Int) -> Text {
+  copies = Copies { count, pitch }
+  _ = plan(outlines, roll, profile, bridges, copies) catch refusal {
+    expect Job(outlines, roll, profile, bridges, copies) fails refusal
+    if bridges is some(wanted) {
+      expect bridged_outlines(outlines, roll, profile, wanted, copies) fails refusal
+    }
+
+    return "{refusal}"
+  }
+
+  expect Job(outlines, roll, profile, bridges, copies) succeeds
+  if bridges is some(wanted) {
+    expect bridged_outlines(outlines, roll, profile, wanted, copies) succeeds
+  }
+
+  "accepted"
+}
+
+test "three Os are cut one after another, in one job" {
+  job = Job(letter_o(), roll, profile, copies: Copies { count: 3, pitch: 2500 })
+  expect expect_cuts(job, three_os_holes_first()).unrolled == 8010
+}
+
+test "each bridged copy has the pieces that the stencil has alone" {
+  copies = Copies { count: 2, pitch: 2500 }
+  pieces = bridged_outlines(letter_o(), roll, profile, narrow, copies)
+  expect pieces
+    == [0, 2500].flat_map(along => bridged_outlines(letter_o(along), roll, profile, narrow))
+  expect shapes_of(pieces[2..3]) == shapes_of([
+    polygon("3500,1000 4400,1000 4400,1500 4000,1500 4000,3500 4400,3500 4400,4000 3500,4000"),
+  ])
+
+  xs = pieces.map(piece => piece.map(point => point.x).sorted())
+  expect xs.map(span => (span[0], span[7]))
+    == [(1000, 1900), (2100, 3000), (3500, 4400), (4600, 5500)]
+  _ = expect_cuts(Job(letter_o(), roll, profile, narrow, copies), pieces)
+}
+
+test "a staggered copy is finished before the next one tucks in" {
+  stencil = [rectangle(3000, 3000, 4000, 4000), rectangle(1000, 1000, 2000, 2000)]
+  job = Job(stencil, roll, profile, each(with_and_without), Copies { count: 2, pitch: 1500 })
+  _ = expect_cuts(job, [
+    rectangle(1000, 1000, 2000, 2000),
+    rectangle(3000, 3000, 4000, 4000),
+    rectangle(2500, 1000, 3500, 2000),
+    rectangle(4500, 3000, 5500, 4000),
+  ])
+}
+
+fn answer_to_os(count: Int, pitch: Int) -> Text {
+  answer = answer_to(letter_o(), none, count, pitch)
+  expect answer_to(letter_o(), narrow, count, pitch) == answer
+  answer
+}
+
+test answer_to_os {
+  3, 18_493               => "accepted"
+  3, 18_494               => "only 2 copies would fit in the cuttable area"
+  15, 2500                => "accepted"
+  16, 2500                => "only 15 copies would fit in the cuttable area"
+  10_000, 2500            => "only 15 copies would fit in the cuttable area"
+  2, 1_000_000_000        => "only 1 copy would fit in the cuttable area"
+  10_000, Int.max_value() => "only 1 copy would fit in the cuttable area"
+}
+
+test "the stencil's own refusals come before that of its copies" {
+  wide = Bridges { width: 1000 }
+  expect answer_to(letter_o(), wide, 16, 2500)
+    == "outline 1 is a hole that's no wider than a bridge"
+  expect answer_to(
+    letter_o() + [rectangle(0, 0, 50, 50)],
+    each(with_and_without + [wide]),
+    16,
+    2500,
+  ) == "outline 2 goes outside the cuttable area"
+}
+
+test "one copy is the plain plan, at any pitch" {
+  bridges = each(with_and_without)
+  copies = Copies { count: 1, pitch: each(1, 1_000_000_000, Int.max_value()) }
+  expect plan(letter_o(), roll, profile, bridges, copies)
+    == plan(letter_o(), roll, profile, bridges)
+}
+
+test "copies of an empty stencil do nothing" {
+  copies = Copies { count: 10_000, pitch: each(2500, Int.max_value()) }
+  var job = Job([], roll, profile, each(with_and_without), copies)
+  expect job.next(true) is :idle
+  expect bridged_outlines([], roll, profile, narrow, copies) == []
+}
+
+test "after a slip in the second copy, resuming finishes all three and canceling leaves one" {
+  wanted = three_os_holes_first()
+  var job = Job(letter_o(), roll, profile, copies: Copies { count: 3, pitch: 2500 })
+  var cutter = Simulator(roll, profile)
+  while cutter.cuts.size < 4 or cutter.tip().x < 4500.0 { cutter.perform(job.next(true)) }
+  cutter.has_grip = false
+  expect (with Cutter = edit cutter { job.run() }) is :lost_grip
+
+  cutter.has_grip = true
+  is_resumed = each(true, false)
+  if is_resumed { job.resume() } else { job.cancel() }
+  finish(edit job, edit cutter)
+
+  cuts = cutter.cuts[1..]
+  expect cuts.size == if is_resumed { 7 } else { 3 }
+  for index in 0..2 { expect error_of(cuts[index], wanted[index]) <= 4.0 }
+  if is_resumed {
+    expect error_of(cuts[2] + cuts[3], wanted[2]) <= 4.0
+    for index in 3..6 { expect error_of(cuts[index + 1], wanted[index]) <= 4.0 }
+  } else {
+    expect (cutter.cuts + cutter.scratches).all(path => path.all(tip => tip.x < 5000.0))
+  }
+}
