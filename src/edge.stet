@@ -7,16 +7,27 @@ pub data Edge { from: Point, to: Point }
 
 pub fn Edge.bounds(self) -> Bounds { Bounds.between(@from, @to) }
 
+pub fn Edge.moved(self, along: Int) -> Edge {
+  Edge { from: @from.moved(along), to: @to.moved(along) }
+}
+
 // 1 if the point is to the left of the edge's line, -1 if it's to the right, and 0 if it's on it.
 pub fn Edge.side_of(self, point: Point) -> Int {
   ((@to.x - @from.x) * (point.y - @from.y) - (@to.y - @from.y) * (point.x - @from.x)).sign()
 }
+
+pub fn Edge.has(self, point: Point) -> Bool { @side_of(point) == 0 and @bounds().has(point) }
 
 // Whether they share any point.
 pub fn Edge.meets(self, other: Edge) -> Bool {
   @bounds().meets(other.bounds())
     and @side_of(other.from) * @side_of(other.to) <= 0
     and other.side_of(@from) * other.side_of(@to) <= 0
+}
+
+// Whether each goes from one side of the other to its far side.
+pub fn Edge.crosses(self, other: Edge) -> Bool {
+  @side_of(other.from) * @side_of(other.to) < 0 and other.side_of(@from) * other.side_of(@to) < 0
 }
 
 // Whether the edge that starts where this one ends goes back over it.

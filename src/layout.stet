@@ -50,6 +50,11 @@ fn Layout.clash(self, first: Int, second: Int) -> Bool {
   a.edge.meets(b.edge)
 }
 
+// The edges that share a point with this one, which needn't be in the layout.
+pub fn Layout.edges_meeting(self, edge: Edge) -> List<Edge> {
+  @tree.meeting(edge.bounds()).map(at => @links[at].edge).filter(other => other.meets(edge))
+}
+
 // The positions of the links that go all the way from this x to the next. It may leave out those
 // that don't pass x within `reach` of y.
 pub fn Layout.links_across(self, x: Int, y: Int = 0, reach: Int = 1 << 30) -> List<Int> {

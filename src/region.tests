@@ -1,0 +1,68 @@
+import random
+import ./helpers { polygon, rectangle }
+
+fn region(points: [Point]) -> Region { Region(Outline(points) else panic("too few corners")) }
+
+// Whether the first touches, overlaps and contains the second.
+fn relation(first: [Point], second: [Point], along: Int = 0) -> (Bool, Bool, Bool) {
+  (a, b) = (region(first), region(second))
+  (a.touches(b, along), a.overlaps(b, along), a.contains(b, along))
+}
+
+fn against_a_cup(other: Str) -> (Bool, Bool, Bool) {
+  relation(polygon("0,0 20,0 20,20 15,20 15,5 5,5 5,20 0,20"), polygon(other))
+}
+
+test against_a_cup {
+  "6,6 14,6 10,19"                          => (false, false, false)
+  "1,1 19,1 10,4"                           => (false, true, true)
+  "0,0 20,0 10,5"                           => (true, true, true)
+  "5,5 15,5 15,20 5,20"                     => (true, false, false)
+  "1,1 19,1 19,9 1,9"                       => (true, true, false)
+  "0,0 20,0 20,20 0,20"                     => (true, true, false)
+  "-1,-1 21,-1 21,21 -1,21"                 => (false, true, false)
+  "0,0 20,0 20,20 15,20 15,5 5,5 5,20 0,20" => (true, true, true)
+}
+
+test "an outline that's traced twice still has an inside" {
+  square = rectangle(0, 0, 9, 9)
+  expect relation(square + square, rectangle(1, 1, 8, 8)) == (false, true, true)
+}
+
+test "a hair's breadth outside is told from inside on the largest material" {
+  far = 1 << 30
+  wedge = polygon("0,0 {far},0 {far},{far - 1}")
+  expect relation(wedge, polygon("0,0 {far},0 {far - 1},{far - 2}")) == (true, true, true)
+  expect relation(wedge, polygon("0,0 {far},0 1,1")) == (true, true, false)
+}
+
+// A row of up to six columns of random heights, and the squares that they cover.
+fn skyline(edit rng: random.Rng) -> (List<Point>, List<Point>) {
+  (bottom, width, height) = (rng.below(3), 1 + rng.below(6), 1 + rng.below(6))
+  var corners: List<Point> = [Point { x: width, y: bottom }, Point { x: 0, y: bottom }]
+  var squares = List<Point>()
+  for x in 0..width {
+    top = bottom + height + rng.below(3)
+    corners.extend([Point { x, y: top }, Point { x: x + 1, y: top }])
+    for y in bottom..top { squares.push(Point { x, y }) }
+  }
+
+  (corners, squares)
+}
+
+fn skewed(points: [Point]) -> List<Point> {
+  points.map(at => Point { x: at.x + 3 * at.y, y: at.y })
+}
+
+test "outlines are judged as they are on squared paper, upright or slanted" (seed: u32) {
+  var rng = random.new(seed)
+  (first, covered) = skyline(edit rng)
+  (second, squares) = skyline(edit rng)
+  for along in -7..=7 {
+    shared = squares.count(square => covered.has(square.moved(along)))
+    (touches, overlaps, contains) = relation(first, second, along)
+    expect overlaps == (shared > 0) and contains == (shared == squares.size)
+    expect relation(skewed(first).reversed(), skewed(second), along)
+      == (touches, overlaps, contains)
+  }
+}
