@@ -5,7 +5,8 @@ import ./geometry { Bounds, Point }
 import ./ink { Band, Hole, pieces_of }
 import ./layout { Layout, Letter }
 import ./outline { Outline }
-import ./plan { Refusal, check_room, outlines_in }
+import ./overlap { first_nested_piece }
+import ./plan { Refusal, check_copies, check_room, outlines_in }
 import ./sheet { enclosing_pieces, tangles_of }
 
 pub type BridgeWidth = Int where it >= 1
@@ -61,7 +62,7 @@ pub fn add_bridges(
   claim if succeeds {
     outlines_in(area, result) returns checked
       and first_to_cut_sheet_loose(checked, bridges) is none
-      and check_room(area, checked, copies) returns _
+      and check_copies(area, checked, copies) returns _
   }
 
   shapes = outlines_in(area, outlines)
@@ -82,7 +83,9 @@ pub fn add_bridges(
   }
 
   check_room(area, shapes, copies)
-  check_room(area, cuts, copies) catch _ { panic("a piece is within its letter's bounds") }
+  if first_nested_piece(cuts, copies) is some(piece) { fail :inside_another_copy(sources[piece]) }
+
+  check_copies(area, cuts, copies) catch _ { panic("the pieces fit, and none is inside another") }
   pieces
 }
 

@@ -7,6 +7,7 @@ import ./driver { Command }
 import ./geometry { Bounds, Point, home }
 import ./machine { Material, Profile }
 import ./outline { Outline, has_holes_first, has_three_different, sort_for_cutting }
+import ./overlap { first_late_hole }
 
 // Why a stencil can't be cut. Each case has the position of the outline in the caller's list,
 // except for `too_many_copies`, which has how many would fit.
@@ -14,6 +15,7 @@ pub type Refusal =
   | too_few_corners(Int)
   | outside_cuttable_area(Int)
   | too_many_copies(Int)
+  | inside_another_copy(Int)
   // The rest only apply with bridges.
   | touching(Int)
   | hole_too_narrow(Int)
@@ -26,6 +28,7 @@ pub Refusal is Shown {
       :outside_cuttable_area(index) => "outline {index} goes outside the cuttable area"
       :too_many_copies(fit) =>
         "only {fit.with_noun("copy", "copies")} would fit in the cuttable area"
+      :inside_another_copy(index) => "outline {index} would be cut inside another copy"
       :touching(index) => "outline {index} touches, crosses or retraces itself or another"
       :hole_too_narrow(index) => "outline {index} is a hole that's no wider than a bridge"
       :middle_left_loose(index) => "outline {index} has a middle that its bridges wouldn't hold"
@@ -130,7 +133,7 @@ pub fn plan(
   claim if outlines_in(cuttable, outlines) fails refusal { fails refusal }
   claim succeeds
     == (outlines_in(cuttable, outlines) returns given
-      and check_room(cuttable, given, copies) returns _)
+      and check_copies(cuttable, given, copies) returns _)
   claim if succeeds { result.is_empty() == outlines.is_empty() }
   claim if succeeds and result.size > 0 { result[result.size - 1].to == home }
   claim if succeeds {
@@ -151,12 +154,17 @@ pub fn plan(
 
   area = cuttable_area(material, profile)
   var shapes = outlines_in(area, outlines)
-  check_room(area, shapes, copies)
+  check_copies(area, shapes, copies)
   sort_for_cutting(edit shapes)
 
   // Each copy is traced afresh, since the blade comes to it with the heading that the last one
   // left.
   cut_in_turn(repeat_shapes(shapes, copies), material, profile)
+}
+
+pub fn check_copies(area: Bounds, shapes: [Outline], copies: Copies) fails Refusal {
+  check_room(area, shapes, copies)
+  if first_late_hole(shapes, copies) is some(hole) { fail :inside_another_copy(hole) }
 }
 
 pub fn check_room(area: Bounds, shapes: [Outline], copies: Copies) fails Refusal {

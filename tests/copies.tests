@@ -150,3 +150,38 @@ test "after a slip in the second copy, resuming finishes all three and canceling
     expect (cutter.cuts + cutter.scratches).all(path => path.all(tip => tip.x < 5000.0))
   }
 }
+
+test "an outline is refused if it would be cut after one of another copy that's around it" {
+  (dot, block) = (rectangle(1000, 2000, 1200, 2200), rectangle(3000, 1000, 4000, 4000))
+  refused = "outline 1 would be cut inside another copy"
+  expect answer_to([block, dot], each(with_and_without), 2, each(2000, 2500, 2800)) == refused
+  expect answer_to([block, dot], each(with_and_without), 2, each(1100, 1999, 2801)) == "accepted"
+}
+
+test "it needn't be the next copy that has an outline inside the first" {
+  stencil = [rectangle(1000, 2000, 1200, 2200), rectangle(3000, 1000, 4000, 4000)]
+  expect answer_to(stencil, each(with_and_without), 3, 1100)
+    == "outline 0 would be cut inside another copy"
+}
+
+test "an outline inside a later copy is cut first, so it's only refused with bridges" {
+  stencil = [rectangle(1000, 1000, 2000, 4000), rectangle(4000, 2000, 4200, 2200)]
+  expect answer_to(stencil, none, 2, 2500) == "accepted"
+  expect answer_to(stencil, narrow, 2, 2500) == "outline 1 would be cut inside another copy"
+}
+
+test "an outline that lands right on its twin is no hole" {
+  stencil = [rectangle(1000, 1000, 2000, 2000), rectangle(3000, 1000, 4000, 2000)]
+  expect answer_to(stencil, none, 2, 2000) == "accepted"
+}
+
+test "without bridges, Os may cross until one's hole is inside the last" {
+  expect answer_to(letter_o(), none, 2, 501) == "accepted"
+  expect answer_to(letter_o(), none, 2, 500) == "outline 1 would be cut inside another copy"
+}
+
+test "a dot can tuck into the crook of an L" {
+  ell = polygon("2000,1000 3000,1000 3000,1300 2300,1300 2300,4000 2000,4000")
+  stencil = [ell, rectangle(1000, 2000, 1200, 2200)]
+  expect answer_to(stencil, each(with_and_without), 5, 1500) == "accepted"
+}
