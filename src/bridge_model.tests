@@ -86,8 +86,10 @@ fn connected_parts(take cells: List<Cell>) -> List<List<Cell>> {
 }
 
 // The cells inside a stretched outline.
-pub fn places_in(piece: [Point]) -> List<Place> {
-  cells_of([piece]).filter(cell => cell.is_ink()).map(cell => cell.place())
+pub fn places_in(piece: [Point]) -> List<Place> { places_of_ink([piece]) }
+
+pub fn places_of_ink(outlines: [List<Point>]) -> List<Place> {
+  cells_of(outlines).filter(cell => cell.is_ink()).map(cell => cell.place())
 }
 
 // The earliest hole that's no wider than a bridge.

@@ -2,10 +2,10 @@
 
 import ./copies { Copies, one_copy }
 import ./geometry { Bounds, Point }
-import ./ink { Band, Hole, pieces_of }
+import ./ink { Band, Hole, bridges_in, pieces_of }
 import ./layout { Layout, Letter }
 import ./outline { Outline }
-import ./overlap { first_nested_piece }
+import ./overlap { first_nested_piece, first_to_cut_bridge, tucks_in }
 import ./plan { Refusal, check_copies, check_room, outlines_in }
 import ./sheet { enclosing_pieces, tangles_of }
 
@@ -66,8 +66,9 @@ pub fn add_bridges(
   }
 
   shapes = outlines_in(area, outlines)
+  letters = letters_of(shapes, bridges)
   var pieces = List<List<Point>>(), sources = List<Int>()
-  for letter in letters_of(shapes, bridges) {
+  for letter in letters {
     if letter.holes.is_empty() {
       pieces.push(outlines[letter.outline])
     } else {
@@ -83,7 +84,11 @@ pub fn add_bridges(
   }
 
   check_room(area, shapes, copies)
-  if first_nested_piece(cuts, copies) is some(piece) { fail :inside_another_copy(sources[piece]) }
+  if tucks_in(shapes, copies) {
+    uncut = letters.flat_map(letter => outline_bridges(letter, shapes, bridges))
+    if first_nested_piece(cuts, copies) is some(at) { fail :inside_another_copy(sources[at]) }
+    if first_to_cut_bridge(cuts, uncut, copies) is some(at) { fail :cuts_bridge(sources[at]) }
+  }
 
   check_copies(area, cuts, copies) catch _ { panic("the pieces fit, and none is inside another") }
   pieces
@@ -104,13 +109,21 @@ fn letters_of(shapes: [Outline], bridges: Bridges) -> List<Letter> fails Refusal
 }
 
 fn split(letter: Letter, shapes: [Outline], bridges: Bridges) -> List<List<Point>> {
-  holes = letter.holes.map(hole => Hole {
+  around = bridges.turned(shapes[letter.outline].corners)
+  pieces_of(around, holes_of(letter, shapes, bridges)).map(piece => bridges.turned(piece))
+}
+
+fn outline_bridges(letter: Letter, shapes: [Outline], bridges: Bridges) -> List<Outline> {
+  around = bridges.turned(shapes[letter.outline].corners)
+  uncut = bridges_in(around, holes_of(letter, shapes, bridges))
+  uncut.filter_map(bridge => Outline(bridges.turned(bridge)))
+}
+
+fn holes_of(letter: Letter, shapes: [Outline], bridges: Bridges) -> List<Hole> {
+  letter.holes.map(hole => Hole {
     corners: bridges.turned(shapes[hole].corners),
     band: bridges.band_for(shapes[hole].bounds) else panic("a narrow hole was refused"),
   })
-
-  around = bridges.turned(shapes[letter.outline].corners)
-  pieces_of(around, holes).map(piece => bridges.turned(piece))
 }
 
 // The rules for bridges don't quite ensure that only ink comes loose. Holes that wrap round each

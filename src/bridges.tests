@@ -1,5 +1,5 @@
 import ./bridge_model {
-  fallen_pieces, first_narrow_hole, places_in, random_lettering, stretch, stretched,
+  fallen_pieces, first_narrow_hole, places_in, places_of_ink, random_lettering, stretch, stretched,
 }
 import ./helpers { points_of, polygon, rectangle, shapes_of }
 
@@ -216,5 +216,17 @@ test "pieces are the exact ones rounded, whichever way the bands and outlines ru
     sideways = outlines.reversed().map(points => along.turned(points[1..] + points[..1]))
     pieces = unchecked_pieces(sideways, along).map(piece => along.turned(piece))
     expect shapes_of(pieces) == shapes_of(wanted)
+  }
+}
+
+test "the bridges and the pieces share out the ink between them" (seed: u32) {
+  outlines = random_lettering(seed).map(points => stretched(points))
+  shapes = outlines_in(area, outlines)
+  for width in 1..=5 {
+    if first_narrow_hole(outlines, width) is not none { break }
+    bridges = Bridges { width }
+    uncut = letters_of(shapes, bridges).flat_map(letter => outline_bridges(letter, shapes, bridges))
+    parts = unchecked_pieces(outlines, bridges) + uncut.map(bridge => bridge.corners)
+    expect parts.flat_map(points => places_in(points)).sorted() == places_of_ink(outlines)
   }
 }

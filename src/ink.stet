@@ -13,6 +13,20 @@ pub data Hole { corners: List<Point>, band: Band }
 
 // Returns the outline of each piece of ink that isn't a bridge.
 pub fn pieces_of(around: [Point], holes: [Hole]) -> List<List<Point>> {
+  outline_ink(around, holes, stretches_outside)
+}
+
+// Returns the outline of each bridge, or of several that merge.
+pub fn bridges_in(around: [Point], holes: [Hole]) -> List<List<Point>> {
+  outline_ink(around, holes, stretches_inside)
+}
+
+// Outlines the ink beside the parts of each edge that are chosen, given the bands that bridge it.
+fn outline_ink(
+  around: [Point],
+  holes: [Hole],
+  choose: fn(Edge, [Band]) -> List<Stretch>,
+) -> List<List<Point>> {
   // This puts the ink on the left of every edge.
   var outlines: List<List<Point>> = [counterclockwise(around)]
   for hole in holes { outlines.push(counterclockwise(hole.corners).reversed()) }
@@ -24,9 +38,7 @@ pub fn pieces_of(around: [Point], holes: [Hole]) -> List<List<Point>> {
   }
 
   var stretches = List<Stretch>()
-  for at, link in letter.links {
-    stretches.append(stretches_outside(link.edge, bridged_in[at]))
-  }
+  for at, link in letter.links { stretches.append(choose(link.edge, bridged_in[at])) }
 
   pieces_between(stretches)
 }
@@ -116,4 +128,10 @@ fn stretches_outside(edge: Edge, bands: [Band]) -> List<Stretch> {
 
   if left < high.x { stretches.push(Stretch { edge, left, right: high.x }) }
   stretches
+}
+
+// The rest of the edge.
+fn stretches_inside(edge: Edge, bands: [Band]) -> List<Stretch> {
+  cut = stretches_outside(edge, bands)
+  stretches_outside(edge, cut.map(stretch => Band { left: stretch.left, right: stretch.right }))
 }

@@ -18,9 +18,19 @@ pub fn first_late_hole(shapes: [Outline], copies: Copies) -> Int? {
 
 // The position of the earliest piece that would be inside one of any other copy.
 pub fn first_nested_piece(pieces: [Outline], copies: Copies) -> Int? {
-  claim if copies.count == 1 { result is none }
-
   first_to_meet(pieces, pieces, both_ways(shifts_of(pieces, copies)), Region.contains)
+}
+
+// The position of the earliest piece that would take some of another copy's bridge.
+pub fn first_to_cut_bridge(pieces: [Outline], bridges: [Outline], copies: Copies) -> Int? {
+  first_to_meet(pieces, bridges, both_ways(shifts_of(pieces + bridges, copies)), Region.overlaps)
+}
+
+// Whether each copy starts before the last has ended.
+pub fn tucks_in(shapes: [Outline], copies: Copies) -> Bool {
+  claim if copies.count == 1 { not result }
+
+  not shifts_of(shapes, copies).is_empty()
 }
 
 fn both_ways(shifts: [Int]) -> List<Int> { shifts + shifts.map(along => -along) }

@@ -20,6 +20,7 @@ pub type Refusal =
   | touching(Int)
   | hole_too_narrow(Int)
   | middle_left_loose(Int)
+  | cuts_bridge(Int)
 
 pub Refusal is Shown {
   fn text(self) -> Text {
@@ -32,6 +33,7 @@ pub Refusal is Shown {
       :touching(index) => "outline {index} touches, crosses or retraces itself or another"
       :hole_too_narrow(index) => "outline {index} is a hole that's no wider than a bridge"
       :middle_left_loose(index) => "outline {index} has a middle that its bridges wouldn't hold"
+      :cuts_bridge(index) => "outline {index} would cut into a bridge of another copy"
     }
   }
 }

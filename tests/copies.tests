@@ -185,3 +185,30 @@ test "a dot can tuck into the crook of an L" {
   stencil = [ell, rectangle(1000, 2000, 1200, 2200)]
   expect answer_to(stencil, each(with_and_without), 5, 1500) == "accepted"
 }
+
+test "a copy may come right up to another's bridge, but not take any of it" {
+  // The bar goes through the lower stroke of the earlier or the later O, `left` along that O.
+  is_later = each(true, false)
+  for (left, is_clear) in [(800, true), (801, false), (950, false), (1099, false), (1100, true)] {
+    x = 6000 + left + if is_later { 5000 } else { -5000 }
+    expect answer_to(letter_o(5000) + [rectangle(x, 900, x + 100, 1600)], narrow, 2, 5000)
+      == if is_clear { "accepted" } else { "outline 2 would cut into a bridge of another copy" }
+  }
+}
+
+test "a bridge that runs along the roll is kept too" {
+  stencil = letter_o(5000) + [rectangle(900, 2450, 1600, 2550)]
+  expect answer_to(stencil, narrow, 2, 5000) == "accepted"
+  expect answer_to(stencil, Bridges { ..narrow, direction: :along }, 2, 5000)
+    == "outline 2 would cut into a bridge of another copy"
+}
+
+test "Os whose sides overlap keep their bridges" {
+  bridges = Bridges { ..narrow, direction: each(:across, :along) }
+  expect answer_to(letter_o(), bridges, 3, 1900) == "accepted"
+}
+
+test "with bridges, a dot can tuck into the middle of an O" {
+  expect answer_to(letter_o(2000) + [rectangle(1000, 2000, 1200, 2200)], narrow, 3, 3000)
+    == "accepted"
+}
