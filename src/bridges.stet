@@ -1,13 +1,13 @@
 // Ties the middles of letters to the sheet, by leaving bridges of their ink uncut.
 
-import ./copies { Copies, one_copy }
+import ./copies { Copies, one_copy, repeat_shapes }
 import ./geometry { Bounds, Point }
 import ./ink { Band, Hole, bridges_in, pieces_of }
 import ./layout { Layout, Letter }
 import ./outline { Outline }
-import ./overlap { first_nested_piece, first_to_cut_bridge, tucks_in }
+import ./overlap { are_touching, first_nested_piece, first_to_cut_bridge, tucks_in }
 import ./plan { Refusal, check_copies, check_room, outlines_in }
-import ./sheet { enclosing_pieces, tangles_of }
+import ./sheet { enclosing_copies, enclosing_pieces, tangles_of }
 
 pub type BridgeWidth = Int where it >= 1
 
@@ -88,6 +88,9 @@ pub fn add_bridges(
     uncut = letters.flat_map(letter => outline_bridges(letter, shapes, bridges))
     if first_nested_piece(cuts, copies) is some(at) { fail :inside_another_copy(sources[at]) }
     if first_to_cut_bridge(cuts, uncut, copies) is some(at) { fail :cuts_bridge(sources[at]) }
+    if first_to_close_a_ring(cuts, bridges, copies) is some(at) {
+      fail :cuts_sheet_loose(sources[at])
+    }
   }
 
   check_copies(area, cuts, copies) catch _ { panic("the pieces fit, and none is inside another") }
@@ -129,10 +132,25 @@ fn holes_of(letter: Letter, shapes: [Outline], bridges: Bridges) -> List<Hole> {
 // The rules for bridges don't quite ensure that only ink comes loose. Holes that wrap round each
 // other can be tied to nothing else, and rounding can close a neck of the sheet.
 fn first_to_cut_sheet_loose(pieces: [Outline], bridges: Bridges) -> Int? {
-  at_fault = tangles_of(pieces).flat_map(tangle => {
-    turned = tangle.map(piece => bridges.turned(pieces[piece].corners))
-    enclosing_pieces(turned).map(index => tangle[index])
-  })
+  find_in_tangles(pieces, bridges, enclosing_pieces).min()
+}
 
-  at_fault.min()
+// Copies that touch can go right round some of the sheet. That may take any number of them, so this
+// lays them all out.
+fn first_to_close_a_ring(pieces: [Outline], bridges: Bridges, copies: Copies) -> Int? {
+  if not are_touching(pieces, copies) { return none }
+  at_fault = find_in_tangles(repeat_shapes(pieces, copies), bridges, enclosing_copies)
+  at_fault.map(at => at % pieces.size).min()
+}
+
+// Searches each group of pieces that touch, and returns the positions of those that it finds.
+fn find_in_tangles(
+  pieces: [Outline],
+  bridges: Bridges,
+  search: fn([List<Point>]) -> List<Int>,
+) -> List<Int> {
+  tangles_of(pieces).flat_map(tangle => {
+    turned = tangle.map(piece => bridges.turned(pieces[piece].corners))
+    search(turned).map(index => tangle[index])
+  })
 }

@@ -12,8 +12,11 @@ pub fn Edge.moved(self, along: Int) -> Edge {
 }
 
 // 1 if the point is to the left of the edge's line, -1 if it's to the right, and 0 if it's on it.
-pub fn Edge.side_of(self, point: Point) -> Int {
-  ((@to.x - @from.x) * (point.y - @from.y) - (@to.y - @from.y) * (point.x - @from.x)).sign()
+pub fn Edge.side_of(self, point: Point) -> Int { @turn_to(point).sign() }
+
+// How far the point is to the left of the edge's line, times the edge's length.
+fn Edge.turn_to(self, point: Point) -> Int {
+  (@to.x - @from.x) * (point.y - @from.y) - (@to.y - @from.y) * (point.x - @from.x)
 }
 
 pub fn Edge.has(self, point: Point) -> Bool { @side_of(point) == 0 and @bounds().has(point) }
@@ -28,6 +31,14 @@ pub fn Edge.meets(self, other: Edge) -> Bool {
 // Whether each goes from one side of the other to its far side.
 pub fn Edge.crosses(self, other: Edge) -> Bool {
   @side_of(other.from) * @side_of(other.to) < 0 and other.side_of(@from) * other.side_of(@to) < 0
+}
+
+// The x at which two edges cross, rounded down.
+pub fn Edge.x_of_crossing(self, other: Edge) -> Int {
+  require @crosses(other)
+
+  (before, after) = (i128(other.turn_to(@from)), i128(other.turn_to(@to)))
+  Int((before * @to.x - after * @from.x) / (before - after))
 }
 
 // Whether the edge that starts where this one ends goes back over it.

@@ -26,6 +26,11 @@ pub fn first_to_cut_bridge(pieces: [Outline], bridges: [Outline], copies: Copies
   first_to_meet(pieces, bridges, both_ways(shifts_of(pieces + bridges, copies)), Region.overlaps)
 }
 
+// Whether any two copies touch or cross.
+pub fn are_touching(shapes: [Outline], copies: Copies) -> Bool {
+  first_to_meet(shapes, shapes, shifts_of(shapes, copies), Region.touches) is not none
+}
+
 // Whether each copy starts before the last has ended.
 pub fn tucks_in(shapes: [Outline], copies: Copies) -> Bool {
   claim if copies.count == 1 { not result }

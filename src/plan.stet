@@ -21,6 +21,7 @@ pub type Refusal =
   | hole_too_narrow(Int)
   | middle_left_loose(Int)
   | cuts_bridge(Int)
+  | cuts_sheet_loose(Int)
 
 pub Refusal is Shown {
   fn text(self) -> Text {
@@ -34,6 +35,8 @@ pub Refusal is Shown {
       :hole_too_narrow(index) => "outline {index} is a hole that's no wider than a bridge"
       :middle_left_loose(index) => "outline {index} has a middle that its bridges wouldn't hold"
       :cuts_bridge(index) => "outline {index} would cut into a bridge of another copy"
+      :cuts_sheet_loose(index) =>
+        "outline {index} and another copy would cut some of the sheet loose"
     }
   }
 }

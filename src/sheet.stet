@@ -30,35 +30,64 @@ data Gap { low: Level, high: Level, edges_below: Int, patch: Int }
 data Patch { within: List<Int>, piece_below: Int?, is_sliver: Bool }
 
 // The patches found so far from left to right, and which are joined. The first is outside it all.
-type Survey { patches: List<Patch> = [], parts: UnionFind = UnionFind() }
+// Those within a piece are left out unless it `keeps_ink`.
+type Survey { keeps_ink: Bool, patches: List<Patch> = [], parts: UnionFind = UnionFind() }
 
 // The positions of the pieces that cut off some of the sheet, or have another piece inside them.
-// A sliver that's nowhere more than a step high doesn't count, as rounding can take that anyway.
 pub fn enclosing_pieces(pieces: [List<Point>]) -> List<Int> {
-  Survey { patches, parts } = Survey(pieces)
-  labels = parts.labels(patches.size)
-  var found = Set<Int>(), solid_parts = Set<Int>(), uncovered = Set<Int>()
-  for at, patch in patches {
-    if patch.within.is_empty() and not patch.is_sliver { solid_parts.add(labels[at]) }
+  layout = Layout(pieces)
+  survey = Survey(layout, xs_of_corners(layout), keeps_ink: true)
+  var found = survey.pieces_around_loose_parts(), uncovered = Set<Int>()
+  for patch in survey.patches {
     if patch.within is [piece] { uncovered.add(piece) }
   }
 
-  for at, patch in patches {
+  for patch in survey.patches {
     if not patch.within.all(piece => uncovered.has(piece)) { found.add(patch.within[0]) }
-
-    // A part's leftmost patch lies on a piece that's around it, and not on one that's inside it.
-    is_leftmost = solid_parts.swap_remove(labels[at])
-    if is_leftmost and patch.piece_below is some(piece) { found.add(piece) }
   }
 
   found.keys()
 }
 
-// Goes through the strips between the x of one corner and that of the next.
-fn Survey.new(pieces: [List<Point>]) -> Survey {
+// The positions of just those that cut off some of the sheet. These pieces may lie right across
+// each other, so such a part can be far from any corner, and there's too much ink to keep.
+pub fn enclosing_copies(pieces: [List<Point>]) -> List<Int> {
   layout = Layout(pieces)
-  xs = Set.of(pieces.flat_map(corners => corners.map(corner => corner.x))).keys().sorted()
-  var survey = Survey {}
+  var xs = xs_of_corners(layout)
+  for link in layout.links {
+    for other in layout.edges_meeting(link.edge) {
+      if not other.crosses(link.edge) { continue }
+      x = other.x_of_crossing(link.edge)
+      xs.extend([x, x + 1])
+    }
+  }
+
+  Survey(layout, xs, keeps_ink: false).pieces_around_loose_parts().keys()
+}
+
+fn xs_of_corners(layout: Layout) -> Set<Int> { Set.of(layout.links.map(link => link.edge.from.x)) }
+
+// A sliver that's nowhere more than a step high doesn't count, as rounding can take that anyway.
+fn Survey.pieces_around_loose_parts(self) -> Set<Int> {
+  labels = @parts.labels(@patches.size)
+  var found = Set<Int>(), solid_parts = Set<Int>()
+  for at, patch in @patches {
+    if patch.within.is_empty() and not patch.is_sliver { solid_parts.add(labels[at]) }
+  }
+
+  for at, patch in @patches {
+    // A part's leftmost patch lies on a piece that's around it, and not on one that's inside it.
+    is_leftmost = solid_parts.swap_remove(labels[at])
+    if is_leftmost and patch.piece_below is some(piece) { found.add(piece) }
+  }
+
+  found
+}
+
+// Goes through the strips between these values of x, which include that of every corner.
+fn Survey.new(layout: Layout, sides: Set<Int>, keeps_ink: Bool) -> Survey {
+  xs = sides.keys().sorted()
+  var survey = Survey { keeps_ink }
   outside = survey.add_gaps([], 0, :left)
   var before = outside
   for index in 1..xs.size {
@@ -109,6 +138,7 @@ fn Survey.add_gaps(edit self, links: [Link], x: Int, side: Side) -> List<Gap> {
   for edges_below in 0..=links.size {
     piece_below = links.get(edges_below - 1)?.outline
     if piece_below is some(piece) and not within.swap_remove(piece) { within.add(piece) }
+    if not (@keeps_ink or within.is_empty()) { continue }
 
     (low, high) = (levels[edges_below], levels[edges_below + 1])
     if not high.clears(low) { continue }

@@ -48,5 +48,13 @@ test "bars that touch and overlap are judged as they are on squared paper" (seed
     is_sound = is_in_one_part(covers) and every each in 0..=bar { covers.has([each]) }
     tangles = tangles_of(bars).map(tangle => tangle.map(at => bars[at].corners))
     expect tangles.all(tangle => enclosing_pieces(tangle).is_empty()) == is_sound
+    expect tangles.all(tangle => enclosing_copies(tangle).is_empty()) == is_in_one_part(covers)
   }
+}
+
+test "bars that cross far from their corners cut off what's between them" {
+  rising = [0, 20].map(y => polygon("0,{y} 200,{y + 200} 200,{y + 205} 0,{y + 5}"))
+  falling = [0, 20].map(y => polygon("200,{y} 0,{y + 200} 0,{y + 205} 200,{y + 5}"))
+  expect enclosing_copies(rising + falling) == [2]
+  expect enclosing_copies(rising + falling[..1]) == []
 }

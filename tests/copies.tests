@@ -212,3 +212,32 @@ test "with bridges, a dot can tuck into the middle of an O" {
   expect answer_to(letter_o(2000) + [rectangle(1000, 2000, 1200, 2200)], narrow, 3, 3000)
     == "accepted"
 }
+
+test "with bridges, a copy mustn't close the mouth of the last one's C" {
+  c = polygon("1000,1000 3000,1000 3000,1500 1500,1500 1500,3500 3000,3500 3000,4000 1000,4000")
+  stencil = [rectangle(1000, 200, 1200, 400), c]
+  pitch = each(1900, 2000)
+  expect answer_to(stencil, narrow, 2, pitch)
+    == "outline 1 and another copy would cut some of the sheet loose"
+  expect answer_to(stencil, none, 2, pitch) == "accepted"
+  expect answer_to(stencil, narrow, 2, 2001) == "accepted"
+}
+
+test "with bridges, an underline can run on from one copy to the next" {
+  stencil = letter_o() + [rectangle(1000, 200, 3500, 400)]
+  expect answer_to(stencil, narrow, 15, each(2400, 2500)) == "accepted"
+}
+
+test "it can take many more copies to cut the sheet loose than ever lie side by side" {
+  // Each bar ends where the next copy's next one starts, so they climb from one rail to the other.
+  bars = List.filled_by(6, n => {
+    y = 1000 + 500 * n
+    polygon("1000,{y} 2000,{y + 500} 2000,{y + 600} 1000,{y + 100}")
+  })
+
+  lower = polygon("1000,200 2000,200 2000,1100 1000,300")
+  upper = polygon("1000,4000 2000,4800 2000,4900 1000,4900")
+  expect answer_to(bars + [lower, upper], narrow, 8, 1000) == "accepted"
+  expect answer_to(bars + [lower, upper], narrow, 9, 1000)
+    == "outline 6 and another copy would cut some of the sheet loose"
+}
