@@ -60,6 +60,11 @@ pub fn bridged_outlines(
   bridges: Bridges,
   copies: Copies = one_copy,
 ) -> List<List<Point>> fails Refusal {
+  claim if succeeds {
+    bridging.add_bridges(outlines, cuttable_area(material, profile), bridges, copies) returns one
+      and copying.repeats(result, one, copies)
+  }
+
   first = bridging.add_bridges(outlines, cuttable_area(material, profile), bridges, copies)
   copying.repeat_outlines(first, copies)
 }
@@ -84,13 +89,8 @@ pub fn plan(
 
   // With them, the preview's first copy is planned in the same way, and the two refuse alike.
   claim if bridges is some(wanted) and succeeds {
-    bridged_outlines(outlines, material, profile, wanted, copies) returns pieces
-      and planning.plan(
-        pieces[..pieces.size / copies.count],
-        material,
-        profile,
-        copies,
-      ) returns commands
+    bridging.add_bridges(outlines, cuttable_area(material, profile), wanted, copies) returns one
+      and planning.plan(one, material, profile, copies) returns commands
       and result == commands
   }
 

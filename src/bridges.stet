@@ -65,6 +65,40 @@ pub fn add_bridges(
       and check_copies(area, checked, copies) returns _
   }
 
+  // The stencil's own refusals come first, and one copy has no others. Copies don't alter its
+  // pieces.
+  claim if Stencil(outlines, area, bridges) fails refusal { fails refusal }
+  claim if Stencil(outlines, area, bridges) returns alone {
+    if succeeds { result == alone.pieces } else { copies.count > 1 }
+  }
+
+  stencil = Stencil(outlines, area, bridges)
+  stencil.check_repeats(area, bridges, copies)
+  stencil.pieces
+}
+
+// One copy of some lettering, and what falls out of it. For each piece, `cuts` has its outline, and
+// `sources` has the position of its letter among the `shapes`.
+data Stencil {
+  shapes: List<Outline>,
+  letters: List<Letter>,
+  pieces: List<List<Point>>,
+  cuts: List<Outline>,
+  sources: List<Int>,
+}
+
+fn Stencil.new(outlines: [List<Point>], area: Bounds, bridges: Bridges) -> Stencil fails Refusal {
+  claim if outlines_in(area, outlines) fails refusal { fails refusal }
+  claim if succeeds {
+    outlines_in(area, outlines) returns given and identical(given, result.shapes)
+  }
+
+  claim if succeeds {
+    outlines_in(area, result.pieces) returns checked
+      and identical(checked, result.cuts)
+      and first_to_cut_sheet_loose(checked, bridges) is none
+  }
+
   shapes = outlines_in(area, outlines)
   letters = letters_of(shapes, bridges)
   var pieces = List<List<Point>>(), sources = List<Int>()
@@ -83,18 +117,25 @@ pub fn add_bridges(
     fail :middle_left_loose(sources[piece])
   }
 
-  check_room(area, shapes, copies)
-  if tucks_in(shapes, copies) {
-    uncut = letters.flat_map(letter => outline_bridges(letter, shapes, bridges))
-    if first_nested_piece(cuts, copies) is some(at) { fail :inside_another_copy(sources[at]) }
-    if first_to_cut_bridge(cuts, uncut, copies) is some(at) { fail :cuts_bridge(sources[at]) }
-    if first_to_close_a_ring(cuts, bridges, copies) is some(at) {
-      fail :cuts_sheet_loose(sources[at])
+  Stencil { shapes, letters, pieces, cuts, sources }
+}
+
+fn Stencil.check_repeats(self, area: Bounds, bridges: Bridges, copies: Copies) fails Refusal {
+  claim if check_room(area, @shapes, copies) fails refusal { fails refusal }
+  claim if copies.count == 1 and check_room(area, @shapes, copies) returns _ { succeeds }
+  claim if succeeds { check_copies(area, @cuts, copies) returns _ }
+
+  check_room(area, @shapes, copies)
+  if tucks_in(@shapes, copies) {
+    uncut = @letters.flat_map(letter => outline_bridges(letter, @shapes, bridges))
+    if first_nested_piece(@cuts, copies) is some(at) { fail :inside_another_copy(@sources[at]) }
+    if first_to_cut_bridge(@cuts, uncut, copies) is some(at) { fail :cuts_bridge(@sources[at]) }
+    if first_to_close_a_ring(@cuts, bridges, copies) is some(at) {
+      fail :cuts_sheet_loose(@sources[at])
     }
   }
 
-  check_copies(area, cuts, copies) catch _ { panic("the pieces fit, and none is inside another") }
-  pieces
+  check_copies(area, @cuts, copies) catch _ { panic("the pieces fit, and none is inside another") }
 }
 
 // Sorts outlines into letters, unless they can't have these bridges.

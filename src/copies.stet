@@ -1,7 +1,7 @@
 // Repeats a stencil along the roll.
 
 import ./geometry { Bounds, Point }
-import ./outline { Outline }
+import ./outline { Outline, are_moved_from }
 
 pub type CopyCount = Int where 1 <= it <= 10_000
 pub type Pitch = Int where it >= 1
@@ -11,8 +11,21 @@ pub data Copies { count: CopyCount, pitch: Pitch }
 
 pub const one_copy = Copies { count: 1, pitch: 1 }
 
+// Whether the shapes would go no further than `end`, if they were moved this far along.
+pub spec fn end_by(shapes: [Outline], along: Int, end: Int) -> Bool {
+  every shape in shapes { shape.bounds.high.x + along <= end }
+}
+
 // How many of the copies stay in an area, given that the first does.
 pub fn count_within(area: Bounds, shapes: [Outline], copies: Copies) -> Int {
+  // That many do, and one more wouldn't.
+  claim result <= copies.count
+  claim if end_by(shapes, 0, area.high.x) {
+    result >= 1
+      and end_by(shapes, (result - 1) * copies.pitch, area.high.x)
+      and (result == copies.count or not end_by(shapes, result * copies.pitch, area.high.x))
+  }
+
   end = shapes.map(shape => shape.bounds.high.x).max() else return copies.count
 
   // This divides, since a pitch may be too long to multiply.
@@ -28,17 +41,39 @@ pub spec fn are_copies_of(all: [Outline], shapes: [Outline], copies: Copies) -> 
     }
 }
 
+// Whether a rectangle is the same as another, but this much further along.
+spec fn is_ahead_by(bounds: Bounds, before: Bounds, along: Int) -> Bool {
+  are_moved_from([bounds.low, bounds.high], [before.low, before.high], along)
+}
+
 // Lists the shapes copy by copy.
 pub fn repeat_shapes(take shapes: List<Outline>, copies: Copies) -> List<Outline> {
   claim are_copies_of(result, old shapes, copies)
+  claim every at, shape in result {
+    is_ahead_by(
+      shape.bounds,
+      (old shapes)[at % (old shapes).size].bounds,
+      at / (old shapes).size * copies.pitch,
+    )
+  }
 
   added = (copies.count - 1) * shapes.size
   for at in 0..added { shapes.push(shapes[at].moved(copies.pitch)) }
   shapes
 }
 
-// The same, for outlines that are kept as they were given.
+// These two do the same for outlines that are kept as they were given.
+pub spec fn repeats(all: [List<Point>], outlines: [List<Point>], copies: Copies) -> Bool {
+  all.size == copies.count * outlines.size
+    and outlines.is_prefix_of(all)
+    and every at in outlines.size..all.size {
+      are_moved_from(all[at], all[at - outlines.size], copies.pitch)
+    }
+}
+
 pub fn repeat_outlines(take outlines: List<List<Point>>, copies: Copies) -> List<List<Point>> {
+  claim repeats(result, old outlines, copies)
+
   added = (copies.count - 1) * outlines.size
   for at in 0..added {
     outlines.push(outlines[at].map(point => point.moved(copies.pitch)))

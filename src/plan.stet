@@ -2,7 +2,7 @@
 
 import ./blade { Blade, is_trace_of }
 import ./caster { settling_offsets }
-import ./copies { Copies, are_copies_of, count_within, one_copy, repeat_shapes }
+import ./copies { Copies, are_copies_of, count_within, end_by, one_copy, repeat_shapes }
 import ./driver { Command }
 import ./geometry { Bounds, Point, home }
 import ./machine { Material, Profile }
@@ -114,6 +114,19 @@ spec fn are_cuttable(outlines: [List<Point>], area: Bounds) -> Bool {
   }
 }
 
+// Whether the outlines are in an area, and still would be if they were moved this far along.
+spec fn would_fit(outlines: [List<Point>], along: Int, area: Bounds) -> Bool {
+  every points in outlines {
+    every point in points { area.has(point) and point.x + along <= area.high.x }
+  }
+}
+
+proof fn fit_by_bounds(outlines: [List<Point>], shapes: [Outline], along: Int, area: Bounds) {
+  require are_outlines_of(shapes, outlines) and are_inside(shapes, area)
+  claim if would_fit(outlines, along, area) { end_by(shapes, along, area.high.x) }
+  claim if end_by(shapes, along, area.high.x) { would_fit(outlines, along, area) }
+}
+
 // Whether only an `unroll` command ever goes further along the material than those before it.
 spec fn unrolls_ahead(commands: [Command]) -> Bool {
   every index, command in commands {
@@ -150,6 +163,17 @@ pub fn plan(
     every command in result { material.has(command.to) }
   }
 
+  // As many copies would fit as a refusal says, and no more.
+  claim if fails :too_many_copies(fit) {
+    1 <= fit < copies.count
+      and would_fit(outlines, (fit - 1) * copies.pitch, cuttable)
+      and not would_fit(outlines, fit * copies.pitch, cuttable)
+  }
+
+  claim if succeeds {
+    would_fit(outlines, (copies.count - 1) * copies.pitch, cuttable)
+  }
+
   // No outline lies where the hook is cut.
   claim if succeeds {
     every points in outlines {
@@ -159,6 +183,12 @@ pub fn plan(
 
   area = cuttable_area(material, profile)
   var shapes = outlines_in(area, outlines)
+  prove every along: Int {
+    would_fit(outlines, along, area) == end_by(shapes, along, area.high.x)
+  } by {
+    fit_by_bounds(outlines, shapes, along, area)
+  }
+
   check_copies(area, shapes, copies)
   sort_for_cutting(edit shapes)
 
@@ -183,6 +213,7 @@ spec fn are_inside(shapes: [Outline], area: Bounds) -> Bool {
 
 pub fn outlines_in(area: Bounds, outlines: [List<Point>]) -> List<Outline> fails Refusal {
   claim if are_cuttable(outlines, area) { succeeds }
+  claim if fails refusal { refusal is :outside_cuttable_area(_) | :too_few_corners(_) }
   claim if succeeds {
     are_outlines_of(result, outlines) and are_inside(result, area)
   }
@@ -204,6 +235,8 @@ fn cut_in_turn(shapes: [Outline], material: Material, profile: Profile) -> List<
     shape.bounds.high.x <= shapes[shapes.size - 1].bounds.high.x
   }
 
+  claim result.is_empty() == shapes.is_empty()
+  claim if result.size > 0 { result[result.size - 1].to == home }
   claim cuts_in_turn(result, shapes, profile.blade_offset)
   claim if material.is_roll { unrolls_ahead(result) }
   claim every command in result { material.has(command.to) }
