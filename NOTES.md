@@ -62,3 +62,5 @@ that pokes into a band and borders the hole stays in the sheet.
   even its repeated points there.
 - How many copies would fit goes by the outlines as given, with or without bridges, and by the
   cuttable area alone. That many may still be refused for how they overlap.
+- An outline is inside another copy's even if it touches that one, but not if it crosses it. One
+  that lands right on its twin is cut twice without bridges, and refused with them.

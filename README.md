@@ -2,7 +2,7 @@
 A driver for a stencil cutter whose blade trails behind its holder like a caster. Give it outlines,
 and it gives you timed motor steps and blade lifts. It swings the blade round sharp corners, takes
 up slack, cuts holes first, unrolls material ahead of the cut, and pauses if a roller loses grip.
-It can also leave bridges, which hold the middles of letters in.
+It can also leave bridges, which hold the middles of letters in, and repeat a stencil along the roll.
 
 ## Using it
 Add it to a Stet program with `stet add PATH/TO/THIS/FOLDER shop/swivel`. This cuts an A on the
@@ -82,6 +82,37 @@ this order, and names the earliest outline at fault:
 test/bridged_roll.stet plans the 50 m roll with bridges, which took about 0.3 s. The time goes by
 the number of points: a roll of 25 mm letters, with 16 times as many, took 6 s.
 
+## Copies
+To cut the same stencil many times down the roll, give it once. Import `Copies` too, and write:
+
+```stet
+copies = Copies { count: 10, pitch: 3500 }
+var job = Job(letter, roll, profile, copies: copies)  // Or `Job(…, profile, bridges, copies)`.
+pieces = bridged_outlines(letter, roll, profile, bridges, copies)  // 20 pieces, copy by copy.
+```
+
+`plan` takes them in the same way. The count is from 1 to 10,000, and the pitch is one step or more.
+The first copy lies where you drew it, and each other is one pitch further along than the last. It's
+all one job, with one hook and one return home. Each copy is finished before the next is begun, so a
+cancel leaves whole stencils behind the one that it interrupts.
+
+The pitch may be shorter than the stencil, so that slanted or staggered lettering tucks in. Copies
+may even touch or cross, as an underline that runs on does, unless they'd spoil each other. The
+refusals above come first, for the stencil as you gave it. Then come these, in this order. The last
+three name an outline of your stencil, which with bridges is a letter's.
+
+| Refusal | Why |
+|-|-|
+| `too_many_copies` | A copy would leave the cuttable area. It says how many would fit. |
+| `inside_another_copy` | An outline would lie inside one of an earlier copy, which has already been cut loose. With bridges, a piece would lie inside one of any other copy. |
+| `cuts_bridge` | A piece would take some of another copy's bridge. |
+| `cuts_sheet_loose` | With bridges, copies would go right round some of the sheet, as when one closes the mouth of another's C. |
+
+test/copied_roll.stet plans the 50 m roll as 70 bridged copies, which took about 0.15 s. With 10,000
+of those, which is 7 km, it took 18 s and 0.8 GB, or 34 s and 2.1 GB if they touch. Bridged copies
+that are piled up are slow to check: 10,000 of a 50 mm square, at a pitch of one step, took 35 s,
+and as many of a 100 mm W took over 100 s.
+
 ## What a slip leaves behind
 The motors can't stop dead, and the blade takes `blade_time` to rise. So after a slip or a cancel,
 it can drag further along the cut that it was making. At full speed on the default profile, that's
@@ -111,21 +142,28 @@ can turn right round, and miss by about twice that offset. On the default profil
 - **A canceled job cuts no more.** If the blade is down, the next signal lifts it, and it's never
   lowered again. It can still drag as it rises.
 - **Holes are cut first.** Apart from a hook in the waste before the outlines begin, a plan has one
-  cut for each outline, which takes the holder to within the blade's offset of every corner, on each
-  axis. That cut comes before that of any outline whose bounding rectangle is larger and encloses its
-  own, which covers every hole that doesn't touch its outline. A Job hands its driver the plan in
-  order, and all of it before it finishes, unless it's canceled. The order of an outline's corners,
-  and the driver's keeping to the plan, are only tested. A shape that touches all four sides of its
-  outline's rectangle isn't a hole, and can come second if either one crosses or retraces itself.
+  cut for each outline of each copy, which takes the holder to within the blade's offset of every
+  corner, on each axis. That cut comes before that of any outline in its copy whose bounding
+  rectangle is larger and encloses its own, which covers every hole that doesn't touch its outline.
+  A Job hands its driver the plan in order, and all of it before it finishes, unless it's canceled.
+  The order of an outline's corners, and the driver's keeping to the plan, are only tested. A shape
+  that touches all four sides of its outline's rectangle isn't a hole, and can come second if either
+  one crosses or retraces itself.
+- **Every copy is cut, in turn.** A plan has as many copies as were asked for, and finishes each
+  before it begins the next. Each has the last one's outlines in the same order, one pitch further
+  along. Without bridges, as many copies fit as `too_many_copies` says, and one more wouldn't. With
+  them, the same function counts, but its use there is only tested.
 - **Material is unrolled before it's cut.** In a plan for a roll, only an `unroll` command ever goes
   beyond what's been unrolled so far.
-- **A bridged job cuts its preview.** Its plan is the ordinary plan of those outlines, so all of the
-  above holds for it, and it's refused just when and as the preview is.
+- **A bridged job cuts its preview.** The preview lists the pieces that the stencil has alone, copy
+  by copy. The job's plan is the ordinary plan of those copies, so all of the above holds for it,
+  and it's refused just when and as the preview is. The stencil's own refusals come first, and one
+  copy has no others.
 - Three parts of making bridges are proved. A band has the width that was asked for, and is centred
   on the rectangle that it's given. An edge loses just what's in the bands that it's given. A point
   on an edge is rounded to the nearest step. Putting those together into pieces is only tested.
-- Without bridges, a stencil is accepted if each outline has three different points, and lies in
-  `cuttable_area`.
+- Without bridges, one copy of a stencil is accepted if each outline has three different points, and
+  lies in `cuttable_area`.
 - Pushing a command and getting a signal never allocate. `job.next` can't panic, except in eight
   helpers that swivel.stet lists, whose arithmetic is checked at run time.
 
@@ -149,6 +187,10 @@ on generated lettering. Which outlines touch, and which are holes, are only test
 That only ink comes loose, and that no piece lies inside another, is checked on the finished pieces
 on every call, and the check itself is only tested. It lets through a crumb that's nowhere more than
 a step thick, which rounding can cut from the tip of a sharp notch.
+
+That copies don't spoil each other is checked on every call too. That check is only tested, against
+a slow model on squared paper, which also tests that it refuses nothing else. That one copy gives
+the same commands at any pitch is only tested.
 
 That the holder leads the tip by no more than the blade's offset is checked for each point while
 planning, before anything moves, and the proofs about plans rely on that check.
