@@ -230,3 +230,20 @@ test "the bridges and the pieces share out the ink between them" (seed: u32) {
     expect parts.flat_map(points => places_in(points)).sorted() == places_of_ink(outlines)
   }
 }
+
+test "copies of any lettering have its pieces, or are refused for how they overlap" (seed: u32) {
+  outlines = random_lettering(seed)
+  for direction in Direction.all {
+    bridges = Bridges { width: 1, direction }
+    alone = add_bridges(outlines, area, bridges) catch _ { continue }
+    for pitch in 1..=17 {
+      pieces = add_bridges(outlines, area, bridges, Copies { count: 3, pitch }) catch refusal {
+        expect refusal is :inside_another_copy(_) | :cuts_bridge(_) | :cuts_sheet_loose(_)
+        expect pitch < 17  // The lettering is at most 16 steps long.
+        continue
+      }
+
+      expect pieces == alone
+    }
+  }
+}

@@ -49,6 +49,12 @@ test "bars that touch and overlap are judged as they are on squared paper" (seed
     tangles = tangles_of(bars).map(tangle => tangle.map(at => bars[at].corners))
     expect tangles.all(tangle => enclosing_pieces(tangle).is_empty()) == is_sound
     expect tangles.all(tangle => enclosing_copies(tangle).is_empty()) == is_in_one_part(covers)
+    askew = bars.map(shape => shape.corners.map(at => Point {
+      x: 3 * at.x + at.y,
+      y: 30 + 2 * at.y - at.x,
+    }))
+
+    expect enclosing_copies(askew).is_empty() == is_in_one_part(covers)
   }
 }
 
