@@ -2,13 +2,13 @@
 
 ## Open questions
 - What should happen where copies tuck in so far that they'd break rule 2, 8 or 9? The ticket allows
-  any pitch, and doesn't say. Those rules are kept by three more refusals, which come last, and which
-  README.md lists. Copies that touch or cross without breaking a rule are cut. With bridges, the
-  alternative is to refuse all copies that touch, as happens to those that are placed by hand.
-- Without bridges, is an outline that lands inside one of an earlier copy a hole in it? It's taken to
-  be, as it is when they're placed by hand. Rules 2 and 12 can't both hold then, so it's refused. Two
-  of the ticket's Os meet that at a pitch of 500 or less. The alternative is to cut it in its turn,
-  in material that has already come loose.
+  any pitch, and doesn't say. Those rules are kept by three more refusals, which come last, and
+  which README.md lists. Copies that touch or cross without breaking a rule are cut. With bridges,
+  the alternative is to refuse all copies that touch, as happens to those that are placed by hand.
+- Without bridges, is an outline that lands inside one of an earlier copy a hole in it? It's taken
+  to be, as it is when they're placed by hand. Rules 2 and 12 can't both hold then, so it's refused.
+  Two of the ticket's Os meet that at a pitch of 500 or less. The alternative is to cut it in its
+  turn, in material that has already come loose.
 
 ## Rules that must always hold
 1. Corners come out sharp: the blade's tip follows my outline, despite its swivel and the slack.
