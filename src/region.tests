@@ -10,18 +10,21 @@ fn relation(first: [Point], second: [Point], along: Int = 0) -> (Bool, Bool, Boo
 }
 
 fn against_a_cup(other: Str) -> (Bool, Bool, Bool) {
-  relation(polygon("0,0 20,0 20,20 15,20 15,5 5,5 5,20 0,20"), polygon(other))
+  // A point that's off the largest material is refused before any Region is made.
+  require polygon(other).all(point => 0 <= point.x <= 1 << 30 and 0 <= point.y <= 1 << 30)
+
+  relation(polygon("10,10 30,10 30,30 25,30 25,15 15,15 15,30 10,30"), polygon(other))
 }
 
 test against_a_cup {
-  "6,6 14,6 10,19"                          => (false, false, false)
-  "1,1 19,1 10,4"                           => (false, true, true)
-  "0,0 20,0 10,5"                           => (true, true, true)
-  "5,5 15,5 15,20 5,20"                     => (true, false, false)
-  "1,1 19,1 19,9 1,9"                       => (true, true, false)
-  "0,0 20,0 20,20 0,20"                     => (true, true, false)
-  "-1,-1 21,-1 21,21 -1,21"                 => (false, true, false)
-  "0,0 20,0 20,20 15,20 15,5 5,5 5,20 0,20" => (true, true, true)
+  "16,16 24,16 20,29"                               => (false, false, false)
+  "11,11 29,11 20,14"                               => (false, true, true)
+  "10,10 30,10 20,15"                               => (true, true, true)
+  "15,15 25,15 25,30 15,30"                         => (true, false, false)
+  "11,11 29,11 29,19 11,19"                         => (true, true, false)
+  "10,10 30,10 30,30 10,30"                         => (true, true, false)
+  "9,9 31,9 31,31 9,31"                             => (false, true, false)
+  "10,10 30,10 30,30 25,30 25,15 15,15 15,30 10,30" => (true, true, true)
 }
 
 test "an outline that's traced twice still has an inside" {

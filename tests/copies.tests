@@ -241,3 +241,9 @@ test "it can take many more copies to cut the sheet loose than ever lie side by 
   expect answer_to(bars + [lower, upper], narrow, 9, 1000)
     == "outline 6 and another copy would cut some of the sheet loose"
 }
+
+test "a point that's far off the material is refused before copies are compared" {
+  stencil = letter_o() + [polygon("1001,1001 191919191919191919,1009 1001,1009")]
+  expect answer_to(stencil, each(with_and_without), 2, 1)
+    == "outline 2 goes outside the cuttable area"
+}
