@@ -219,16 +219,25 @@ test "pieces are the exact ones rounded, whichever way the bands and outlines ru
   }
 }
 
-test "the bridges and the pieces share out the ink between them" (seed: u32) {
+fn expect_ink_is_shared_out(seed: u32) {
   outlines = random_lettering(seed).map(points => stretched(points))
   shapes = outlines_in(area, outlines)
   for width in 1..=5 {
     if first_narrow_hole(outlines, width) is not none { break }
     bridges = Bridges { width }
     uncut = letters_of(shapes, bridges).flat_map(letter => outline_bridges(letter, shapes, bridges))
-    parts = unchecked_pieces(outlines, bridges) + uncut.map(bridge => bridge.corners)
-    expect parts.flat_map(points => places_in(points)).sorted() == places_of_ink(outlines)
+    kept = Set.of(uncut.flat_map(bridge => places_in(bridge.corners)))
+    fallen = unchecked_pieces(outlines, bridges).flat_map(piece => places_in(piece))
+    expect (fallen + kept.keys()).sorted() == places_of_ink(outlines)
   }
+}
+
+test "the bridges and the pieces share out the ink between them" (seed: u32) {
+  expect_ink_is_shared_out(seed)
+}
+
+test "a hole that has bridges all round it isn't part of them" {
+  expect_ink_is_shared_out(3_558_645_754)
 }
 
 test "copies of any lettering have its pieces, or are refused for how they overlap" (seed: u32) {

@@ -13,34 +13,48 @@ pub data Hole { corners: List<Point>, band: Band }
 
 // Returns the outline of each piece of ink that isn't a bridge.
 pub fn pieces_of(around: [Point], holes: [Hole]) -> List<List<Point>> {
-  outline_ink(around, holes, stretches_outside)
-}
-
-// Returns the outline of each bridge, or of several that merge.
-pub fn bridges_in(around: [Point], holes: [Hole]) -> List<List<Point>> {
-  outline_ink(around, holes, stretches_inside)
-}
-
-// Outlines the ink beside the parts of each edge that are chosen, given the bands that bridge it.
-fn outline_ink(
-  around: [Point],
-  holes: [Hole],
-  choose: fn(Edge, [Band]) -> List<Stretch>,
-) -> List<List<Point>> {
-  // This puts the ink on the left of every edge.
-  var outlines: List<List<Point>> = [counterclockwise(around)]
-  for hole in holes { outlines.push(counterclockwise(hole.corners).reversed()) }
-
-  letter = Layout(outlines)
+  letter = layout_of(around, holes)
   var bridged_in = List.filled(letter.links.size, List<Band>())
   for index, hole in holes {
     for at in links_of_bridges(letter, index + 1, hole.band) { bridged_in[at].push(hole.band) }
   }
 
   var stretches = List<Stretch>()
-  for at, link in letter.links { stretches.append(choose(link.edge, bridged_in[at])) }
+  for at, link in letter.links {
+    stretches.append(stretches_outside(link.edge, bridged_in[at]))
+  }
 
   pieces_between(stretches)
+}
+
+// Returns the outline of each bridge. Those of different holes may overlap. They aren't merged, as
+// together they could go right round a hole, which one band is too narrow to do.
+pub fn bridges_in(around: [Point], holes: [Hole]) -> List<List<Point>> {
+  letter = layout_of(around, holes)
+  var bridges = List<List<Point>>()
+  for index, hole in holes {
+    links = links_of_bridges(letter, index + 1, hole.band)
+    bridges.append(
+      pieces_between(links.filter_map(at => hole.band.stretch_of(letter.links[at].edge)))
+    )
+  }
+
+  bridges
+}
+
+// The part of an edge that's in the band. One that stays at one x has none.
+fn Band.stretch_of(self, edge: Edge) -> Stretch? {
+  Bounds { low, high } = edge.bounds()
+  (left, right) = (max(low.x, @left), min(high.x, @right))
+  if left < right { Stretch { edge, left, right } } else { none }
+}
+
+// This puts the ink on the left of every edge.
+fn layout_of(around: [Point], holes: [Hole]) -> Layout {
+  var outlines: List<List<Point>> = [counterclockwise(around)]
+  for hole in holes { outlines.push(counterclockwise(hole.corners).reversed()) }
+
+  Layout(outlines)
 }
 
 fn counterclockwise(corners: [Point]) -> List<Point> {
@@ -128,10 +142,4 @@ fn stretches_outside(edge: Edge, bands: [Band]) -> List<Stretch> {
 
   if left < high.x { stretches.push(Stretch { edge, left, right: high.x }) }
   stretches
-}
-
-// The rest of the edge.
-fn stretches_inside(edge: Edge, bands: [Band]) -> List<Stretch> {
-  cut = stretches_outside(edge, bands)
-  stretches_outside(edge, cut.map(stretch => Band { left: stretch.left, right: stretch.right }))
 }
