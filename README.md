@@ -97,9 +97,10 @@ all one job, with one hook and one return home. Each copy is finished before the
 cancel leaves whole stencils behind the one that it interrupts.
 
 The pitch may be shorter than the stencil, so that slanted or staggered lettering tucks in. Copies
-may even touch or cross, as an underline that runs on does, unless they'd spoil each other. The
-refusals above come first, for the stencil as you gave it. Then come these, in this order. The last
-three name an outline of your stencil, which with bridges is a letter's.
+may even touch or cross, as an underline that runs on does. So check your pitch: copies whose
+letters run through each other are still cut, unless one of these refusals applies. The refusals
+above come first, for the stencil as you gave it. Then come these, in this order. The last three
+name an outline of your stencil, which with bridges is a letter's.
 
 | Refusal | Why |
 |-|-|
@@ -125,13 +126,14 @@ lettering and other plain shapes is 7 steps, or 0.2 mm. On detail finer than its
 can turn right round, and miss by about twice that offset. On the default profile, that's 0.5 mm.
 
 ## What's proved
+Of the signals that a cutter gets:
 - **Home nets zero.** When a job finishes, even after pauses or a cancel, each motor's steps add up
   to exactly zero.
 - **The holder stays on the material,** with the blade up or down, if the cutter has the profile's
   slack, and starts at home having last moved toward it. A command is refused exactly when it would
   go off the material, and no plan has such a command, so a Job's are never refused.
-- **The motors never stop dead.** Each step changes their speed by at most one level of the ramp,
-  and they're at the lowest whenever commands run out, however late those come. Turning levels into
+- **The motors never stop dead.** Speed goes by small levels. Each step changes it by at most one,
+  and it's at the lowest whenever commands run out, however late those come. Turning levels into
   step times, and how fast a corner may be taken, are only tested.
 - **The holder waits for the blade.** Once the blade is told to lift, the motors do nothing but
   brake until a signal has waited the profile's whole `blade_time`. Lowering it waits that long too.
@@ -141,31 +143,33 @@ can turn right round, and miss by about twice that offset. On the default profil
   it's paused. The blade isn't clear at once: see "What a slip leaves behind".
 - **A canceled job cuts no more.** If the blade is down, the next signal lifts it, and it's never
   lowered again. It can still drag as it rises.
-- **Holes are cut first.** Apart from a hook in the waste before the outlines begin, a plan has one
-  cut for each outline of each copy, which takes the holder to within the blade's offset of every
-  corner, on each axis. That cut comes before that of any outline in its copy whose bounding
-  rectangle is larger and encloses its own, which covers every hole that doesn't touch its outline.
-  A Job hands its driver the plan in order, and all of it before it finishes, unless it's canceled.
-  The order of an outline's corners, and the driver's keeping to the plan, are only tested. A shape
-  that touches all four sides of its outline's rectangle isn't a hole, and can come second if either
-  one crosses or retraces itself.
-- **Every copy is cut, in turn.** A plan has as many copies as were asked for, and finishes each
-  before it begins the next. Each has the last one's outlines in the same order, one pitch further
-  along. Without bridges, as many copies fit as `too_many_copies` says, and one more wouldn't. With
-  them, the same function counts, but its use there is only tested.
-- **Material is unrolled before it's cut.** In a plan for a roll, only an `unroll` command ever goes
-  beyond what's been unrolled so far.
+- **Nothing is allocated** to push a command or get a signal. `job.next` can't panic, except in
+  eight helpers that swivel.stet lists, whose arithmetic is checked at run time.
+
+The rest is proved of a job's plan. Unless it's canceled, a Job hands its driver the whole plan, in
+order. That the driver then keeps to it is only tested.
+- **Each outline is cut once in each copy.** Nothing else is cut but the hook, in the waste at the
+  start. Each cut takes the holder to within the blade's offset of every corner, on each axis. That
+  it takes the corners in the right order is only tested.
+- **Holes are cut first.** Within a copy, an outline comes before any whose bounding rectangle is
+  larger and encloses its own. That covers every hole that doesn't touch its outline. A shape that
+  touches all four sides of its outline's rectangle isn't a hole, and can come second if either one
+  crosses or retraces itself.
+- **Every copy is cut, in turn.** There are as many as you asked for, and each is finished before
+  the next is begun. Each has the last one's outlines in the same order, one pitch further along.
+- **`too_many_copies` counts exactly.** That many stay in the cuttable area, and one more wouldn't.
+  With bridges, this is only tested.
+- **Material is unrolled before it's cut.** On a roll, only an `unroll` command ever goes beyond
+  what's been unrolled so far.
 - **A bridged job cuts its preview.** The preview lists the pieces that the stencil has alone, copy
-  by copy. The job's plan is the ordinary plan of those copies, so all of the above holds for it,
-  and it's refused just when and as the preview is. The stencil's own refusals come first, and one
-  copy has no others.
-- Three parts of making bridges are proved. A band has the width that was asked for, and is centred
-  on the rectangle that it's given. An edge loses just what's in the bands that it's given. A point
-  on an edge is rounded to the nearest step. Putting those together into pieces is only tested.
-- Without bridges, one copy of a stencil is accepted if each outline has three different points, and
-  lies in `cuttable_area`.
-- Pushing a command and getting a signal never allocate. `job.next` can't panic, except in eight
-  helpers that swivel.stet lists, whose arithmetic is checked at run time.
+  by copy, and those are the outlines that the rules above apply to. A plan and its preview refuse
+  alike. The stencil's own refusals come first, and one copy has no others.
+- **Three parts of making bridges are right.** A band is as wide as you asked, and is centred on the
+  rectangle that it's given. An edge loses just what's in the bands that it's given. A new corner is
+  on the nearest step. Putting those together into the right pieces is only tested.
+- **A plain stencil isn't refused** if each outline has three different points, and lies in
+  `cuttable_area`. That's for one copy, without bridges. That a good stencil is accepted with
+  bridges, or with more copies, is only tested.
 
 ## What's only tested
 The simulator judges the rest from the signals alone, on chosen and generated jobs and cutters.
@@ -184,13 +188,14 @@ The simulator judges the rest from the signals alone, on chosen and generated jo
 
 With bridges, that what falls out is the lettering less its bridges is tested against a slow model,
 on generated lettering. Which outlines touch, and which are holes, are only tested too.
-That only ink comes loose, and that no piece lies inside another, is checked on the finished pieces
-on every call, and the check itself is only tested. It lets through a crumb that's nowhere more than
-a step thick, which rounding can cut from the tip of a sharp notch.
+That the pieces cut none of the sheet loose, and that none lies inside another, is checked on every
+call, and the check itself is only tested. It takes any neck of sheet to hold, however thin. It lets
+through a crumb that's nowhere more than a step thick, measured the way that the bands run, which
+rounding can cut from the tip of a sharp notch.
 
-That copies don't spoil each other is checked on every call too. That check is only tested, against
-a slow model on squared paper, which also tests that it refuses nothing else. That one copy gives
-the same commands at any pitch is only tested.
+Copies are checked on every call for the refusals that "Copies" lists, and for nothing else. Those
+for overlaps are only tested, on chosen shapes and against a slow model of rectangles on squared
+paper. That one copy gives the same commands at any pitch is only tested.
 
 That the holder leads the tip by no more than the blade's offset is checked for each point while
 planning, before anything moves, and the proofs about plans rely on that check.
