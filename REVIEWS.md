@@ -47,3 +47,40 @@ These look deliberate, or are named in README.md or NOTES.md, but could cost mat
 - **Bridged copies that are piled up plan slowly,** and are then accepted. For a 100 mm W, 1,000 at
   a pitch of one step took 4 s. At a pitch of 125, as if it were given in millimetres, 10,000 took
   16 s.
+
+## 2027-01-08, second review, at 00c6891
+I found no new bug. The needless refusal above is still open, as no code has changed since.
+
+### What I tried
+The last review looked mostly at copies, so I looked at bridges on one stencil, real typefaces, and
+the Driver by itself. It all went through a caller of my own, which isn't committed.
+- Bridges against an exact model of my own, each way: about 12,000 DejaVu letters, digits and signs
+  from 5 to 100 mm, some turned or framed, and 36,000 generated stencils with nested, jagged or
+  maze-like holes, often with corners right on a band's side. Every piece matched, corner for
+  corner. The only extra refusals were 63 for `middle_left_loose`, on shapes under 5 mm.
+- About 6,700 more of those tiny shapes. That refusal came just where rounding cuts off some sheet,
+  as README.md says. None of my stencils had holes that are tied only to each other.
+- 3,600 stencils with up to three overlapping copies on the largest material, with no panic.
+- 2,000 letters on blades of 2 to 1,200 steps. Each tip stayed within its bound.
+- 4,800 runs of a Driver on varied cutters, with late commands, a flickering sensor, early resumes
+  and repeated cancels. Each came home with no fault.
+- A slip at every cutting step of 90 small letters, where the worst nick was 6.4 steps. A cancel at
+  every cutting step of 30 more, each followed by a new job, which was cut cleanly.
+- Extreme profiles, doubled outlines, and framed 50 m rolls of real lettering. The slowest roll had
+  2.3 million points, and took 31 s with bridges 72 wide, against 11 s at 70.
+
+### For the owner to decide
+These look deliberate, or are named in README.md or NOTES.md, but could cost material or time.
+- **A command that's still on the cable when a Driver is canceled is cut from home.** Stream the
+  ticket's O to a Driver, cancel halfway along its first outer side, and push the plan's next
+  command. The cutter goes home, lowers the blade, cuts 10 cm across the material to (992, 3982),
+  and stays there with the blade down. Each command is obeyed as given, and a Job is safe from this.
+  But README.md offers a Driver for the far end of a cable, and doesn't say to empty the cable
+  first. Should a canceled Driver refuse commands until it's told that a new job begins?
+- **A longer blade leaves a larger nick at a slip, even on plain shapes.** On the box
+  (1000, 1000)–(1400, 1400), the worst is 3 steps with the default blade, 16 with one of 40 steps,
+  and 37, or 0.9 mm, with one of 80. A nick is allowed so long as README.md gives its size, and for
+  plain shapes it gives only the default profile's. Should it say "up to about half the offset"?
+- **A very high `acceleration` makes a job much slower, with no warning.** The ticket's O takes
+  4.5 s on the default profile, 9.7 s at 100,000,000, and 67 s at 1,000,000,000, which a caller
+  might give to mean "no limit". NOTES.md says why: speeds are rounded down to a level of the ramp.
