@@ -38,10 +38,19 @@ pub type Driver {
   // Whether a roller has lost grip since the operator last resumed.
   pub readonly is_held: Bool = false,
 
+  // Whether the job has been canceled, and no new one has begun.
+  pub readonly is_canceled: Bool = false,
+
   // Whether the blade has been told to lift, and no signal has yet waited for it to come clear.
   is_blade_rising: ProofOnly<Bool> = proof_only(false),
 }
   claim every method { @profile == old @profile and @material == old @material }
+
+  // After a cancel, the cutter goes home and cuts nothing until a new job begins.
+  claim if @is_canceled { @is_done_cutting() and @destination() == home }
+  claim every method except [begin_job] {
+    if old @is_canceled { @is_canceled }
+  }
 
   // The holder never leaves the material.
   claim @now.pose.is_on(@material, @profile) and @planned.pose.is_on(@material, @profile)
@@ -218,13 +227,21 @@ pub fn Driver.resume(edit self) {
 // home.
 pub fn Driver.cancel(edit self) {
   claim @is_unmoved_since(old self) and @destination() == home and not @is_held
-  claim @is_done_cutting()
+  claim @is_canceled
 
   @leave_course()
   @planned = Stance { pose: Pose.home(@profile) }
   @course = Stepper(home, @profile)
   if edit @detour is some(trip) { trip.redirect(@planned) }
   @is_held = false
+  @is_canceled = true
+}
+
+// Takes commands again after a cancel. They follow the return home, and any pause carries on.
+pub fn Driver.begin_job(edit self) {
+  claim identical(self, Driver { ..old self, is_canceled: false })
+
+  @is_canceled = false
 }
 
 fn Driver.leave_course(edit self) {
