@@ -25,6 +25,8 @@
 10. A job that runs to its end cuts as many copies as I asked for, all alike and one pitch apart.
 11. With one copy, every plan and refusal is the same as without asking for copies.
 12. Each copy is finished before the next is begun, so a cancel leaves me whole stencils.
+13. After a cancel, the cutter goes home and cuts nothing until I begin a new job, whatever commands
+    still arrive.
 
 A slip may leave a nick, despite rules 1 and 7, so long as README.md gives its size. A blade of one
 step is accepted, with the limit that README.md states. For rule 2, a shape that touches all four

@@ -44,6 +44,7 @@ millimetre. An outline is a loop of points, so flatten curves first.
 | `job.next(has_grip)` | Returns one signal, for a loop or a timer of your own. |
 | `job.resume()`, `job.cancel()` | Carries on after a pause, or brakes and goes home. |
 | `plan(…)`, `Driver(material, profile)` | A Job's two halves, for each end of a cable. `push` the plan's commands while the driver `has_room()`, and keep calling `next`. Its buffer has 16 slots. |
+| `driver.cancel()`, `driver.begin_job()` | Brakes, goes home and refuses commands, or takes them again. |
 
 The demo draws AKWAABA as it's cut with swivel arcs, without them, and with bridges:
 
@@ -51,6 +52,30 @@ The demo draws AKWAABA as it's cut with swivel arcs, without them, and with brid
 
 test/long_roll.stet cuts 50 m of lettering, which is three hours of motion. Planning its 4,550
 outlines took about 50 ms, and the driver took about 10 ns for each of its 86 million steps.
+
+## Canceling over a cable
+Commands can still be on the cable when a Driver is canceled. So it refuses every one as `Canceled`,
+even one that's `OffMaterial`, until you call `begin_job`. Meanwhile it has room, so that the cable
+can drain. To cancel, call `driver.cancel()` at once, and have the host stop sending that plan.
+Before its next one, it sends a marker down the same cable, where it can't overtake an old command:
+
+```stet
+import shop/swivel { Canceled, Command, Driver }
+
+type Message = new_job | command(Command)
+
+// Call this while `driver.has_room()`, and keep calling `driver.next` as well.
+fn receive(edit driver: Driver, message: Message) {
+  match message {
+    :new_job => driver.begin_job()
+    :command(command) => driver.push(command) catch Canceled(_) {}  // It's too late for this one.
+  }
+}
+```
+
+Neither `resume` nor reaching home ends the refusing. A new job may begin before the cutter is home,
+and its commands follow the return. `begin_job` doesn't end a pause, and does nothing to a Driver
+that isn't canceled. A fresh Driver takes commands without it.
 
 ## Bridges
 A bridge is a strip of uncut material that ties the middle of a letter to the sheet. The painter
@@ -130,8 +155,9 @@ Of the signals that a cutter gets:
 - **Home nets zero.** When a job finishes, even after pauses or a cancel, each motor's steps add up
   to exactly zero.
 - **The holder stays on the material,** with the blade up or down, if the cutter has the profile's
-  slack, and starts at home having last moved toward it. A command is refused exactly when it would
-  go off the material, and no plan has such a command, so a Job's are never refused.
+  slack, and starts at home having last moved toward it. Unless the Driver is canceled, a command is
+  refused exactly when it would go off the material. No plan has such a command, so a Job's are
+  never refused.
 - **The motors never stop dead.** Speed goes by small levels. Each step changes it by at most one,
   and it's at the lowest whenever commands run out, however late those come. Turning levels into
   step times, and how fast a corner may be taken, are only tested.
@@ -143,6 +169,8 @@ Of the signals that a cutter gets:
   it's paused. The blade isn't clear at once: see "What a slip leaves behind".
 - **A canceled job cuts no more.** If the blade is down, the next signal lifts it, and it's never
   lowered again. It can still drag as it rises.
+- **A canceled Driver cuts no more until `begin_job`,** whatever commands arrive. It has room, and
+  refuses each as `Canceled`, which changes nothing. It's only `idle` once it's home.
 - **Nothing is allocated** to push a command or get a signal. `job.next` can't panic, except in
   eight helpers that swivel.stet lists, whose arithmetic is checked at run time.
 

@@ -35,6 +35,7 @@ pub type Pitch = copying.Pitch
 
 pub type Pace = driver.Pace
 pub type Command = driver.Command
+pub type Canceled = driver.Canceled
 pub type OffMaterial = driver.OffMaterial
 pub type Driver = driver.Driver
 
@@ -115,7 +116,7 @@ pub type Job { commands: List<Command>, sent: Size = 0, device: Driver }
   claim if @sent == @commands.size {
     @device.destination() == home
   } else {
-    @commands[@commands.size - 1].to == home
+    @commands[@commands.size - 1].to == home and not @device.is_canceled
   }
 
 spec fn Job.is_done_cutting(self) -> Bool { @sent == @commands.size and @device.is_done_cutting() }
@@ -217,7 +218,10 @@ pub fn Job.next(edit self, has_grip: Bool) -> Signal {
   ]
 
   while @sent < @commands.size and @device.has_room() {
-    @device.push(@commands[@sent]) catch _ { panic("a plan stays on its material") }
+    @device.push(@commands[@sent]) catch _ {
+      panic("a plan stays on its material, and a cancel ends it")
+    }
+
     @sent += 1
   }
 

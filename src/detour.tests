@@ -248,6 +248,7 @@ test "a new stencil can follow a cancel at once" {
   var rig = Rig()
   rig.run(each(300, 3000))
   rig.cancel()
+  rig.device.begin_job()
   rig.sent = 0
   expect rig.run_to_rest() is :idle
   expect (rig.cutter.roller.steps, rig.cutter.carriage.steps) == (0, 0)

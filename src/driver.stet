@@ -20,6 +20,13 @@ pub OffMaterial is Shown {
   fn text(self) -> Text { "({@to.x}, {@to.y}) is off the material" }
 }
 
+// A command came after a cancel, and before a new job began.
+pub data Canceled {}
+
+pub Canceled is Shown {
+  fn text(self) -> Text { "the job was canceled" }
+}
+
 // A command may switch the blade, take up slack, and then move.
 const slots_per_command = 3
 
@@ -47,10 +54,10 @@ pub type Driver {
   claim every method { @profile == old @profile and @material == old @material }
 
   // After a cancel, the cutter goes home and cuts nothing until a new job begins.
-  claim if @is_canceled { @is_done_cutting() and @destination() == home }
-  claim every method except [begin_job] {
-    if old @is_canceled { @is_canceled }
+  claim if @is_canceled {
+    @is_done_cutting() and @destination() == home and @has_room()
   }
+  claim every method except [cancel, begin_job] { @is_canceled == old @is_canceled }
 
   // The holder never leaves the material.
   claim @now.pose.is_on(@material, @profile) and @planned.pose.is_on(@material, @profile)
@@ -130,7 +137,7 @@ pub spec fn Driver.is_done_cutting(self) -> Bool {
 pub fn Driver.new(material: Material, profile: Profile) -> Driver {
   claim result.net_steps() == home and result.destination() == home
   claim result.material == material and result.profile == profile
-  claim result.is_stopped() and not result.is_held
+  claim result.is_stopped() and not result.is_held and not result.is_canceled
 
   at_home = Stance { pose: Pose.home(profile) }
   Driver { profile, material, course: Stepper(home, profile), now: at_home, planned: at_home }
@@ -140,12 +147,15 @@ pub fn Driver.new(material: Material, profile: Profile) -> Driver {
 pub fn Driver.has_room(self) -> Bool { @course.room() >= slots_per_command }
 
 // Adds a command to the buffer, which must have room. One that's refused changes nothing.
-pub fn Driver.push(edit self, command: Command) fails OffMaterial {
+pub fn Driver.push(edit self, command: Command) fails Canceled | OffMaterial {
   require @has_room()
   claim never allocates
-  claim succeeds == @material.has(command.to)
+  claim succeeds == (not old @is_canceled and @material.has(command.to))
+  claim (fails Canceled {}) == old @is_canceled
   claim if succeeds { @destination() == command.to } else { identical(self, old self) }
   claim @is_unmoved_since(old self) and @is_held == old @is_held
+
+  if @is_canceled { fail Canceled {} }
 
   to = command.to
   if not (0 <= to.x <= @material.length and 0 <= to.y <= @material.width) {
@@ -224,7 +234,7 @@ pub fn Driver.resume(edit self) {
 }
 
 // Drops every command so far, and ends any pause. The next signals lift the blade, brake, and go
-// home.
+// home. Commands may still be on their way, so any that come are refused until `begin_job`.
 pub fn Driver.cancel(edit self) {
   claim @is_unmoved_since(old self) and @destination() == home and not @is_held
   claim @is_canceled

@@ -1,8 +1,10 @@
 // A Driver at the far end of a cable, where commands can still arrive after a cancel.
 
-import swivel { Command, Copies, Driver, Material, Profile, Signal, plan }
+import swivel {
+  Canceled, Command, Copies, Driver, Material, OffMaterial, Point, Profile, Signal, plan,
+}
 import ../simulator { Simulator }
-import ../src/helpers { rectangle }
+import ../src/helpers { error_of, rectangle }
 
 const roll = Material { length: 40_000, width: 24_000 }
 const profile = Profile {}
@@ -44,11 +46,86 @@ fn canceled_in_third_o() -> Rig {
   rig
 }
 
+// Pushes what's left on the cable, all of which should be refused.
+fn Rig.drain(edit self) {
+  expect not @cable.is_empty()
+  for command in replace(edit @cable, []) {
+    expect @device.has_room()
+    expect @device.push(command) fails Canceled {}
+  }
+}
+
 test "commands that arrive after a cancel cut nothing" {
   var rig = canceled_in_third_o()
-  expect rig.cable.size > 1
-  rig.device.push(rig.cable[0]) catch _ {}
-  rig.cable.clear()
+  rig.drain()
   expect rig.run_to_rest() is :idle
   expect rig.cutter.cuts.size == 7 and rig.is_safely_home()
+}
+
+expect "{Canceled {}}" == "the job was canceled"
+
+test "only a new job ends the refusing, which comes before that for leaving the material" {
+  var rig = canceled_in_third_o()
+  rig.drain()
+  expect rig.run_to_rest() is :idle
+  rig.device.resume()
+
+  (inside, outside) = (Point { x: 2000, y: 2000 }, Point { x: -1, y: 0 })
+  (cut, stray) = (Command { pace: :cut, to: inside }, Command { pace: :travel, to: outside })
+  rig.cable = [cut, Command { pace: :travel, to: inside }, stray]
+  rig.drain()
+  expect rig.tick() is :idle
+
+  rig.device.begin_job()
+  expect rig.device.push(stray) fails OffMaterial { to: outside }
+  rig.device.cancel()
+  expect rig.device.push(cut) fails Canceled {}
+}
+
+const box = rectangle(10_000, 1000, 12_000, 4000)
+
+// Begins the box while the motors are still braking out of the third O.
+fn begun_while_braking() -> Rig {
+  var rig = canceled_in_third_o()
+  rig.drain()
+  expect rig.tick() is :lift(_)
+  expect rig.tick() is :step(_)
+  rig.device.begin_job()
+  rig.cable = plan([box], roll, profile)
+  rig
+}
+
+fn Rig.expect_home_and_then_box(edit self) {
+  while not @is_safely_home() { expect @tick() is :step(_) | :lift(_) }
+  expect @run_to_rest() is :idle
+  expect @cutter.cuts.size == 9 and @cutter.cuts[7].all(tip => tip.x <= 110.0)  // The hook.
+  expect error_of(@cutter.cuts[8], box) <= 4.0 and @is_safely_home()
+}
+
+test "a new job can begin at once, and follows the return home" {
+  var rig = begun_while_braking()
+  rig.expect_home_and_then_box()
+}
+
+test "beginning a job doesn't end a pause on the way home" {
+  var rig = begun_while_braking()
+  while rig.cutter.roller.position > 4000 { _ = rig.tick() }
+  rig.cutter.has_grip = false
+  expect rig.run_to_rest() is :paused
+
+  rig.cutter.has_grip = true
+  rig.device.begin_job()
+  for _ in 0..100 { expect rig.tick() is :paused }
+  rig.device.resume()
+  rig.expect_home_and_then_box()
+}
+
+test "beginning a job does nothing to a driver that isn't canceled" {
+  var rig = begun_while_braking(), twin = begun_while_braking()
+  loop {
+    rig.device.begin_job()
+    signal = rig.tick()
+    expect signal == twin.tick()
+    if signal is :idle { break }
+  }
 }
