@@ -172,6 +172,14 @@ test "a hole's sharp tip that rounding closes is still cut" {
   ])
 }
 
+test "a crumb that rounding cuts off is let through, even if it's long the way that bands run" {
+  // The neck closes at the band's left side, and beyond it the hole is one step by ten.
+  hole = polygon("89,100 91,101 111,90 111,120 90,101 89,110")
+  bridges = Bridges { width: 20, direction: each(Direction.all) }
+  outlines = [bridges.turned(hole), rectangle(0, 0, 200, 200)]
+  expect add_bridges(outlines, area, bridges).size == 2
+}
+
 test "ink that only borders a hole along the band's side is a bridge" {
   // The hole's upper arm ends on its band's left side, above a second hole.
   hole = polygon("10,10 90,10 90,20 20,20 20,50 45,50 45,60 10,60")

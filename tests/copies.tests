@@ -228,6 +228,33 @@ test "with bridges, an underline can run on from one copy to the next" {
   expect answer_to(stencil, narrow, 15, each(2400, 2500)) == "accepted"
 }
 
+// Stripes that run on into their next copies. The third point of each is on a straight side, but
+// rounded to a step, which leaves a crumb a third of a step thick.
+fn steep_stripe(x: Int = 3213) -> List<Point> {
+  polygon("1000,1000 3000,1000 {x},2000 3640,4000 1640,4000")
+}
+
+fn shallow_stripe(y: Int = 6427) -> List<Point> {
+  polygon("1000,6000 3000,6000 5000,{y} 6000,6640 4000,6640")
+}
+
+test "a steep crumb and a shallow one are cut, whichever way the bridges run" {
+  bridges = Bridges { width: 160, direction: each(:across, :along) }
+  stencil: List<List<Point>> =
+    each([steep_stripe()], [shallow_stripe()], [steep_stripe(), shallow_stripe()])
+  expect answer_to(stencil, bridges, 2, 2000) == "accepted"
+  expect bridged_outlines(stencil, roll, profile, bridges, Copies { count: 2, pitch: 2000 })
+    == stencil + stencil.map(points => points.map(point => point.moved(2000)))
+}
+
+test "sheet that's thicker than a crumb is refused, whichever way the bridges run" {
+  bridges = Bridges { width: 160, direction: each(:across, :along) }
+  expect answer_to([steep_stripe(3212), shallow_stripe()], bridges, 2, 2000)
+    == "outline 0 and another copy would cut some of the sheet loose"
+  expect answer_to([steep_stripe(), shallow_stripe(6428)], bridges, 2, 2000)
+    == "outline 1 and another copy would cut some of the sheet loose"
+}
+
 test "it can take many more copies to cut the sheet loose than ever lie side by side" {
   // Each bar ends where the next copy's next one starts, so they climb from one rail to the other.
   bars = List.filled_by(6, n => {
