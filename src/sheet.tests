@@ -1,4 +1,5 @@
 import random
+import ./edge { Edge }
 import ./helpers { polygon, rectangle }
 
 fn enclosing(outlines: [Str]) -> List<Int> { enclosing_pieces(outlines.map(text => polygon(text))) }
@@ -63,4 +64,113 @@ test "bars that cross far from their corners cut off what's between them" {
   falling = [0, 20].map(y => polygon("200,{y} 0,{y + 200} 0,{y + 205} 200,{y + 5}"))
   expect enclosing_copies(rising + falling) == [2]
   expect enclosing_copies(rising + falling[..1]) == []
+}
+
+fn cuts_loose(pieces: [List<Point>]) -> Bool { not enclosing_copies(pieces).is_empty() }
+
+type Square = (Int, Int)
+
+// Takes all of the squares that are joined to this one.
+fn take_part(edit squares: Set<Square>, first: Square) -> Set<Square> {
+  var part_found = Set<Square>(), waiting: List<Square> = [first]
+  while waiting.pop() is some((x, y)) {
+    if not squares.swap_remove((x, y)) { continue }
+    part_found.add((x, y))
+    waiting.extend([(x - 1, y), (x + 1, y), (x, y - 1), (x, y + 1)])
+  }
+
+  part_found
+}
+
+test "on squares of one step, loose sheet is a crumb if it's one row or one column" (seed: u32) {
+  var rng = random.new(seed)
+  for _ in 0..20 {
+    var pieces = List<List<Point>>(), left = Set.of(List.filled_by(49, n => (n / 7, n % 7)))
+    for x in 1..6 {
+      for y in 1..6 {
+        if rng.below(3) == 0 { continue }
+        pieces.push(rectangle(x, y, x + 1, y + 1))
+        _ = left.swap_remove((x, y))
+      }
+    }
+
+    _ = take_part(edit left, (0, 0))
+    is_thick = left.keys().any(square => {
+      loose = take_part(edit left, square)
+      loose.any(((x, y)) => loose.has((x + 1, y))) and loose.any(((x, y)) => loose.has((x, y + 1)))
+    })
+
+    expect cuts_loose(pieces) == is_thick and enclosing_pieces(pieces) == enclosing_copies(pieces)
+  }
+}
+
+fn random_point(edit rng: random.Rng, size: Point) -> Point {
+  Point { x: 40 + rng.below(size.x), y: 40 + rng.below(size.y) }
+}
+
+// Three edges that all cross each other, and so go round a triangle.
+fn random_crossing(edit rng: random.Rng) -> List<Edge> {
+  size = Point { x: 4 + rng.below(30), y: 4 + rng.below(30) }
+  loop {
+    edges = List.filled_by(3, _ => Edge {
+      from: random_point(edit rng, size),
+      to: random_point(edit rng, size),
+    })
+
+    if [0, 1, 2].all(at => edges[at].crosses(edges[(at + 1) % 3])) { return edges }
+  }
+}
+
+fn cross(a: Edge, b: Edge) -> i128 {
+  i128(a.to.x - a.from.x) * (b.to.y - b.from.y) - i128(a.to.y - a.from.y) * (b.to.x - b.from.x)
+}
+
+// Where two edges cross, times a scale that makes it whole.
+fn crossing(a: Edge, b: Edge, scale: i128) -> (i128, i128) {
+  share = cross(Edge { from: a.from, to: b.from }, b) * (scale / cross(a, b))
+  (scale * a.from.x + share * (a.to.x - a.from.x), scale * a.from.y + share * (a.to.y - a.from.y))
+}
+
+fn spread(a: i128, b: i128, c: i128) -> i128 { max(a, max(b, c)) - min(a, min(b, c)) }
+
+test "a loose triangle is a crumb just if it's thin one way or the other" (seed: u32) {
+  var rng = random.new(seed)
+  for _ in 0..20 {
+    edges = random_crossing(edit rng)
+    pairs = [0, 1, 2].map(at => (edges[(at + 1) % 3], edges[(at + 2) % 3]))
+    scale =
+      (cross(edges[0], edges[1]) * cross(edges[1], edges[2]) * cross(edges[2], edges[0])).abs()
+    corners = pairs.map(((a, b)) => crossing(a, b, scale))
+
+    // Each edge has a piece on the side that's away from the opposite corner.
+    pieces = [0, 1, 2].map(at => {
+      Edge { from, to } = edges[at]
+      (x, y) = (corners[at].0 - scale * from.x, corners[at].1 - scale * from.y)
+      way = if y * (to.x - from.x) > x * (to.y - from.y) { 1 } else { -1 }
+      apex = Point { x: from.x + way * (to.y - from.y), y: from.y - way * (to.x - from.x) }
+      List<Point>() + [from, to, apex]
+    })
+
+    // A triangle's greatest thickness one way is twice its area, over its extent the other way.
+    [(ax, ay), (bx, by), (cx, cy)] = corners else panic("three corners")
+    double_area = ((bx - ax) * (cy - ay) - (by - ay) * (cx - ax)).abs()
+    is_thick = double_area > scale * max(spread(ax, bx, cx), spread(ay, by, cy))
+    expect cuts_loose(pieces) == is_thick and enclosing_pieces(pieces) == enclosing_copies(pieces)
+  }
+}
+
+test "loose sheet of any shape is judged alike when it's turned, flipped or far away" (seed: u32) {
+  var rng = random.new(seed)
+  size = Point { x: 4 + rng.below(16), y: 4 + rng.below(16) }
+  var pieces = List<List<Point>>()
+  for _ in 0..12 {
+    [a, b, near] = List.filled_by(3, _ => random_point(edit rng, size)) else panic("three points")
+    c = Point { x: b.x + near.x % 3 - 1, y: b.y + near.y % 3 - 1 }
+    if (Edge { from: a, to: b }).side_of(c) == 0 { continue }
+    pieces.push([a, b, c])
+    far = 1 << 30
+    turned = pieces.map(piece => piece.map(at => Point { x: at.y, y: at.x }))
+    flipped = pieces.map(piece => piece.map(at => Point { x: far - at.x, y: far - at.y }))
+    expect cuts_loose(turned) == cuts_loose(pieces) and cuts_loose(flipped) == cuts_loose(pieces)
+  }
 }
