@@ -27,12 +27,14 @@
 12. Each copy is finished before the next is begun, so a cancel leaves me whole stencils.
 13. After a cancel, the cutter goes home and cuts nothing until I begin a new job, whatever commands
     still arrive.
+14. A crumb of rounding never gets my stencil refused, whichever way the bridges run.
 
 A slip may leave a nick, despite rules 1 and 7, so long as README.md gives its size. A blade of one
 step is accepted, with the limit that README.md states. For rule 2, a shape that touches all four
-sides of its outline's rectangle isn't a hole. For rule 8, a crumb that's nowhere more than a step
-thick counts as rounding, and is cut. For rule 9, a bridge's width is that of its band: a tip of ink
-that pokes into a band and borders the hole stays in the sheet.
+sides of its outline's rectangle isn't a hole. For rules 8 and 14, a crumb is a loose part of
+the sheet that's nowhere more than a step thick along the roll, or nowhere more than that across it,
+and it's cut. For rule 9, a bridge's width is that of its band: a tip of ink that pokes into a band
+and borders the hole stays in the sheet.
 
 ## Other rules
 - A job takes the cutter to be at home with its blade up, and last moved toward home, as a job
@@ -58,6 +60,8 @@ that pokes into a band and borders the hole stays in the sheet.
   resumes from where the lift began.
 - Ink borders a hole if they share a stretch of edge, even along the band's side, but not if they
   only share a point.
+- A crumb's thickness is its longest unbroken run, even between whole steps. Loose parts that only
+  meet at a point are separate crumbs, and an L that's thin one way in each arm is no crumb.
 - Ink that a bridge pinches down to a point is two pieces. So pieces may touch, and are still cut.
 - A piece leaves out any point that was given partway along a straight edge parallel to the bands.
 - The preview lists each copy's pieces in the order of their letters. A letter without holes keeps

@@ -104,6 +104,12 @@ this order, and names the earliest outline at fault:
 | `hole_too_narrow` | A hole's greatest x less its least is no more than `width`. With `:along`, it's y. |
 | `middle_left_loose` | A letter's bridges wouldn't hold all of its middles. That takes holes that wrap round each other, or a gap under a step wide that rounding closes. Try the other direction, or another width. |
 
+Rounding can cut a crumb of the sheet loose, as at the tip of a sharp notch, or between slanted
+copies that run on. A crumb is cut, and refuses nothing, if it's nowhere more than a step thick
+measured along the roll, or nowhere more than a step thick measured across it. Each is judged by
+itself, whichever way the bridges run, for one stencil and for copies alike. Any other loose sheet
+is refused. Any neck of sheet counts as holding, however thin.
+
 test/bridged_roll.stet plans the 50 m roll with bridges, which took about 0.3 s. The time goes by
 the number of points: a roll of 25 mm letters, with 16 times as many, took 6 s.
 
@@ -132,7 +138,7 @@ name an outline of your stencil, which with bridges is a letter's.
 | `too_many_copies` | A copy would leave the cuttable area. It says how many would fit. |
 | `inside_another_copy` | An outline would lie inside one of an earlier copy, which has already been cut loose. With bridges, a piece would lie inside one of any other copy. |
 | `cuts_bridge` | A piece would take some of another copy's bridge. |
-| `cuts_sheet_loose` | With bridges, copies would go right round some of the sheet, as when one closes the mouth of another's C. |
+| `cuts_sheet_loose` | With bridges, copies would go right round some of the sheet, as when one closes the mouth of another's C. A crumb doesn't count: see "Bridges". |
 
 test/copied_roll.stet plans the 50 m roll as 70 bridged copies, which took about 0.15 s. With 10,000
 of those, which is 7 km, it took 18 s and 0.8 GB, or 34 s and 2.1 GB if they touch. Bridged copies
@@ -217,9 +223,8 @@ The simulator judges the rest from the signals alone, on chosen and generated jo
 With bridges, that what falls out is the lettering less its bridges is tested against a slow model,
 on generated lettering. Which outlines touch, and which are holes, are only tested too.
 That the pieces cut none of the sheet loose, and that none lies inside another, is checked on every
-call, and the check itself is only tested. It takes any neck of sheet to hold, however thin. It lets
-through a crumb that's nowhere more than a step thick, measured the way that the bands run, which
-rounding can cut from the tip of a sharp notch.
+call, and the check itself is only tested. So is the rule for crumbs: exactly on generated squares
+and triangles, and on other shapes by turning and flipping them.
 
 Copies are checked on every call for the refusals that "Copies" lists, and for nothing else. Those
 for overlaps are only tested, on chosen shapes and against a slow model of rectangles on squared

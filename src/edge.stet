@@ -74,10 +74,8 @@ pub fn Level.is_below(self, other: Level) -> Bool {
   (i128(@y) * other.run, @lean * other.run) < (i128(other.y) * @run, other.lean * @run)
 }
 
-// Whether it's more than this many steps above the other.
-pub fn Level.clears(self, other: Level, steps: Int = 0) -> Bool {
-  i128(@y - steps * @run) * other.run > i128(other.y) * @run
-}
+// Whether it's above the other, and doesn't meet it.
+pub fn Level.clears(self, other: Level) -> Bool { i128(@y) * other.run > i128(other.y) * @run }
 
 // Halves are rounded up.
 pub fn Level.nearest_step(self) -> Int { (2 * @y + @run).floor_div(2 * @run) }

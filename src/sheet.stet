@@ -2,7 +2,8 @@
 // alone, which may touch or cross once they're rounded.
 
 import graph { UnionFind }
-import ./edge { Level, Side }
+import ./crumb { Cell, is_crumb }
+import ./edge { Edge, Level }
 import ./geometry { Point }
 import ./layout { Layout, Link }
 import ./outline { Outline }
@@ -23,11 +24,20 @@ pub fn tangles_of(pieces: [Outline]) -> List<List<Int>> {
   tangled.keys().group_by(piece => groups.find(piece)).values()
 }
 
+// The strip between two values of x, as it's seen from one of them.
+data View { near: Int, far: Int }
+
+fn View.reversed(self) -> View { View { near: @far, far: @near } }
+
+fn View.level_of(self, edge: Edge) -> Level {
+  edge.level_at(@near, if @near < @far { :right } else { :left })
+}
+
 // What's between two neighboring edges, on a line of one x.
 data Gap { low: Level, high: Level, edges_below: Int, patch: Int }
 
-// What a gap is made of. It's part of the sheet if it's within no piece.
-data Patch { within: List<Int>, piece_below: Int?, is_sliver: Bool }
+// Where a gap is, and what it's made of. It's part of the sheet if it's within no piece.
+data Patch { view: View, edges_below: Int, within: List<Int>, piece_below: Int? }
 
 // The patches found so far from left to right, and which are joined. The first is outside it all.
 // Those within a piece are left out unless it `keeps_ink`.
@@ -36,8 +46,8 @@ type Survey { keeps_ink: Bool, patches: List<Patch> = [], parts: UnionFind = Uni
 // The positions of the pieces that cut off some of the sheet, or have another piece inside them.
 pub fn enclosing_pieces(pieces: [List<Point>]) -> List<Int> {
   layout = Layout(pieces)
-  survey = Survey(layout, xs_of_corners(layout), keeps_ink: true)
-  var found = survey.pieces_around_loose_parts(), uncovered = Set<Int>()
+  survey = Survey(layout, keeps_ink: true)
+  var found = survey.pieces_around_loose_parts(layout), uncovered = Set<Int>()
   for patch in survey.patches {
     if patch.within is [piece] { uncovered.add(piece) }
   }
@@ -50,10 +60,79 @@ pub fn enclosing_pieces(pieces: [List<Point>]) -> List<Int> {
 }
 
 // The positions of just those that cut off some of the sheet. These pieces may lie right across
-// each other, so such a part can be far from any corner, and there's too much ink to keep.
+// each other, so there's too much ink to keep.
 pub fn enclosing_copies(pieces: [List<Point>]) -> List<Int> {
   layout = Layout(pieces)
-  var xs = xs_of_corners(layout)
+  Survey(layout, keeps_ink: false).pieces_around_loose_parts(layout).keys()
+}
+
+// A crumb doesn't count, as rounding can take that anyway.
+fn Survey.pieces_around_loose_parts(self, layout: Layout) -> Set<Int> {
+  labels = @parts.labels(@patches.size)
+  var loose = List<(Int, Patch)>(), found = Set<Int>()
+  for at, patch in @patches {
+    if patch.within.is_empty() and labels[at] != labels[0] { loose.push((labels[at], patch)) }
+  }
+
+  var cells = Map<Int, List<Cell>>()
+  for row in loose.chunks_by(((_, patch)) => patch.view) {
+    counts = row.map(((_, patch)) => patch.edges_below)
+    for at, cell in take cells_of(layout, row[0].1.view, counts) {
+      cells.get_or_insert(row[at].0, []).push(cell)
+    }
+  }
+
+  for (label, patch) in loose {
+    // A part's leftmost patch lies on a piece that's around it, and not on one that's inside it.
+    whole = cells.swap_remove(label) else continue
+    piece = patch.piece_below else panic("a loose part has a piece below it")
+    if not found.has(piece) and not is_crumb(whole) { found.add(piece) }
+  }
+
+  found
+}
+
+// Follows gaps through their strip. Each is given by the number of edges below it, going upward.
+fn cells_of(layout: Layout, view: View, counts: [Int]) -> List<Cell> {
+  (left, right) = (min(view.near, view.far), max(view.near, view.far))
+  links = layout.links_across(left).map(at => layout.links[at])
+  rising = upward(links, view).map(at => links[at].edge)
+  far = view.reversed()
+  floors = facing_gaps(rising, counts, (a, b) => far.level_of(a).clears(far.level_of(b)))
+  ceilings = facing_gaps(
+    rising.reversed(),
+    counts.reversed().map(count => rising.size - count),
+    (a, b) => far.level_of(b).clears(far.level_of(a)),
+  ).reversed()
+
+  List.filled_by(counts.size, at => Cell(left, right, floors[at], ceilings[at]))
+}
+
+// For the gap that comes after each of these numbers of edges, returns those of them that can bound
+// it. An edge can only do that if it overtakes all the later ones by the strip's far side.
+fn facing_gaps(
+  edges: [Edge],
+  counts: [Int],
+  overtakes: fn(Edge, Edge) -> Bool,
+) -> List<List<Edge>> {
+  var found = List<List<Edge>>(), facing = List<Edge>(), passed = 0
+  for count in counts {
+    for edge in edges[passed..count] {
+      while facing.last() is some(before) and not overtakes(before, edge) { _ = facing.pop() }
+      facing.push(edge)
+    }
+
+    found.push(facing)
+    passed = count
+  }
+
+  found
+}
+
+// Where the strips begin and end. Edges only cross within one that's a step wide, so a part that
+// reaches neither of its sides is a crumb.
+fn sides_of_strips(layout: Layout) -> List<Int> {
+  var xs = Set.of(layout.links.map(link => link.edge.from.x))
   for link in layout.links {
     for other in layout.edges_meeting(link.edge) {
       if not other.crosses(link.edge) { continue }
@@ -62,38 +141,18 @@ pub fn enclosing_copies(pieces: [List<Point>]) -> List<Int> {
     }
   }
 
-  Survey(layout, xs, keeps_ink: false).pieces_around_loose_parts().keys()
+  xs.keys().sorted()
 }
 
-fn xs_of_corners(layout: Layout) -> Set<Int> { Set.of(layout.links.map(link => link.edge.from.x)) }
-
-// A sliver that's nowhere more than a step high doesn't count, as rounding can take that anyway.
-fn Survey.pieces_around_loose_parts(self) -> Set<Int> {
-  labels = @parts.labels(@patches.size)
-  var found = Set<Int>(), solid_parts = Set<Int>()
-  for at, patch in @patches {
-    if patch.within.is_empty() and not patch.is_sliver { solid_parts.add(labels[at]) }
-  }
-
-  for at, patch in @patches {
-    // A part's leftmost patch lies on a piece that's around it, and not on one that's inside it.
-    is_leftmost = solid_parts.swap_remove(labels[at])
-    if is_leftmost and patch.piece_below is some(piece) { found.add(piece) }
-  }
-
-  found
-}
-
-// Goes through the strips between these values of x, which include that of every corner.
-fn Survey.new(layout: Layout, sides: Set<Int>, keeps_ink: Bool) -> Survey {
-  xs = sides.keys().sorted()
+fn Survey.new(layout: Layout, keeps_ink: Bool) -> Survey {
+  xs = sides_of_strips(layout)
   var survey = Survey { keeps_ink }
-  outside = survey.add_gaps([], 0, :left)
+  outside = survey.add_gaps([], View { near: 0, far: -1 })
   var before = outside
   for index in 1..xs.size {
     (left, right) = (xs[index - 1], xs[index])
     links = layout.links_across(left).map(at => layout.links[at])
-    (starts, ends) = survey.add_strip(links, left, right)
+    (starts, ends) = survey.add_strip(links, View { near: left, far: right })
     survey.join_overlapping(before, starts)
     before = ends
   }
@@ -104,11 +163,11 @@ fn Survey.new(layout: Layout, sides: Set<Int>, keeps_ink: Bool) -> Survey {
 
 // Returns the sheet's gaps at each side of a strip. One carries on to the other side unless edges
 // cross in it, in which case it has different edges below it there.
-fn Survey.add_strip(edit self, links: [Link], left: Int, right: Int) -> (List<Gap>, List<Gap>) {
-  at_left = upward(links, left, :right).map(at => links[at])
-  ranks = upward(at_left, right, :left)
-  starts = @add_gaps(at_left, left, :right)
-  ends = @add_gaps(ranks.map(rank => at_left[rank]), right, :left)
+fn Survey.add_strip(edit self, links: [Link], from_left: View) -> (List<Gap>, List<Gap>) {
+  at_left = upward(links, from_left).map(at => links[at])
+  ranks = upward(at_left, from_left.reversed())
+  starts = @add_gaps(at_left, from_left)
+  ends = @add_gaps(ranks.map(rank => at_left[rank]), from_left.reversed())
 
   var needed: List<Int> = [0]
   for count, rank in ranks { needed.push(max(needed[count], rank + 1)) }
@@ -123,17 +182,17 @@ fn Survey.add_strip(edit self, links: [Link], left: Int, right: Int) -> (List<Ga
 }
 
 // The positions of these links, from the lowest to the highest.
-fn upward(links: [Link], x: Int, side: Side) -> List<Int> {
-  levels = links.map(link => link.edge.level_at(x, side))
+fn upward(links: [Link], view: View) -> List<Int> {
+  levels = links.map(link => view.level_of(link.edge))
   var order = List.filled_by(links.size, at => at)
   order.sort_with((a, b) => levels[a].is_below(levels[b]))
   order
 }
 
 // Adds a patch for each gap among these links, which go upward, and returns the sheet's gaps.
-fn Survey.add_gaps(edit self, links: [Link], x: Int, side: Side) -> List<Gap> {
+fn Survey.add_gaps(edit self, links: [Link], view: View) -> List<Gap> {
   // The first and last are beyond any material.
-  levels = [Level(-1)] + links.map(link => link.edge.level_at(x, side)) + [Level(1 << 31)]
+  levels = [Level(-1)] + links.map(link => view.level_of(link.edge)) + [Level(1 << 31)]
   var gaps = List<Gap>(), within = Set<Int>()
   for edges_below in 0..=links.size {
     piece_below = links.get(edges_below - 1)?.outline
@@ -146,7 +205,7 @@ fn Survey.add_gaps(edit self, links: [Link], x: Int, side: Side) -> List<Gap> {
       gaps.push(Gap { low, high, edges_below, patch: @patches.size })
     }
 
-    @patches.push(Patch { within: within.keys(), piece_below, is_sliver: not high.clears(low, 1) })
+    @patches.push(Patch { view, edges_below, within: within.keys(), piece_below })
   }
 
   gaps

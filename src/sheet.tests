@@ -155,7 +155,13 @@ test "a loose triangle is a crumb just if it's thin one way or the other" (seed:
     [(ax, ay), (bx, by), (cx, cy)] = corners else panic("three corners")
     double_area = ((bx - ax) * (cy - ay) - (by - ay) * (cx - ax)).abs()
     is_thick = double_area > scale * max(spread(ax, bx, cx), spread(ay, by, cy))
-    expect cuts_loose(pieces) == is_thick and enclosing_pieces(pieces) == enclosing_copies(pieces)
+    expect cuts_loose(pieces) == is_thick
+
+    // The check on one stencil finds the same sheet, as well as any piece that others cover.
+    layout = Layout(pieces)
+    with_ink = Survey(layout, keeps_ink: true).pieces_around_loose_parts(layout)
+    expect with_ink.keys() == enclosing_copies(pieces)
+    expect Set.of(enclosing_pieces(pieces)).has_all(with_ink)
   }
 }
 
@@ -172,5 +178,15 @@ test "loose sheet of any shape is judged alike when it's turned, flipped or far 
     turned = pieces.map(piece => piece.map(at => Point { x: at.y, y: at.x }))
     flipped = pieces.map(piece => piece.map(at => Point { x: far - at.x, y: far - at.y }))
     expect cuts_loose(turned) == cuts_loose(pieces) and cuts_loose(flipped) == cuts_loose(pieces)
+  }
+}
+
+test "a crumb can run right across the largest material" {
+  far = 1 << 30
+  lower = polygon("0,0 {far},0 {far},{far - 2}")
+  for (rise, is_loose) in [(1, false), (2, true)] {
+    upper = polygon("0,0 {far / 2},{far / 2 - 1 + rise} {far},{far - 2} 0,{far}")
+    turned = [lower, upper].map(piece => piece.map(at => Point { x: at.y, y: at.x }))
+    expect cuts_loose([lower, upper]) == is_loose and cuts_loose(turned) == is_loose
   }
 }

@@ -1,6 +1,6 @@
 // Plans whole 50 m rolls of bridged copies, and times that.
 
-import swivel { Bridges, Copies, Job, Material, Point, Profile, bridged_outlines }
+import swivel { Bridges, Copies, Direction, Job, Material, Point, Profile, bridged_outlines }
 import ../demo/lettering { akwaaba }
 
 const roll = Material { length: 2_000_000, width: 24_000 }
@@ -18,9 +18,15 @@ fn underline(length: Int) -> List<Point> {
   corners.map(((x, y)) => Point { x, y })
 }
 
-fn plans_in_time(outlines: [List<Point>], copies: Copies) -> Bool {
+// A slanted stripe that leaves a crumb between itself and a copy that's 190 steps on.
+fn stripe() -> List<Point> {
+  corners = [(200, 100), (390, 100), (411, 200), (454, 400), (264, 400)]
+  corners.map(((x, y)) => Point { x, y })
+}
+
+fn plans_in_time(outlines: [List<Point>], copies: Copies, direction: Direction) -> Bool {
   start = Clock.monotonic()
-  _ = Job(outlines, roll, Profile {}, bridges, copies)
+  _ = Job(outlines, roll, Profile {}, Bridges { ..bridges, direction }, copies)
   took = Clock.monotonic() - start
   Console.print("planned {copies.count} copies of {outlines.size} outlines in {took}")
   took < 2s
@@ -43,13 +49,15 @@ fn main() -> u8 {
     return 1
   }
 
-  orders: List<(List<List<Point>>, Copies)> = [
-    (rows(), copies),
-    (rows() + [underline(28_480)], copies),
-    ([underline(190)], Copies { count: 10_000, pitch: 190 }),
+  orders: List<(List<List<Point>>, Copies, Direction)> = [
+    (rows(), copies, :across),
+    (rows() + [underline(28_480)], copies, :across),
+    ([underline(190)], Copies { count: 10_000, pitch: 190 }, :across),
+    ([stripe()], Copies { count: 10_000, pitch: 190 }, :across),
+    ([stripe()], Copies { count: 10_000, pitch: 190 }, :along),
   ]
 
-  if not orders.all(((outlines, wanted)) => plans_in_time(outlines, wanted)) {
+  if not orders.all(((outlines, wanted, way)) => plans_in_time(outlines, wanted, way)) {
     Log.line("a roll should be planned within two seconds")
     return 1
   }
