@@ -1,5 +1,6 @@
 // How fast the motors go, as a caller sees it.
 
+import random
 import swivel { Command, Cutter, Driver, Job, Material, Pace, Point, Profile }
 import ../simulator { Simulator }
 import ../src/helpers { rectangle }
@@ -62,4 +63,50 @@ test "a long move gets up to speed" {
   var device = Driver(roll, profile)
   device.push(Command { pace, to: Point { x: 4000, y: 0 } })
   expect peaks_near(step_times(edit device), limit)
+}
+
+// From 1 to `most`, with each power of two as likely as the next.
+fn any_size(edit rng: random.Rng, most: Int) -> Int {
+  1 + rng.below(max(most >> rng.below(most.bit_width()), 1))
+}
+
+// Whether the speed changes from one step to the next by no more than a ramp's half of the
+// acceleration. Each time may have been rounded up by a nanosecond.
+fn is_gentle(first: Int, second: Int, acceleration: Int) -> Bool {
+  change = 1e9 / F64(min(first, second)) - 1e9 / F64(max(first, second) - 1)
+  change <= F64(acceleration) / 2.0 * F64(first + second) / 2e9
+}
+
+test "on any cutter, each long move comes near its own limit, and passes none" (seed: u32) {
+  var rng = random.new(seed)
+  speeds = Pace.all.map(_ => any_size(edit rng, 1_000_000))
+  [slowest, _, fastest] = speeds.sorted() else panic("there are three paces")
+
+  // The weakest of these motors takes 400 steps to get up to speed, and as many to stop.
+  length = 810
+  weakest = (fastest * fastest).ceil_div(400)
+  profile = Profile {
+    cut_speed: speeds[Int(Pace.cut)],
+    travel_speed: speeds[Int(Pace.travel)],
+    unroll_speed: speeds[Int(Pace.unroll)],
+    start_speed: any_size(edit rng, slowest),
+    acceleration: weakest * any_size(edit rng, 1 << 30),
+    roller_slack: 0,
+  }
+
+  // Each move runs straight on into the next, whose limit may be higher or lower.
+  paces = List.filled_by(6, _ => Pace.all[rng.below(3)])
+  var device = Driver(roll, profile)
+  for at, pace in paces {
+    device.push(Command { pace, to: Point { x: (at + 1) * length, y: 0 } })
+  }
+
+  times = step_times(edit device)
+  for at, pace in paces {
+    expect peaks_near(times[at * length..(at + 1) * length], speeds[Int(pace)])
+  }
+
+  for at in 1..times.size {
+    expect is_gentle(times[at - 1], times[at], profile.acceleration)
+  }
 }
