@@ -28,6 +28,7 @@
 13. After a cancel, the cutter goes home and cuts nothing until I begin a new job, whatever commands
     still arrive.
 14. A crumb of rounding never gets my stencil refused, whichever way the bridges run.
+15. The motors get close to their speed limits on a long straight move.
 
 A slip may leave a nick, despite rules 1 and 7, so long as README.md gives its size. A blade of one
 step is accepted, with the limit that README.md states. For rule 2, a shape that touches all four
@@ -51,8 +52,8 @@ and borders the hole stays in the sheet.
   That's 26° for a blade of up to 10 steps, and less for a longer one: 13° at 40 steps.
 - Without bridges, outlines may cross or overlap, and are cut as given. Repeated points are dropped.
 - Each job unrolls from its own start, and no further than its last copy's end.
-- Ramps use half of `acceleration`, and keep the rest for curves. A speed limit is rounded down to a
-  level of the ramp, so one that the motor would reach within a step gives `start_speed`.
+- Ramps use half of `acceleration`, and keep the rest for curves. A long move cruises within a
+  twentieth of its speed limit.
 - Motors that are braking out of a cut keep to `cut_speed`, which may be above `travel_speed`.
 - Grip coming back doesn't end a pause, and resuming or canceling without grip pauses again.
 - If commands run short in the middle of a cut, the blade stays down while the motors wait.

@@ -212,6 +212,8 @@ The simulator judges the rest from the signals alone, on chosen and generated jo
   coarse to steer a blade of one step, which stays within three steps at any tolerance.
 - Each motor keeps within its acceleration in real time, and within the speed for what it's doing:
   cutting, traveling or unrolling, whichever of them is the fastest.
+- Whatever the acceleration, a straight move that's long enough to get up to speed reaches at least
+  nine tenths of its speed limit.
 - A Job stays on the material even if its drives start loose. A Driver that's sent right to a far
   edge would then pass it by up to its slack.
 - The roll is only pulled slowly, with the blade up.

@@ -2,6 +2,7 @@
 // next as fast as they may, and can always stop by the end of the last.
 
 import ./geometry { Bounds, Point, home, steps_between }
+import ./machine { Speed }
 import ./ramp { Bearing, Level, Ramp }
 
 pub const capacity = 16
@@ -16,7 +17,8 @@ pub data Slot {
   to: Point,
   steps: Int = 0,
 
-  // The highest level for the move itself, and for the corner at its start.
+  // The move's speed limit, and the highest levels for the move itself and the corner at its start.
+  limit: Speed = 1,
   top: Level = 0,
   corner: Level = 0,
 
@@ -32,8 +34,8 @@ pub type Buffer {
   // Where the motors will be once the buffer is empty.
   pub readonly end: Point,
 
-  // The latest move and its top level, unless the blade was switched after it.
-  latest: (Bearing, Level)? = none,
+  // The latest move and its speed limit, unless the blade was switched after it.
+  latest: (Bearing, Speed)? = none,
 } where 0 <= first < capacity and 0 <= size <= capacity
   claim every index in 0..@size {
     @slot(index).leads_to(@start_of(index + 1), @entry_of(index + 1))
@@ -84,7 +86,7 @@ pub fn Buffer.entry(self) -> Level {
 }
 
 // Adds a straight move, unless the motors would already be there.
-pub fn Buffer.push_move(edit self, to: Point, top: Level, ramp: Ramp) {
+pub fn Buffer.push_move(edit self, to: Point, limit: Speed, ramp: Ramp) {
   require @size < capacity
   claim @end == to and @start_of(0) == (old self).start_of(0) and @size <= old @size + 1
   claim @entry_of(0) >= (old self).entry_of(0)
@@ -96,8 +98,13 @@ pub fn Buffer.push_move(edit self, to: Point, top: Level, ramp: Ramp) {
 
   if to == @end { return }
   bearing = Bearing(@end, to)
+  top = ramp.top_level(limit)
   corner: Level = match @latest {
-    some((before, top_before)) => ramp.corner_level(before, bearing, min(top_before, top))
+    some((before, limit_before)) => {
+      // Where the limit changes, the moves have to meet at a level that's within both.
+      shared = if limit == limit_before { top } else { ramp.level(min(limit_before, limit)) }
+      ramp.corner_level(before, bearing, min(shared, top))
+    }
     none => 0
   }
 
@@ -106,13 +113,14 @@ pub fn Buffer.push_move(edit self, to: Point, top: Level, ramp: Ramp) {
     from: @end,
     to,
     steps: @end.steps_to(to),
+    limit,
     top,
     corner,
   }
 
   @size += 1
   @end = to
-  @latest = (bearing, top)
+  @latest = (bearing, limit)
   @look_ahead()
 }
 

@@ -3,12 +3,13 @@ import ./machine { Profile }
 const usual = Ramp.new(Profile {})
 
 test "each move in a straight run leaves more room to stop in, up to the top level" {
+  limit = 7757  // This is level 250.
   var buffer = Buffer(home)
-  buffer.push_move(Point { x: 100, y: 0 }, 250, usual)
+  buffer.push_move(Point { x: 100, y: 0 }, limit, usual)
   _ = buffer.pop()
   var entries = [buffer.entry()] + List<Level>()
   for x in [200, 300, 400] {
-    buffer.push_move(Point { x, y: 0 }, 250, usual)
+    buffer.push_move(Point { x, y: 0 }, limit, usual)
     entries.push(buffer.entry())
   }
 
@@ -33,8 +34,8 @@ test "the ring agrees with a plain list" (changes: List<Change>) {
     }
 
     match change {
-      :move(x, y, top) => buffer.push_move(Point { x, y }, Int(top), usual)
-      :run_on(x) => buffer.push_move(Point { ..buffer.end, x: buffer.end.x + x }, 200, usual)
+      :move(x, y, pace) => buffer.push_move(Point { x, y }, 400 + 30 * Int(pace), usual)
+      :run_on(x) => buffer.push_move(Point { ..buffer.end, x: buffer.end.x + x }, 7000, usual)
       :blade(is_down) => buffer.push_blade(is_down)
       :pop => {}
     }

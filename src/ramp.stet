@@ -4,6 +4,9 @@
 // square of the speed. So one level for each step is a steady acceleration, and a motor at level n
 // can stop in exactly n steps. A level's speed is that of the motor with further to go.
 //
+// A strong motor's levels are far apart, so a move's top level may be above its speed limit. The
+// move then runs at the limit itself there.
+//
 // Ramps use half of a motor's acceleration. The other half is kept for changes of direction, since
 // both can happen at once on a curve.
 
@@ -26,8 +29,24 @@ pub fn Ramp.speed(self, level: Level) -> F64 {
   (@start_speed * @start_speed + @acceleration * F64(level)).sqrt()
 }
 
+// The same, for a move that has this limit.
+pub fn Ramp.speed_within(self, level: Level, limit: Speed) -> F64 {
+  claim 0.5 <= result <= F64(limit)
+
+  min(@speed(level), F64(limit))
+}
+
+// The level that a move with this limit cruises at. One more level takes one more step to stop
+// from, so it's only used if the move would otherwise fall well short.
+pub fn Ramp.top_level(self, limit: Speed) -> Level {
+  below = @level(limit)
+  if @speed(below) >= 0.95 * F64(limit) { below } else { below + 1 }
+}
+
 // The highest level that's no faster than `speed`, or else level 0.
-pub fn Ramp.level(self, speed: Speed) -> Level { @level_of_square(F64(speed * speed), 1 << 56) }
+pub fn Ramp.level(self, speed: Speed) -> Level {
+  @level_of_square(F64(speed * speed), speed * speed)
+}
 
 fn Ramp.level_of_square(self, square: F64, top: Level) -> Level {
   ((square - @start_speed * @start_speed) / @acceleration).floor().to_int_clamped(0, top)

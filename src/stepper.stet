@@ -11,8 +11,9 @@ pub type Stepper {
   pub readonly blade_time: Duration,
   buffer: Buffer,
 
-  // The move that's under way, and its top level.
+  // The move that's under way, with its speed limit and its top level.
   line: Line,
+  limit: Speed,
   top: Level = 0,
 
   // How fast the motors are going. `speed` saves working out the level's speed at each step.
@@ -20,7 +21,7 @@ pub type Stepper {
   speed: F64,
 }
   claim @line.to == @buffer.start_of(0)
-  claim identical(@speed, @ramp.speed(@level))
+  claim identical(@speed, @ramp.speed_within(@level, @limit))
 
   // There are always enough steps left to slow down in.
   claim @level <= @top and @level <= @line.steps_left + @buffer.entry_of(0)
@@ -79,7 +80,8 @@ pub fn Stepper.new(start: Point, profile: Profile) -> Stepper {
     blade_time: profile.blade_time,
     buffer: Buffer(start),
     line: Line(start, start),
-    speed: slope.speed(0),
+    limit: profile.start_speed,
+    speed: slope.speed_within(0, profile.start_speed),
   }
 }
 
@@ -89,14 +91,14 @@ pub fn Stepper.at(self) -> Point { @line.at }
 // How many more moves or blade switches there's room for.
 pub fn Stepper.room(self) -> Int { buffer.capacity - @buffer.size }
 
-pub fn Stepper.push_move(edit self, to: Point, speed: Speed) {
+pub fn Stepper.push_move(edit self, to: Point, limit: Speed) {
   require @room() > 0
   claim @at() == (old self).at() and @level == old @level and @end() == to
   claim every area: Bounds {
     if (old self).stays_in(area) and area.has(to) { @stays_in(area) }
   }
 
-  @buffer.push_move(to, @ramp.level(speed), @ramp)
+  @buffer.push_move(to, limit, @ramp)
 }
 
 pub fn Stepper.push_blade(edit self, is_down: Bool) {
@@ -130,7 +132,7 @@ pub fn Stepper.brake(edit self) -> Signal {
 // Has the next step start from rest, for when something else has stopped the motors here.
 pub fn Stepper.restart(edit self) {
   @level = 0
-  @speed = @ramp.speed(0)
+  @speed = @ramp.speed_within(0, @limit)
 }
 
 fn Stepper.advance(edit self, wanted: Int) -> Signal {
@@ -144,14 +146,16 @@ fn Stepper.advance(edit self, wanted: Int) -> Signal {
       :lift => return :lift(@blade_time)
       :move => {
         @line = Line(@line.at, slot.to)
+        @limit = slot.limit
         @top = slot.top
+        @speed = @ramp.speed_within(@level, @limit)
       }
     }
   }
 
   (x, y) = @line.advance()
   level = min(min(wanted, @top), @line.steps_left + @buffer.entry())
-  speed = if level == @level { @speed } else { @ramp.speed(level) }
+  speed = if level == @level { @speed } else { @ramp.speed_within(level, @limit) }
   nanoseconds = step_nanoseconds(@speed, speed)
   @level = level
   @speed = speed
