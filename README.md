@@ -152,9 +152,13 @@ it can drag further along the cut that it was making. At full speed on the defau
 
 Resuming cuts that stretch again from its start. If the blade left the material at once, the cuts
 are exactly those of a job with no slip. If it dragged round a curve or a corner, it has swiveled,
-and comes down to one side of the line. On the default profile, the worst nick that was measured on
-lettering and other plain shapes is 7 steps, or 0.2 mm. On detail finer than its offset, any blade
-can turn right round, and miss by about twice that offset. On the default profile, that's 0.5 mm.
+and comes down to one side of the line. On lettering and other plain shapes, the nick from a slip is
+at most **half the blade's offset, plus 4 steps**. So it's up to 24 steps with an offset of 40, and
+44 steps, or 1.1 mm, with one of 80. The default blade does a little better, at 7 steps, or 0.2 mm.
+These sizes were measured with the rest of the profile at its defaults.
+
+On detail finer than its offset, any blade can turn right round, and miss by about twice that
+offset. On the default profile, that's 0.5 mm.
 
 ## What's proved
 Of the signals that a cutter gets:
@@ -219,7 +223,8 @@ The simulator judges the rest from the signals alone, on chosen and generated jo
 - The roll is only pulled slowly, with the blade up.
 - The blade is down for just the `cut` commands, and while it's rising, it only drags along those.
 - In a job that's paused and resumed, the holder makes exactly the same moves with the blade down.
-  The nick's size is only tested at one corner on the default profile, where it's under 5 steps.
+- A slip's nick is within the size above. That's tested at every step of a box with four blades, and
+  on generated letters and polygons with offsets under 300 steps.
 - A job that keeps its grip comes to an end.
 
 With bridges, that what falls out is the lettering less its bridges is tested against a slow model,
