@@ -1,14 +1,7 @@
 # Notes
 
 ## Open questions
-- What should happen where copies tuck in so far that they'd break rule 2, 8 or 9? The ticket allows
-  any pitch, and doesn't say. Those rules are kept by three more refusals, which come last, and
-  which README.md lists. Copies that touch or cross without breaking a rule are cut. With bridges,
-  the alternative is to refuse all copies that touch, as happens to those that are placed by hand.
-- Without bridges, is an outline that lands inside one of an earlier copy a hole in it? It's taken
-  to be, as it is when they're placed by hand. Rules 2 and 12 can't both hold then, so it's refused.
-  Two of the ticket's Os meet that at a pitch of 500 or less. The alternative is to cut it in its
-  turn, in material that has already come loose.
+None.
 
 ## Rules that must always hold
 1. Corners come out sharp: the blade's tip follows my outline, despite its swivel and the slack.
@@ -32,10 +25,12 @@
 
 A slip may leave a nick, despite rules 1 and 7, so long as README.md gives its size. A blade of one
 step is accepted, with the limit that README.md states. For rule 2, a shape that touches all four
-sides of its outline's rectangle isn't a hole. For rules 8 and 14, a crumb is a loose part of
-the sheet that's nowhere more than a step thick along the roll, or nowhere more than that across it,
-and it's cut. For rule 9, a bridge's width is that of its band: a tip of ink that pokes into a band
-and borders the hole stays in the sheet.
+sides of its outline's rectangle isn't a hole. For rules 8 and 14, a crumb is a loose part of the
+sheet that's nowhere more than a step thick along the roll, or nowhere more than that across it, and
+it's cut. For rule 8, any neck of sheet counts as holding, so long as README.md says so. For rule 9,
+a bridge's width is that of its band: a tip of ink that pokes into a band and borders the hole stays
+in the sheet. Copies that would break rule 2, 8 or 9 are refused, and any others may touch or cross.
+Piled-up copies may be slow to plan, so long as README.md says so.
 
 ## Other rules
 - A job takes the cutter to be at home with its blade up, and last moved toward home, as a job
