@@ -165,6 +165,25 @@ test "a loose triangle is a crumb just if it's thin one way or the other" (seed:
   }
 }
 
+test "measuring each tangle by itself finds the same loose sheet as measuring them all" (
+  seed: u32,
+) {
+  // Two jaws close round a diamond, and an inlay comes near its sides.
+  var rng = random.new(seed)
+  (half, gap, short) = (2 + rng.below(20), 1 + rng.below(2), 1 + rng.below(4))
+  jaws = [-1, 1].map(way => polygon("50,0 {50 + way * half},50 50,100 {50 + way * 40},50"))
+  inlay = polygon("50,{short} {50 + half - gap},50 50,{100 - short} {51 - half},50")
+  is_turned = rng.below(2) == 0
+  pieces = (jaws + [inlay]).map(piece => piece.map(at => if is_turned {
+    Point { x: at.y, y: at.x }
+  } else {
+    at
+  }))
+
+  tangles = tangles_of(pieces.filter_map(piece => Outline(piece)))
+  expect tangles.any(tangle => cuts_loose(tangle.map(at => pieces[at]))) == cuts_loose(pieces)
+}
+
 test "loose sheet of any shape is judged alike when it's turned, flipped or far away" (seed: u32) {
   var rng = random.new(seed)
   size = Point { x: 4 + rng.below(16), y: 4 + rng.below(16) }

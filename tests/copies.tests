@@ -255,6 +255,16 @@ test "sheet that's thicker than a crumb is refused, whichever way the bridges ru
     == "outline 1 and another copy would cut some of the sheet loose"
 }
 
+test "a crumb can go right round a piece that doesn't touch it" {
+  // Two copies close round a diamond, which the inlay fills to within a step or two.
+  notched = polygon("1000,1000 3000,1000 2900,2000 3000,3000 1000,3000 1100,2000")
+  (gap, answer) =
+    each((1, "accepted"), (2, "outline 0 and another copy would cut some of the sheet loose"))
+  inlay = polygon("3000,1002 {3100 - gap},2000 3000,2998 {2900 + gap},2000")
+  bridges = Bridges { width: 160, direction: each(:across, :along) }
+  expect answer_to([notched, inlay], bridges, 2, 2000) == answer
+}
+
 test "it can take many more copies to cut the sheet loose than ever lie side by side" {
   // Each bar ends where the next copy's next one starts, so they climb from one rail to the other.
   bars = List.filled_by(6, n => {
