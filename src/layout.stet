@@ -55,6 +55,12 @@ pub fn Layout.edges_meeting(self, edge: Edge) -> List<Edge> {
   @tree.meeting(edge.bounds()).map(at => @links[at].edge).filter(other => other.meets(edge))
 }
 
+// The outlines that share a point with an edge, some of which may be repeated.
+pub fn Layout.outlines_meeting(self, edge: Edge) -> List<Int> {
+  near = @tree.meeting(edge.bounds()).map(at => @links[at])
+  near.filter(link => link.edge.meets(edge)).map(link => link.outline)
+}
+
 // The positions of the links that go all the way from this x to the next. It may leave out those
 // that don't pass x within `reach` of y.
 pub fn Layout.links_across(self, x: Int, y: Int = 0, reach: Int = 1 << 30) -> List<Int> {

@@ -9,7 +9,8 @@ import ./layout { Layout, Link }
 import ./outline { Outline }
 
 // The groups of pieces that touch, or lie inside each other. A piece that only touches itself is a
-// group too. The rest can't enclose anything.
+// group too. The rest can't enclose anything, but one that may be in a crumb joins the group that's
+// around it, since the crumb would seem thicker without it.
 pub fn tangles_of(pieces: [Outline]) -> List<List<Int>> {
   layout = Layout(pieces.map(piece => piece.corners))
   var groups = UnionFind(), tangled = Set<Int>()
@@ -21,7 +22,26 @@ pub fn tangles_of(pieces: [Outline]) -> List<List<Int>> {
     }
   }
 
+  for at, piece in pieces {
+    for step in steps_out_of(piece) {
+      for other in layout.outlines_meeting(step) { _ = groups.union(at, other) }
+    }
+  }
+
+  roots = Set.of(tangled.keys().map(piece => groups.find(piece)))
+  for piece in 0..pieces.size {
+    if roots.has(groups.find(piece)) { tangled.add(piece) }
+  }
+
   tangled.keys().group_by(piece => groups.find(piece)).values()
+}
+
+// A step back from a piece's least x, and one from its least y. If there's a crumb all round the
+// piece, one of these reaches its far side.
+fn steps_out_of(piece: Outline) -> [Edge; 2] {
+  left = piece.corners.min_by(corner => corner.x) else panic("a piece has corners")
+  low = piece.corners.min_by(corner => corner.y) else panic("a piece has corners")
+  [Edge { from: left, to: left.moved(-1) }, Edge { from: low, to: Point { ..low, y: low.y - 1 } }]
 }
 
 // The strip between two values of x, as it's seen from one of them.
