@@ -168,7 +168,7 @@ Of the signals that a cutter gets:
   slack, and starts at home having last moved toward it. Unless the Driver is canceled, a command is
   refused exactly when it would go off the material. No plan has such a command, so a Job's are
   never refused.
-- **The motors never stop dead.** Speed goes by small levels. Each step changes it by at most one,
+- **The motors never stop dead.** Speed goes by levels. Each step changes it by at most one,
   and it's at the lowest whenever commands run out, however late those come. Turning levels into
   step times, and how fast a corner may be taken, are only tested.
 - **The holder waits for the blade.** Once the blade is told to lift, the motors do nothing but
