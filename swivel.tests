@@ -146,6 +146,45 @@ fn letter_o() -> List<List<Point>> {
   [rectangle(1000, 1000, 3000, 4000), rectangle(1500, 1500, 2500, 3500)]
 }
 
+test "a blade with no offset cuts no hook" {
+  commands = plan([rectangle(1000, 1000, 3000, 4000)], wide_roll, Profile { blade_offset: 0 })
+  expect commands.map(command => (command.pace, command.to.x, command.to.y)) == [
+    (:travel, 0, 1000),
+    (:unroll, 3000, 1000),
+    (:travel, 1000, 1000),
+    (:cut, 3000, 1000),
+    (:cut, 3000, 4000),
+    (:cut, 1000, 4000),
+    (:cut, 1000, 1000),
+    (:travel, 0, 0),
+  ]
+}
+
+test "a job that's canceled without grip stays paused, and goes home once it's resumed" {
+  var job = Job(letter_o(), wide_roll, Profile {}), cutter = Simulator(wide_roll, Profile {})
+  while cutter.cuts.size < 2 or cutter.tip().x < 2000.0 { cutter.perform(job.next(true)) }
+  cutter.has_grip = false
+  expect (with Cutter = edit cutter { job.run() }) is :lost_grip
+
+  job.cancel()
+  for has_grip in [false, true] {
+    cutter.has_grip = has_grip
+    for _ in 0..100 { expect job.next(has_grip) is :paused }
+  }
+
+  job.resume()
+  expect (with Cutter = edit cutter { job.run() }) is :finished
+  expect cutter.cuts.size == 2
+  expect (cutter.roller.steps, cutter.carriage.steps) == (0, 0) and cutter.fault is none
+}
+
+test "a job that's canceled before its first signal only waits for the blade" {
+  var job = Job(letter_o(), wide_roll, Profile {})
+  job.cancel()
+  expect job.next(true) == :lift(20ms)
+  expect job.next(true) is :idle
+}
+
 fn bridged_job(outlines: [List<Point>]) -> Job {
   Job(outlines, wide_roll, Profile {}, Bridges { width: 200 })
 }
@@ -222,4 +261,16 @@ test "pieces that touch are still cut" {
 test "a bridged job with no outlines does nothing" {
   var job = bridged_job([])
   expect job.next(true) is :idle
+}
+
+test "a piece keeps a point partway along an edge, unless that edge runs the way the bands do" {
+  around = polygon("1000,1000 1400,1000 3000,1000 3000,4000 1000,4000 1000,2000")
+  (on_bottom, on_side) = (Point { x: 1400, y: 1000 }, Point { x: 1000, y: 2000 })
+  (direction, kept, dropped) =
+    each((Direction.across, on_bottom, on_side), (Direction.along, on_side, on_bottom))
+  bridges = Bridges { width: 200, direction }
+  pieces = bridged_outlines([around, letter_o()[1]], wide_roll, Profile {}, bridges)
+  expect pieces.map(piece => piece.size) == [9, 8]
+  expect pieces[0].has(Point { x: 1000, y: 1000 }) and pieces[0].has(kept)
+  expect not pieces.any(piece => piece.has(dropped))
 }

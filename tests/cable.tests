@@ -129,3 +129,19 @@ test "beginning a job does nothing to a driver that isn't canceled" {
     if signal is :idle { break }
   }
 }
+
+test "a fresh driver has room for 14 travels, and for another after one signal" {
+  var device = Driver(roll, profile), taken = 0
+  stray = Command { pace: :cut, to: Point { x: 40_001, y: 5 } }
+  expect device.push(stray) fails OffMaterial { to: stray.to }
+  expect "{OffMaterial { to: stray.to }}" == "(40001, 5) is off the material"
+
+  while device.has_room() {
+    taken += 1
+    device.push(Command { pace: :travel, to: Point { x: 0, y: 100 * taken } })
+  }
+
+  expect taken == 14
+  _ = device.next(true)
+  expect device.has_room()
+}

@@ -1,6 +1,8 @@
 // Copies of a stencil, as a caller sees them.
 
-import swivel { Bridges, Copies, Cutter, Job, Material, Point, Profile, bridged_outlines, plan }
+import swivel {
+  Bridges, Copies, Cutter, Direction, Job, Material, Point, Profile, bridged_outlines, plan,
+}
 import ../simulator { Simulator }
 import ../src/helpers { error_of, polygon, rectangle, shapes_of }
 
@@ -113,6 +115,21 @@ test "the stencil's own refusals come before that of its copies" {
   ) == "outline 2 goes outside the cuttable area"
 }
 
+test "a loose middle comes before too many copies" {
+  hole = polygon("1010,1050 1080,1100 1100,1101 1190,1050 1190,1150 1090,1101 1010,1150")
+  stencil = [rectangle(1000, 1000, 1200, 1200), hole]
+  expect answer_to(stencil, Bridges { width: 20 }, 10_000, 2500)
+    == "outline 0 has a middle that its bridges wouldn't hold"
+  expect answer_to(stencil, Bridges { width: 30 }, 10_000, 2500)
+    == "only 16 copies would fit in the cuttable area"
+}
+
+test "copies that would fit can still be refused" {
+  expect answer_to(letter_o(), none, each(10_000, 75), 500)
+    == "only 74 copies would fit in the cuttable area"
+  expect answer_to(letter_o(), none, 74, 500) == "outline 1 would be cut inside another copy"
+}
+
 test "one copy is the plain plan, at any pitch" {
   bridges = each(with_and_without)
   copies = Copies { count: 1, pitch: each(1, 1_000_000_000, Int.max_value()) }
@@ -175,6 +192,13 @@ test "an outline that lands right on its twin is no hole" {
   expect answer_to(stencil, none, 2, 2000) == "accepted"
 }
 
+test "an outline that lands on its twin is cut twice without bridges, and refused with them" {
+  boxes = [1000, 3000, 3000, 5000].map(x => rectangle(x, 1000, x + 1000, 2000))
+  _ = expect_cuts(Job(boxes[..2], roll, profile, copies: Copies { count: 2, pitch: 2000 }), boxes)
+  expect answer_to(boxes[..2], Bridges { ..narrow, direction: each(:across, :along) }, 2, 2000)
+    == "outline 0 would be cut inside another copy"
+}
+
 test "without bridges, Os may cross until one's hole is inside the last" {
   expect answer_to(letter_o(), none, 2, 501) == "accepted"
   expect answer_to(letter_o(), none, 2, 500) == "outline 1 would be cut inside another copy"
@@ -221,6 +245,16 @@ test "with bridges, a copy mustn't close the mouth of the last one's C" {
     == "outline 1 and another copy would cut some of the sheet loose"
   expect answer_to(stencil, none, 2, pitch) == "accepted"
   expect answer_to(stencil, narrow, 2, 2001) == "accepted"
+}
+
+test "of two outlines round some loose sheet, the bridges' direction decides which is named" {
+  c = polygon("1200,1000 2200,1000 2200,4000 1200,4000 1200,3500 1700,3500 1700,1500 1200,1500")
+  stencil = [rectangle(5000, 1000, 5200, 4000), c]
+  (direction, named) = each((Direction.across, 1), (Direction.along, 0))
+  bridges = Bridges { ..narrow, direction }
+  expect answer_to(stencil, bridges, 2, 4000)
+    == "outline {named} and another copy would cut some of the sheet loose"
+  expect answer_to(stencil, bridges, 2, 4001) == "accepted"
 }
 
 test "with bridges, an underline can run on from one copy to the next" {
