@@ -1,5 +1,6 @@
 import ./simulator { Simulator }
-import ./src/helpers { error_of, polygon, rectangle }
+import ./src/helpers { error_of, letter_o, polygon, rectangle }
+import ./src/rig { finish, slip }
 
 const roll = Material { length: 2000, width: 600 }
 
@@ -9,24 +10,19 @@ fn letter() -> List<List<Point>> {
 
 test "a job cuts a letter and comes home" {
   var job = Job(letter(), roll, Profile {}), cutter = Simulator(roll, Profile {})
-  outcome = with Cutter = edit cutter { job.run() }
-  expect outcome is :finished and cutter.fault is none
+  finish(edit job, edit cutter)
   expect error_of(cutter.cuts[1], letter()[1]) < 1.0 and error_of(cutter.cuts[2], letter()[0]) < 1.0
-  expect (cutter.roller.steps, cutter.carriage.steps) == (0, 0)
 }
 
 test "a job that loses grip can be resumed or canceled" {
   var job = Job(letter(), roll, Profile {}), cutter = Simulator(roll, Profile {})
   while cutter.cuts.size < 2 or cutter.cuts[1].size < 50 { cutter.perform(job.next(true)) }
-  cutter.has_grip = false
-  expect (with Cutter = edit cutter { job.run() }) is :lost_grip
+  slip(edit job, edit cutter)
 
-  cutter.has_grip = true
   is_resumed = each(true, false)
   if is_resumed { job.resume() } else { job.cancel() }
-  expect (with Cutter = edit cutter { job.run() }) is :finished
+  finish(edit job, edit cutter)
   expect cutter.cuts.size == if is_resumed { 4 } else { 2 }
-  expect (cutter.roller.steps, cutter.carriage.steps) == (0, 0) and cutter.fault is none
 }
 
 test "a cutter that unrolls faster than it travels can take a second job" {
@@ -34,8 +30,7 @@ test "a cutter that unrolls faster than it travels can take a second job" {
   var cutter = Simulator(roll, profile)
   for _ in 0..2 {
     var job = Job(letter(), roll, profile)
-    expect (with Cutter = edit cutter { job.run() }) is :finished
-    expect cutter.fault is none
+    finish(edit job, edit cutter)
   }
 }
 
@@ -95,12 +90,9 @@ test "any cutter gets through any stencil and a slip without a fault" (
   profile = model.profile()
   var job = Job(outlines_of(shapes), roll, profile), cutter = Simulator(roll, profile)
   for _ in 0..slip_at % 4000 { cutter.perform(job.next(true)) }
-  cutter.has_grip = false
-  expect (with Cutter = edit cutter { job.run() }) is :lost_grip
-  cutter.has_grip = true
+  slip(edit job, edit cutter)
   job.resume()
-  expect (with Cutter = edit cutter { job.run() }) is :finished
-  expect (cutter.roller.steps, cutter.carriage.steps) == (0, 0) and cutter.fault is none
+  finish(edit job, edit cutter)
 }
 
 type Delay = Int where 0 <= it <= 1500
@@ -134,17 +126,11 @@ test "any cutter gets through job after job without a fault, whatever the operat
 
     cutter.has_grip = true
     job.resume()
-    expect (with Cutter = edit cutter { job.run() }) is :finished
-    expect (cutter.roller.steps, cutter.carriage.steps) == (0, 0) and not cutter.is_blade_down
-    expect cutter.fault is none
+    finish(edit job, edit cutter)
   }
 }
 
 const wide_roll = Material { length: 40_000, width: 24_000 }
-
-fn letter_o() -> List<List<Point>> {
-  [rectangle(1000, 1000, 3000, 4000), rectangle(1500, 1500, 2500, 3500)]
-}
 
 test "a blade with no offset cuts no hook" {
   commands = plan([rectangle(1000, 1000, 3000, 4000)], wide_roll, Profile { blade_offset: 0 })
@@ -163,19 +149,16 @@ test "a blade with no offset cuts no hook" {
 test "a job that's canceled without grip stays paused, and goes home once it's resumed" {
   var job = Job(letter_o(), wide_roll, Profile {}), cutter = Simulator(wide_roll, Profile {})
   while cutter.cuts.size < 2 or cutter.tip().x < 2000.0 { cutter.perform(job.next(true)) }
-  cutter.has_grip = false
-  expect (with Cutter = edit cutter { job.run() }) is :lost_grip
+  slip(edit job, edit cutter)
 
   job.cancel()
   for has_grip in [false, true] {
-    cutter.has_grip = has_grip
     for _ in 0..100 { expect job.next(has_grip) is :paused }
   }
 
   job.resume()
-  expect (with Cutter = edit cutter { job.run() }) is :finished
+  finish(edit job, edit cutter)
   expect cutter.cuts.size == 2
-  expect (cutter.roller.steps, cutter.carriage.steps) == (0, 0) and cutter.fault is none
 }
 
 test "a job that's canceled before its first signal only waits for the blade" {
@@ -192,11 +175,9 @@ fn bridged_job(outlines: [List<Point>]) -> Job {
 test "a bridged job cuts the hook and the pieces of its preview" {
   pieces = bridged_outlines(letter_o(), wide_roll, Profile {}, Bridges { width: 200 })
   var job = bridged_job(letter_o()), cutter = Simulator(wide_roll, Profile {})
-  expect (with Cutter = edit cutter { job.run() }) is :finished
+  finish(edit job, edit cutter)
   expect pieces.size == 2 and cutter.cuts.size == 3
   for index, piece in pieces { expect error_of(cutter.cuts[1 + index], piece) <= 4.0 }
-
-  expect (cutter.roller.steps, cutter.carriage.steps) == (0, 0) and cutter.fault is none
 }
 
 fn is_on_bridge_side(cutter: Simulator) -> Bool {
@@ -209,14 +190,11 @@ test "a job that slips on a bridge's side can be resumed or canceled" {
   pieces = bridged_outlines(letter_o(), wide_roll, Profile {}, Bridges { width: 200 })
   var job = bridged_job(letter_o()), cutter = Simulator(wide_roll, Profile {})
   while not is_on_bridge_side(cutter) { cutter.perform(job.next(true)) }
-  cutter.has_grip = false
-  expect (with Cutter = edit cutter { job.run() }) is :lost_grip
+  slip(edit job, edit cutter)
 
-  cutter.has_grip = true
   is_resumed = each(true, false)
   if is_resumed { job.resume() } else { job.cancel() }
-  expect (with Cutter = edit cutter { job.run() }) is :finished
-  expect (cutter.roller.steps, cutter.carriage.steps) == (0, 0) and cutter.fault is none
+  finish(edit job, edit cutter)
   expect cutter.cuts.size == if is_resumed { 4 } else { 2 }
   if is_resumed {
     expect error_of(cutter.cuts[1] + cutter.cuts[2], pieces[0]) <= 4.0
@@ -246,7 +224,7 @@ test "outlines that touch are only refused with bridges, and after any other fau
     == "outline 3 goes outside the cuttable area"
 
   var job = Job(outlines, wide_roll, Profile {}), cutter = Simulator(wide_roll, Profile {})
-  expect (with Cutter = edit cutter { job.run() }) is :finished
+  finish(edit job, edit cutter)
   expect cutter.cuts.size == 4
 }
 

@@ -1,16 +1,12 @@
 import ./bridge_model {
   fallen_pieces, first_narrow_hole, places_in, places_of_ink, random_lettering, stretch, stretched,
 }
-import ./helpers { points_of, polygon, rectangle, shapes_of }
+import ./helpers { letter_o, points_of, polygon, rectangle, shapes_of }
 
 const area = Bounds { low: Point { x: 0, y: 0 }, high: Point { x: 1 << 30, y: 1 << 30 } }
 
 fn bridged(outlines: [List<Point>], width: BridgeWidth) -> List<List<Point>> {
   add_bridges(outlines, area, Bridges { width })
-}
-
-fn letter_o() -> List<List<Point>> {
-  [rectangle(1000, 1000, 3000, 4000), rectangle(1500, 1500, 2500, 3500)]
 }
 
 test "an O gives two pieces, in any order and direction" {

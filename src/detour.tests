@@ -5,6 +5,7 @@ import ./geometry { Point }
 import ./helpers { exact, points_of, straying }
 import ./machine { Material }
 import ./plan { plan }
+import ./rig { expect_safely_home }
 
 const roll = Material { length: 1000, width: 600 }
 
@@ -195,8 +196,7 @@ test "slips change neither the holder's path through the material, nor a quick b
 
   expect rig.run_to_rest() is :idle
   expect rig.strokes() == clean.strokes() and rig.scratches_follow(clean)
-  expect (rig.cutter.roller.steps, rig.cutter.carriage.steps) == (0, 0)
-  expect rig.cutter.fault is none
+  expect_safely_home(rig.cutter)
 }
 
 test "a slip at any point of a corner, even while slack is taken up, leaves no gap" {
@@ -238,10 +238,8 @@ test "canceling at any time cuts nothing more, and nets no steps" (
   already_cut = rig.strokes()
   rig.cancel()
   expect rig.run_to_rest() is :idle
-  expect rig.strokes() == already_cut and not rig.cutter.is_blade_down
-  expect rig.scratches_follow(clean)
-  expect (rig.cutter.roller.steps, rig.cutter.carriage.steps) == (0, 0)
-  expect rig.cutter.fault is none
+  expect rig.strokes() == already_cut and rig.scratches_follow(clean)
+  expect_safely_home(rig.cutter)
 }
 
 test "a new stencil can follow a cancel at once" {
@@ -251,6 +249,5 @@ test "a new stencil can follow a cancel at once" {
   rig.device.begin_job()
   rig.sent = 0
   expect rig.run_to_rest() is :idle
-  expect (rig.cutter.roller.steps, rig.cutter.carriage.steps) == (0, 0)
-  expect rig.cutter.fault is none
+  expect_safely_home(rig.cutter)
 }

@@ -1,5 +1,6 @@
 import ../simulator { Simulator }
 import ./helpers { exact, straying, stream }
+import ./rig { expect_safely_home }
 
 const sheet = Material { length: 400, width: 300, is_roll: false }
 
@@ -35,16 +36,14 @@ test "the holder goes where it's told despite the slack, and nets no steps by ho
   }
 
   stream([go_home], edit device, edit cutter)
-  expect (cutter.roller.steps, cutter.carriage.steps) == (0, 0)
-  expect cutter.fault is none
+  expect_safely_home(cutter)
 }
 
 test "many more commands than the buffer holds stream through it" (orders: List<Order>) {
   var device = Driver(sheet, Profile {}), cutter = Simulator(sheet, Profile {})
   commands = orders.map(order => order.command())
   stream(commands + commands + commands + [go_home], edit device, edit cutter)
-  expect (cutter.roller.steps, cutter.carriage.steps) == (0, 0)
-  expect cutter.fault is none
+  expect_safely_home(cutter)
 }
 
 test "each pace runs at its own speed, whichever is the fastest" {

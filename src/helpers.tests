@@ -38,6 +38,14 @@ pub fn rectangle(left: Int, bottom: Int, right: Int, top: Int) -> List<Point> {
   points_of([(left, bottom), (right, bottom), (right, top), (left, top)])
 }
 
+// A square O, and then its hole.
+pub fn letter_o(along: Int = 0) -> List<List<Point>> {
+  [
+    rectangle(1000 + along, 1000, 3000 + along, 4000),
+    rectangle(1500 + along, 1500, 2500 + along, 3500),
+  ]
+}
+
 // Streams the commands through a driver, until it has nothing left to do.
 pub fn stream(commands: [Command], edit device: Driver, edit cutter: Simulator) {
   var sent = 0

@@ -3,6 +3,7 @@ import random
 import ../simulator { Simulator }
 import ./driver { Driver }
 import ./helpers { error_of, points_of, rectangle, stream }
+import ./rig { expect_safely_home }
 
 const roll = Material { length: 600, width: 400 }
 
@@ -20,8 +21,7 @@ test "a letter is cut hole first and sharp, whichever way the blade started" {
   [hook, first, second] = cutter.cuts[..] else panic("three cuts")
   expect hook.all(tip => tip.x < F64(cuttable_area(roll, Profile {}).low.x))
   expect error_of(first, hole) < 1.5 and error_of(second, around) < 1.5
-  expect (cutter.roller.steps, cutter.carriage.steps) == (0, 0)
-  expect cutter.fault is none and not cutter.is_blade_down
+  expect_safely_home(cutter)
 }
 
 test "nested outlines are cut from the inside out, in whatever order they're given" (seed: u32) {
@@ -84,8 +84,7 @@ test "an outline that fills the cuttable area keeps the blade on the material" (
   var cutter = Simulator(material, profile)
   if starts_loose { cutter.loosen() }
   cut([border, border.reversed()], material, profile, edit cutter)
-  expect cutter.fault is none
-  expect (cutter.roller.steps, cutter.carriage.steps) == (0, 0)
+  expect_safely_home(cutter)
 }
 
 // A row of ten squares, each 400 steps further along the roll.

@@ -4,7 +4,8 @@ import swivel {
   Canceled, Command, Copies, Driver, Material, OffMaterial, Point, Profile, Signal, plan,
 }
 import ../simulator { Simulator }
-import ../src/helpers { error_of, rectangle }
+import ../src/helpers { error_of, letter_o, rectangle }
+import ../src/rig { expect_safely_home, is_home }
 
 const roll = Material { length: 40_000, width: 24_000 }
 const profile = Profile {}
@@ -26,17 +27,10 @@ fn Rig.run_to_rest(edit self) -> Signal {
   }
 }
 
-fn Rig.is_safely_home(self) -> Bool {
-  (@cutter.roller.steps, @cutter.carriage.steps) == (0, 0)
-    and not @cutter.is_blade_down
-    and @cutter.fault is none
-}
-
 // Streams three Os, and cancels halfway along the first side of the third one's outer box.
 fn canceled_in_third_o() -> Rig {
-  letter = [rectangle(1000, 1000, 3000, 4000), rectangle(1500, 1500, 2500, 3500)]
   var rig = Rig {
-    cable: plan(letter, roll, profile, copies: Copies { count: 3, pitch: 2500 }),
+    cable: plan(letter_o(), roll, profile, copies: Copies { count: 3, pitch: 2500 }),
     device: Driver(roll, profile),
     cutter: Simulator(roll, profile),
   }
@@ -59,7 +53,8 @@ test "commands that arrive after a cancel cut nothing" {
   var rig = canceled_in_third_o()
   rig.drain()
   expect rig.run_to_rest() is :idle
-  expect rig.cutter.cuts.size == 7 and rig.is_safely_home()
+  expect rig.cutter.cuts.size == 7
+  expect_safely_home(rig.cutter)
 }
 
 expect "{Canceled {}}" == "the job was canceled"
@@ -96,10 +91,11 @@ fn begun_while_braking() -> Rig {
 }
 
 fn Rig.expect_home_and_then_box(edit self) {
-  while not @is_safely_home() { expect @tick() is :step(_) | :lift(_) }
+  while not is_home(@cutter) { expect @tick() is :step(_) | :lift(_) }
   expect @run_to_rest() is :idle
   expect @cutter.cuts.size == 9 and @cutter.cuts[7].all(tip => tip.x <= 110.0)  // The hook.
-  expect error_of(@cutter.cuts[8], box) <= 4.0 and @is_safely_home()
+  expect error_of(@cutter.cuts[8], box) <= 4.0
+  expect_safely_home(@cutter)
 }
 
 test "a new job can begin at once, and follows the return home" {

@@ -1,30 +1,17 @@
 // Copies of a stencil, as a caller sees them.
 
-import swivel {
-  Bridges, Copies, Cutter, Direction, Job, Material, Point, Profile, bridged_outlines, plan,
-}
+import swivel { Bridges, Copies, Direction, Job, Material, Point, Profile, bridged_outlines, plan }
 import ../simulator { Simulator }
-import ../src/helpers { error_of, polygon, rectangle, shapes_of }
+import ../src/helpers { error_of, letter_o, polygon, rectangle, shapes_of }
+import ../src/rig { finish, slip }
 
 const roll = Material { length: 40_000, width: 24_000 }
 const profile = Profile {}
 const narrow = Bridges { width: 200 }
 const with_and_without: List<Bridges?> = [narrow, none]
 
-fn letter_o(along: Int = 0) -> List<List<Point>> {
-  [
-    rectangle(1000 + along, 1000, 3000 + along, 4000),
-    rectangle(1500 + along, 1500, 2500 + along, 3500),
-  ]
-}
-
 fn three_os_holes_first() -> List<List<Point>> {
   [0, 2500, 5000].flat_map(along => letter_o(along).reversed())
-}
-
-fn finish(edit job: Job, edit cutter: Simulator) {
-  expect (with Cutter = edit cutter { job.run() }) is :finished
-  expect (cutter.roller.steps, cutter.carriage.steps) == (0, 0) and cutter.fault is none
 }
 
 // Runs a job, which should cut the hook and then just these outlines, in order.
@@ -149,10 +136,8 @@ test "after a slip in the second copy, resuming finishes all three and canceling
   var job = Job(letter_o(), roll, profile, copies: Copies { count: 3, pitch: 2500 })
   var cutter = Simulator(roll, profile)
   while cutter.cuts.size < 4 or cutter.tip().x < 4500.0 { cutter.perform(job.next(true)) }
-  cutter.has_grip = false
-  expect (with Cutter = edit cutter { job.run() }) is :lost_grip
+  slip(edit job, edit cutter)
 
-  cutter.has_grip = true
   is_resumed = each(true, false)
   if is_resumed { job.resume() } else { job.cancel() }
   finish(edit job, edit cutter)

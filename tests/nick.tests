@@ -2,11 +2,12 @@
 
 import math { tau }
 import random
-import swivel { Cutter, Job, Material, Point, Profile }
+import swivel { Job, Material, Point, Profile }
 import vectors { Vec2, vec2 }
 import ../demo/lettering { akwaaba }
 import ../simulator { Simulator }
 import ../src/helpers { distance_to_path, exact, rectangle }
+import ../src/rig { slip }
 
 fn largest_nick(blade_offset: Int) -> F64 {
   if blade_offset == 10 { 7.0 } else { F64(blade_offset) / 2.0 + 4.0 }
@@ -14,9 +15,7 @@ fn largest_nick(blade_offset: Int) -> F64 {
 
 // Slips, resumes, and returns how far the tip then strays from the path before it has settled.
 fn nick_after_slip(take job: Job, take cutter: Simulator, path: [Vec2<F64>], offset: Int) -> F64 {
-  cutter.has_grip = false
-  expect (with Cutter = edit cutter { job.run() }) is :lost_grip
-  cutter.has_grip = true
+  slip(edit job, edit cutter)
   job.resume()
   while not cutter.is_blade_down { cutter.perform(job.next(true)) }
 

@@ -1,37 +1,27 @@
 // How fast the motors go, as a caller sees it.
 
 import random
-import swivel { Command, Cutter, Driver, Job, Material, Pace, Point, Profile }
+import swivel { Command, Driver, Job, Material, Pace, Point, Profile }
 import ../simulator { Simulator }
-import ../src/helpers { rectangle }
+import ../src/helpers { letter_o }
+import ../src/rig { finish, slip }
 
 const roll = Material { length: 40_000, width: 24_000 }
-
-fn job_for_o(profile: Profile) -> Job {
-  Job([rectangle(1000, 1000, 3000, 4000), rectangle(1500, 1500, 2500, 3500)], roll, profile)
-}
-
-fn finish(edit job: Job, edit cutter: Simulator) {
-  expect (with Cutter = edit cutter { job.run() }) is :finished
-  expect (cutter.roller.steps, cutter.carriage.steps) == (0, 0) and cutter.fault is none
-}
 
 const strong_motors = [8_840_001, 100_000_000, 1_000_000_000, Int.max_value()]
 
 test "a stronger motor cuts the O sooner" {
   profile = Profile { acceleration: each(strong_motors) }
-  var job = job_for_o(profile), cutter = Simulator(roll, profile)
+  var job = Job(letter_o(), roll, profile), cutter = Simulator(roll, profile)
   finish(edit job, edit cutter)
   expect cutter.nanoseconds < 4_500_000_000
 }
 
 test "a strong motor gets through a slip" {
   profile = Profile { acceleration: each(strong_motors) }
-  var job = job_for_o(profile), cutter = Simulator(roll, profile)
+  var job = Job(letter_o(), roll, profile), cutter = Simulator(roll, profile)
   while cutter.cuts.size < 2 or cutter.tip().x < 2000.0 { cutter.perform(job.next(true)) }
-  cutter.has_grip = false
-  expect (with Cutter = edit cutter { job.run() }) is :lost_grip
-  cutter.has_grip = true
+  slip(edit job, edit cutter)
   job.resume()
   finish(edit job, edit cutter)
 }
