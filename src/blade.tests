@@ -1,9 +1,8 @@
 import math { tau }
 import random
-import ../simulator { Simulator }
-import ./driver { Driver }
-import ./helpers { error_of, points_of, rectangle, stream }
+import ./helpers { error_of, points_of, rectangle }
 import ./machine { Material }
+import ./rig { Rig }
 
 const sheet = Material { length: 1000, width: 1000, is_roll: false }
 
@@ -18,10 +17,10 @@ fn commands_for(outlines: [List<Point>], profile: Profile) -> List<Command> {
 
 // Cuts the outlines, and returns how far the worst cut is from its outline.
 fn worst_error(outlines: [List<Point>], profile: Profile) -> F64 {
-  var device = Driver(sheet, profile), cutter = Simulator(sheet, profile)
-  stream(commands_for(outlines, profile), edit device, edit cutter)
-  expect cutter.fault is none and cutter.cuts.size == outlines.size
-  List.filled_by(outlines.size, i => error_of(cutter.cuts[i], outlines[i])).max() else 0.0
+  var rig = Rig(sheet, profile)
+  rig.stream(commands_for(outlines, profile))
+  expect rig.cutter.fault is none and rig.cutter.cuts.size == outlines.size
+  List.filled_by(outlines.size, i => error_of(rig.cutter.cuts[i], outlines[i])).max() else 0.0
 }
 
 fn circle(radius: F64, corners: Size) -> List<Point> {

@@ -1,21 +1,21 @@
-import ../simulator { Simulator }
-import ./driver { Command, Driver }
+import ./driver { Command }
 import ./geometry { home }
-import ./helpers { exact, stream }
+import ./helpers { exact }
 import ./machine { Material, Profile }
+import ./rig { Rig }
 
 type Near = Int where 0 <= it <= 40
 
 test "the prediction agrees with the simulated blade" (path: List<(Near, Near)>) {
   sheet = Material { length: 40, width: 40, is_roll: false }
   profile = Profile { blade_offset: 10 }
-  var device = Driver(sheet, profile), cutter = Simulator(sheet, profile)
+  var rig = Rig(sheet, profile)
   var heading: Vec2<F64> = vec2(1.0, 0.0), from = home
   for (x, y) in path.first_items(12) {
     to = Point { x, y }
-    stream([Command { pace: :cut, to }], edit device, edit cutter)
+    rig.stream([Command { pace: :cut, to }])
     heading = Caster(10).heading_after(heading, from, to)
-    expect (exact(to) - heading * 10.0 - cutter.tip()).length() < 0.001
+    expect (exact(to) - heading * 10.0 - rig.cutter.tip()).length() < 0.001
     from = to
   }
 }

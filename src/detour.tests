@@ -5,66 +5,31 @@ import ./geometry { Point }
 import ./helpers { exact, points_of, straying }
 import ./machine { Material }
 import ./plan { plan }
-import ./rig { expect_safely_home }
+import ./rig { Rig, expect_safely_home }
 
 const roll = Material { length: 1000, width: 600 }
 
 const triangle = points_of([(150, 50), (750, 60), (400, 550)])
 const hole = points_of([(350, 150), (450, 150), (400, 250)])
 
-// A driver that's streaming a stencil to three simulated cutters.
-type Rig {
-  commands: List<Command>,
-  sent: Size = 0,
-  device: Driver,
-
-  // This one's blade drags for as long as it's rising.
-  cutter: Simulator,
-
-  // This one's leaves the material as soon as it starts to rise.
-  quick: Simulator,
-
-  // This one's has no offset, so its cuts and scratches are the holder's own path.
-  centered: Simulator,
+// A rig that's about to cut the triangle. Its cutter's blade drags for as long as it's rising.
+fn triangle_rig(profile: Profile = Profile {}) -> Rig {
+  var rig = Rig(roll, profile)
+  rig.twins.push(Simulator(roll, Profile { ..profile, blade_time: 0s }))
+  rig.twins.push(Simulator(roll, Profile { ..profile, blade_offset: 0 }))
+  rig.send(plan([triangle, hole], roll, profile))
+  rig
 }
 
-fn Rig.new(profile: Profile = Profile {}) -> Rig {
-  Rig {
-    commands: plan([triangle, hole], roll, profile),
-    device: Driver(roll, profile),
-    cutter: Simulator(roll, profile),
-    quick: Simulator(roll, Profile { ..profile, blade_time: 0s }),
-    centered: Simulator(roll, Profile { ..profile, blade_offset: 0 }),
-  }
-}
+// The twin whose blade leaves the material as soon as it starts to rise.
+fn Rig.quick(self) -> read Simulator { @twins[0] }
 
-fn Rig.tick(edit self) -> Signal {
-  while @sent < @commands.size and @device.has_room() {
-    @device.push(@commands[@sent])
-    @sent += 1
-  }
-
-  signal = @device.next(@cutter.has_grip)
-  @cutter.perform(signal)
-  @quick.perform(signal)
-  @centered.perform(signal)
-  signal
-}
-
-fn Rig.run(edit self, signals: Int) {
-  for _ in 0..signals { _ = @tick() }
-}
+// The twin whose blade has no offset, so that its cuts and scratches are the holder's own path.
+fn Rig.centered(self) -> read Simulator { @twins[1] }
 
 fn Rig.cancel(edit self) {
-  @sent = @commands.size
+  @cable.clear()
   @device.cancel()
-}
-
-fn Rig.run_to_rest(edit self) -> Signal {
-  loop {
-    signal = @tick()
-    if signal is :idle | :paused { return signal }
-  }
 }
 
 type Stroke = (Vec2<F64>, Vec2<F64>)
@@ -74,16 +39,16 @@ fn strokes_of(paths: [List<Vec2<F64>>]) -> List<Stroke> {
 }
 
 // Every move that the quick blade's tip has made through the material, and then the holder's.
-fn Rig.strokes(self) -> List<Stroke> { strokes_of(@quick.cuts) + strokes_of(@centered.cuts) }
+fn Rig.strokes(self) -> List<Stroke> { strokes_of(@quick().cuts) + strokes_of(@centered().cuts) }
 
 // Whether a rising blade has only dragged where another run's holder went with its blade down.
 fn Rig.scratches_follow(self, clean: Rig) -> Bool {
-  wanted = strokes_of(clean.centered.cuts)
-  strokes_of(@centered.scratches).all(stroke => wanted.has(stroke))
+  wanted = strokes_of(clean.centered().cuts)
+  strokes_of(@centered().scratches).all(stroke => wanted.has(stroke))
 }
 
 test "a slip at speed lifts the blade at once, and pauses until the operator resumes" {
-  var rig = Rig()
+  var rig = triangle_rig()
   while not (rig.cutter.is_blade_down and rig.cutter.roller.position == 500) { rig.run(1) }
   rig.cutter.has_grip = false
   expect rig.tick() == :lift(0s)
@@ -111,7 +76,7 @@ test "after a slip at full speed, the rising blade drags 215 steps further along
 
 test "the holder waits for the blade, however slow it is and however soon the operator acts" {
   profile = Profile { blade_time: each(0s, 5ms, 20ms, 300ms) }
-  var clean = Rig(profile), rig = Rig(profile)
+  var clean = triangle_rig(profile), rig = triangle_rig(profile)
   _ = clean.run_to_rest()
   expect clean.cutter.scratches.is_empty() and clean.cutter.fault is none
 
@@ -131,7 +96,7 @@ test "the holder waits for the blade, however slow it is and however soon the op
 }
 
 test "the way back after a slip, or home after a cancel, keeps to a slow travel speed" {
-  var rig = Rig(Profile { travel_speed: 400, roller_slack: 12, carriage_slack: 12 })
+  var rig = triangle_rig(Profile { travel_speed: 400, roller_slack: 12, carriage_slack: 12 })
   while rig.cutter.cuts.size < 3 or rig.cutter.roller.position < 740 { rig.run(1) }
   rig.run(4 * each(0..16))  // These cover a corner, at which both drives take up their slack.
   rig.cutter.has_grip = false
@@ -143,7 +108,7 @@ test "the way back after a slip, or home after a cancel, keeps to a slow travel 
 }
 
 test "unrolling that's resumed goes over the stretch that it braked in, and then carries on" {
-  var rig = Rig(Profile { travel_speed: 400 })
+  var rig = triangle_rig(Profile { travel_speed: 400 })
   while rig.cutter.unrolled < 300 { rig.run(1) }
   rig.cutter.has_grip = false
   expect rig.run_to_rest() is :paused and rig.cutter.unrolled > 330
@@ -154,7 +119,7 @@ test "unrolling that's resumed goes over the stretch that it braked in, and then
 }
 
 test "a cut that's resumed starts from rest" {
-  var rig = Rig()
+  var rig = triangle_rig()
   while not (rig.cutter.is_blade_down and rig.cutter.roller.position == 500) { rig.run(1) }
   rig.cutter.has_grip = false
   expect rig.run_to_rest() is :paused
@@ -165,7 +130,7 @@ test "a cut that's resumed starts from rest" {
 }
 
 test "resuming without grip stays paused" {
-  var rig = Rig()
+  var rig = triangle_rig()
   rig.cutter.has_grip = false
   expect rig.tick() is :paused
   rig.device.resume()
@@ -183,7 +148,7 @@ test "slips change neither the holder's path through the material, nor a quick b
   slips: Slips,
   first: Gap,
 ) {
-  var clean = Rig(), rig = Rig()
+  var clean = triangle_rig(), rig = triangle_rig()
   _ = clean.run_to_rest()
   rig.run(2 * first)
   for slip in slips {
@@ -200,7 +165,7 @@ test "slips change neither the holder's path through the material, nor a quick b
 }
 
 test "a slip at any point of a corner, even while slack is taken up, leaves no gap" {
-  var clean = Rig(), before = Rig()
+  var clean = triangle_rig(), before = triangle_rig()
   _ = clean.run_to_rest()
   while not (before.cutter.is_blade_down and before.cutter.roller.position == 755) { before.run(1) }
   for _ in 0..50 {
@@ -224,7 +189,7 @@ test "canceling at any time cuts nothing more, and nets no steps" (
   slip: Slip?,
   is_resumed: Bool,
 ) {
-  var clean = Rig(), rig = Rig()
+  var clean = triangle_rig(), rig = triangle_rig()
   _ = clean.run_to_rest()
   rig.run(3 * first)
   if slip is some(Slip { after, lasts }) {
@@ -243,11 +208,11 @@ test "canceling at any time cuts nothing more, and nets no steps" (
 }
 
 test "a new stencil can follow a cancel at once" {
-  var rig = Rig()
+  var rig = triangle_rig()
   rig.run(each(300, 3000))
   rig.cancel()
   rig.device.begin_job()
-  rig.sent = 0
+  rig.send(plan([triangle, hole], roll, Profile {}))
   expect rig.run_to_rest() is :idle
   expect_safely_home(rig.cutter)
 }

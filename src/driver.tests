@@ -1,6 +1,5 @@
-import ../simulator { Simulator }
-import ./helpers { exact, straying, stream }
-import ./rig { expect_safely_home }
+import ./helpers { exact, straying }
+import ./rig { Rig, expect_safely_home }
 
 const sheet = Material { length: 400, width: 300, is_roll: false }
 
@@ -20,30 +19,31 @@ test "the holder goes where it's told despite the slack, and nets no steps by ho
 ) {
   // With no offset, the simulator's cuts are the holder's own path.
   profile = Profile { roller_slack, carriage_slack, blade_offset: 0 }
-  var device = Driver(sheet, profile), cutter = Simulator(sheet, profile), from = home
+  var rig = Rig(sheet, profile), from = home
   for order in orders {
     command = order.command()
-    already_cut = if cutter.is_blade_down { cutter.cuts[cutter.cuts.size - 1].size } else { 0 }
-    stream([command], edit device, edit cutter)
-    expect Point { x: cutter.roller.position, y: cutter.carriage.position } == command.to
-    expect cutter.is_blade_down == (order.pace is :cut)
-    if cutter.is_blade_down {
-      cut = cutter.cuts[cutter.cuts.size - 1][already_cut..]
+    cuts = rig.cutter.cuts
+    already_cut = if rig.cutter.is_blade_down { cuts[cuts.size - 1].size } else { 0 }
+    rig.stream([command])
+    expect Point { x: rig.cutter.roller.position, y: rig.cutter.carriage.position } == command.to
+    expect rig.cutter.is_blade_down == (order.pace is :cut)
+    if rig.cutter.is_blade_down {
+      cut = rig.cutter.cuts[rig.cutter.cuts.size - 1][already_cut..]
       expect straying(cut, [exact(from), exact(command.to)]) <= 0.5
     }
 
     from = command.to
   }
 
-  stream([go_home], edit device, edit cutter)
-  expect_safely_home(cutter)
+  rig.stream([go_home])
+  expect_safely_home(rig.cutter)
 }
 
 test "many more commands than the buffer holds stream through it" (orders: List<Order>) {
-  var device = Driver(sheet, Profile {}), cutter = Simulator(sheet, Profile {})
+  var rig = Rig(sheet, Profile {})
   commands = orders.map(order => order.command())
-  stream(commands + commands + commands + [go_home], edit device, edit cutter)
-  expect_safely_home(cutter)
+  rig.stream(commands + commands + commands + [go_home])
+  expect_safely_home(rig.cutter)
 }
 
 test "each pace runs at its own speed, whichever is the fastest" {

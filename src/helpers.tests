@@ -1,8 +1,6 @@
-// Helpers that make outlines, run a simulated cutter and measure what it has cut.
+// Helpers that make outlines, and measure what has been cut.
 
 import vectors { Vec2, vec2 }
-import ../simulator { Simulator }
-import ./driver { Command, Driver }
 import ./geometry { Point }
 
 pub fn exact(point: Point) -> Vec2<F64> { vec2(F64(point.x), F64(point.y)) }
@@ -44,21 +42,6 @@ pub fn letter_o(along: Int = 0) -> List<List<Point>> {
     rectangle(1000 + along, 1000, 3000 + along, 4000),
     rectangle(1500 + along, 1500, 2500 + along, 3500),
   ]
-}
-
-// Streams the commands through a driver, until it has nothing left to do.
-pub fn stream(commands: [Command], edit device: Driver, edit cutter: Simulator) {
-  var sent = 0
-  loop {
-    while sent < commands.size and device.has_room() {
-      device.push(commands[sent])
-      sent += 1
-    }
-
-    signal = device.next(cutter.has_grip)
-    cutter.perform(signal)
-    if signal is :idle { return }
-  }
 }
 
 // Puts outlines in a standard order and direction, each from its least corner, to compare them.

@@ -1,27 +1,20 @@
 import math { pi }
 import random
-import ../simulator { Simulator }
-import ./driver { Driver }
-import ./helpers { error_of, points_of, rectangle, stream }
-import ./rig { expect_safely_home }
+import ./helpers { error_of, points_of, rectangle }
+import ./rig { Rig, expect_safely_home }
 
 const roll = Material { length: 600, width: 400 }
-
-fn cut(outlines: [List<Point>], material: Material, profile: Profile, edit cutter: Simulator) {
-  var device = Driver(material, profile)
-  stream(plan(outlines, material, profile), edit device, edit cutter)
-}
 
 test "a letter is cut hole first and sharp, whichever way the blade started" {
   around = points_of([(150, 50), (450, 50), (300, 350)])
   hole = points_of([(250, 100), (350, 100), (300, 200)])
-  var cutter = Simulator(roll, Profile {}, F64(each(0..16)) * pi / 8.0)
-  cut([around, hole], roll, Profile {}, edit cutter)
+  var rig = Rig(roll, Profile {}, F64(each(0..16)) * pi / 8.0)
+  rig.stream(plan([around, hole], roll, Profile {}))
 
-  [hook, first, second] = cutter.cuts[..] else panic("three cuts")
+  [hook, first, second] = rig.cutter.cuts[..] else panic("three cuts")
   expect hook.all(tip => tip.x < F64(cuttable_area(roll, Profile {}).low.x))
   expect error_of(first, hole) < 1.5 and error_of(second, around) < 1.5
-  expect_safely_home(cutter)
+  expect_safely_home(rig.cutter)
 }
 
 test "nested outlines are cut from the inside out, in whatever order they're given" (seed: u32) {
@@ -34,11 +27,11 @@ test "nested outlines are cut from the inside out, in whatever order they're giv
     rectangle(150, 100, 400, 300),
   ]
 
-  var given = copy wanted[..], rng = random.new(seed), cutter = Simulator(roll, Profile {})
+  var given = copy wanted[..], rng = random.new(seed), rig = Rig(roll, Profile {})
   rng.shuffle(edit given)
-  cut(given, roll, Profile {}, edit cutter)
-  expect cutter.cuts.size == 1 + wanted.size and cutter.fault is none
-  for index, points in wanted { expect error_of(cutter.cuts[1 + index], points) < 1.5 }
+  rig.stream(plan(given, roll, Profile {}))
+  expect rig.cutter.cuts.size == 1 + wanted.size and rig.cutter.fault is none
+  for index, points in wanted { expect error_of(rig.cutter.cuts[1 + index], points) < 1.5 }
 }
 
 test "an empty stencil needs no commands" { expect plan([], roll, Profile {}) == [] }
@@ -81,10 +74,10 @@ test "an outline that fills the cuttable area keeps the blade on the material" (
 
   Bounds { low, high } = cuttable_area(material, profile)
   border = rectangle(low.x, low.y, high.x, high.y)
-  var cutter = Simulator(material, profile)
-  if starts_loose { cutter.loosen() }
-  cut([border, border.reversed()], material, profile, edit cutter)
-  expect_safely_home(cutter)
+  var rig = Rig(material, profile)
+  if starts_loose { rig.cutter.loosen() }
+  rig.stream(plan([border, border.reversed()], material, profile))
+  expect_safely_home(rig.cutter)
 }
 
 // A row of ten squares, each 400 steps further along the roll.
@@ -102,9 +95,9 @@ test "a long stencil is unrolled in stretches, and no further than its end" {
 test "the roll never drags, however much is unrolled at a time" {
   material = Material { length: 5000, width: 400 }
   profile = Profile { unroll_ahead: each(0, 1000, 1 << 30) }
-  var cutter = Simulator(material, profile)
-  cut(long_stencil().reversed() + [rectangle(150, 50, 4500, 350)], material, profile, edit cutter)
-  expect cutter.fault is none and cutter.unrolled == 4510
+  var rig = Rig(material, profile)
+  rig.stream(plan(long_stencil().reversed() + [rectangle(150, 50, 4500, 350)], material, profile))
+  expect rig.cutter.fault is none and rig.cutter.unrolled == 4510
 }
 
 test "a loose sheet isn't unrolled" {

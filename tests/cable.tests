@@ -1,40 +1,16 @@
 // A Driver at the far end of a cable, where commands can still arrive after a cancel.
 
-import swivel {
-  Canceled, Command, Copies, Driver, Material, OffMaterial, Point, Profile, Signal, plan,
-}
-import ../simulator { Simulator }
+import swivel { Canceled, Command, Copies, Driver, Material, OffMaterial, Point, Profile, plan }
 import ../src/helpers { error_of, letter_o, rectangle }
-import ../src/rig { expect_safely_home, is_home }
+import ../src/rig { Rig, expect_safely_home, is_home }
 
 const roll = Material { length: 40_000, width: 24_000 }
 const profile = Profile {}
 
-// The commands that are still on the cable, and what's at the end of it.
-type Rig { cable: List<Command>, device: Driver, cutter: Simulator }
-
-fn Rig.tick(edit self) -> Signal {
-  while not @cable.is_empty() and @device.has_room() { @device.push(@cable.remove(0)) }
-  signal = @device.next(@cutter.has_grip)
-  @cutter.perform(signal)
-  signal
-}
-
-fn Rig.run_to_rest(edit self) -> Signal {
-  loop {
-    signal = @tick()
-    if signal is :idle | :paused { return signal }
-  }
-}
-
 // Streams three Os, and cancels halfway along the first side of the third one's outer box.
 fn canceled_in_third_o() -> Rig {
-  var rig = Rig {
-    cable: plan(letter_o(), roll, profile, copies: Copies { count: 3, pitch: 2500 }),
-    device: Driver(roll, profile),
-    cutter: Simulator(roll, profile),
-  }
-
+  var rig = Rig(roll, profile)
+  rig.send(plan(letter_o(), roll, profile, copies: Copies { count: 3, pitch: 2500 }))
   while rig.cutter.cuts.size < 7 or rig.cutter.tip().x < 7000.0 { _ = rig.tick() }
   rig.device.cancel()
   rig
@@ -43,7 +19,7 @@ fn canceled_in_third_o() -> Rig {
 // Pushes what's left on the cable, all of which should be refused.
 fn Rig.drain(edit self) {
   expect not @cable.is_empty()
-  for command in replace(edit @cable, []) {
+  while @cable.pop_front() is some(command) {
     expect @device.has_room()
     expect @device.push(command) fails Canceled {}
   }
@@ -67,7 +43,7 @@ test "only a new job ends the refusing, which comes before that for leaving the 
 
   (inside, outside) = (Point { x: 2000, y: 2000 }, Point { x: -1, y: 0 })
   (cut, stray) = (Command { pace: :cut, to: inside }, Command { pace: :travel, to: outside })
-  rig.cable = [cut, Command { pace: :travel, to: inside }, stray]
+  rig.send([cut, Command { pace: :travel, to: inside }, stray])
   rig.drain()
   expect rig.tick() is :idle
 
@@ -86,7 +62,7 @@ fn begun_while_braking() -> Rig {
   expect rig.tick() is :lift(_)
   expect rig.tick() is :step(_)
   rig.device.begin_job()
-  rig.cable = plan([box], roll, profile)
+  rig.send(plan([box], roll, profile))
   rig
 }
 
