@@ -1,11 +1,9 @@
 // A Driver at the far end of a cable, where commands can still arrive after a cancel.
 
-import swivel { Canceled, Command, Copies, Driver, Material, OffMaterial, Point, Profile, plan }
+import swivel { Canceled, Command, Copies, Driver, OffMaterial, Point, plan }
 import ../src/helpers { error_of, letter_o, rectangle }
 import ../src/rig { Rig, expect_safely_home, is_home }
-
-const roll = Material { length: 40_000, width: 24_000 }
-const profile = Profile {}
+import ./shop { profile, roll }
 
 // Streams three Os, and cancels halfway along the first side of the third one's outer box.
 fn canceled_in_third_o() -> Rig {

@@ -1,46 +1,15 @@
 // Copies of a stencil, as a caller sees them.
 
-import swivel { Bridges, Copies, Direction, Job, Material, Point, Profile, bridged_outlines, plan }
+import swivel { Bridges, Copies, Direction, Job, Point, bridged_outlines, plan }
 import ../simulator { Simulator }
 import ../src/helpers { error_of, letter_o, polygon, rectangle, shapes_of }
 import ../src/rig { finish, slip }
+import ./shop { answer_to, expect_cuts, narrow, profile, roll }
 
-const roll = Material { length: 40_000, width: 24_000 }
-const profile = Profile {}
-const narrow = Bridges { width: 200 }
 const with_and_without: List<Bridges?> = [narrow, none]
 
 fn three_os_holes_first() -> List<List<Point>> {
   [0, 2500, 5000].flat_map(along => letter_o(along).reversed())
-}
-
-// Runs a job, which should cut the hook and then just these outlines, in order.
-fn expect_cuts(take job: Job, wanted: [List<Point>]) -> Simulator {
-  var cutter = Simulator(roll, profile)
-  finish(edit job, edit cutter)
-  expect cutter.cuts.size == 1 + wanted.size
-  for index, points in wanted { expect error_of(cutter.cuts[1 + index], points) <= 4.0 }
-  cutter
-}
-
-// What a plan, a job and any preview all say to these copies.
-fn answer_to(outlines: [List<Point>], bridges: Bridges?, count: Int, pitch: Int) -> Text {
-  copies = Copies { count, pitch }
-  _ = plan(outlines, roll, profile, bridges, copies) catch refusal {
-    expect Job(outlines, roll, profile, bridges, copies) fails refusal
-    if bridges is some(wanted) {
-      expect bridged_outlines(outlines, roll, profile, wanted, copies) fails refusal
-    }
-
-    return "{refusal}"
-  }
-
-  expect Job(outlines, roll, profile, bridges, copies) succeeds
-  if bridges is some(wanted) {
-    expect bridged_outlines(outlines, roll, profile, wanted, copies) succeeds
-  }
-
-  "accepted"
 }
 
 test "three Os are cut one after another, in one job" {

@@ -1,12 +1,11 @@
 // How fast the motors go, as a caller sees it.
 
 import random
-import swivel { Command, Driver, Job, Material, Pace, Point, Profile }
+import swivel { Command, Driver, Job, Pace, Point, Profile }
 import ../simulator { Simulator }
 import ../src/helpers { letter_o }
 import ../src/rig { finish, slip }
-
-const roll = Material { length: 40_000, width: 24_000 }
+import ./shop { roll }
 
 const strong_motors = [8_840_001, 100_000_000, 1_000_000_000, Int.max_value()]
 

@@ -1,7 +1,12 @@
-import ./simulator { Simulator }
-import ./src/helpers { error_of, letter_o, polygon, rectangle }
-import ./src/rig { finish, slip }
+// A job without bridges or copies, as a caller sees it.
 
+import swivel { Acceleration, Job, Material, Point, Profile, plan }
+import ../simulator { Simulator }
+import ../src/helpers { error_of, letter_o, rectangle }
+import ../src/rig { finish, slip }
+import ./shop
+
+// The generated jobs are many, so they have a small roll.
 const roll = Material { length: 2000, width: 600 }
 
 fn letter() -> List<List<Point>> {
@@ -130,10 +135,8 @@ test "any cutter gets through job after job without a fault, whatever the operat
   }
 }
 
-const wide_roll = Material { length: 40_000, width: 24_000 }
-
 test "a blade with no offset cuts no hook" {
-  commands = plan([rectangle(1000, 1000, 3000, 4000)], wide_roll, Profile { blade_offset: 0 })
+  commands = plan([rectangle(1000, 1000, 3000, 4000)], shop.roll, Profile { blade_offset: 0 })
   expect commands.map(command => (command.pace, command.to.x, command.to.y)) == [
     (:travel, 0, 1000),
     (:unroll, 3000, 1000),
@@ -147,7 +150,7 @@ test "a blade with no offset cuts no hook" {
 }
 
 test "a job that's canceled without grip stays paused, and goes home once it's resumed" {
-  var job = Job(letter_o(), wide_roll, Profile {}), cutter = Simulator(wide_roll, Profile {})
+  var job = Job(letter_o(), shop.roll, Profile {}), cutter = Simulator(shop.roll, Profile {})
   while cutter.cuts.size < 2 or cutter.tip().x < 2000.0 { cutter.perform(job.next(true)) }
   slip(edit job, edit cutter)
 
@@ -162,93 +165,8 @@ test "a job that's canceled without grip stays paused, and goes home once it's r
 }
 
 test "a job that's canceled before its first signal only waits for the blade" {
-  var job = Job(letter_o(), wide_roll, Profile {})
+  var job = Job(letter_o(), shop.roll, Profile {})
   job.cancel()
   expect job.next(true) == :lift(20ms)
   expect job.next(true) is :idle
-}
-
-fn bridged_job(outlines: [List<Point>]) -> Job {
-  Job(outlines, wide_roll, Profile {}, Bridges { width: 200 })
-}
-
-test "a bridged job cuts the hook and the pieces of its preview" {
-  pieces = bridged_outlines(letter_o(), wide_roll, Profile {}, Bridges { width: 200 })
-  var job = bridged_job(letter_o()), cutter = Simulator(wide_roll, Profile {})
-  finish(edit job, edit cutter)
-  expect pieces.size == 2 and cutter.cuts.size == 3
-  for index, piece in pieces { expect error_of(cutter.cuts[1 + index], piece) <= 4.0 }
-}
-
-fn is_on_bridge_side(cutter: Simulator) -> Bool {
-  cutter.is_blade_down
-    and (cutter.tip().x - 1900.0).abs() < 2.0
-    and 1240.0 < cutter.tip().y < 1260.0
-}
-
-test "a job that slips on a bridge's side can be resumed or canceled" {
-  pieces = bridged_outlines(letter_o(), wide_roll, Profile {}, Bridges { width: 200 })
-  var job = bridged_job(letter_o()), cutter = Simulator(wide_roll, Profile {})
-  while not is_on_bridge_side(cutter) { cutter.perform(job.next(true)) }
-  slip(edit job, edit cutter)
-
-  is_resumed = each(true, false)
-  if is_resumed { job.resume() } else { job.cancel() }
-  finish(edit job, edit cutter)
-  expect cutter.cuts.size == if is_resumed { 4 } else { 2 }
-  if is_resumed {
-    expect error_of(cutter.cuts[1] + cutter.cuts[2], pieces[0]) <= 4.0
-    expect error_of(cutter.cuts[3], pieces[1]) <= 4.0
-  }
-}
-
-// What the preview, a plan and a job all say to these outlines.
-fn bridged_refusal_of(outlines: [List<Point>], width: BridgeWidth) -> Text {
-  bridges = Bridges { width }
-  _ = bridged_outlines(outlines, wide_roll, Profile {}, bridges) catch refusal {
-    expect plan(outlines, wide_roll, Profile {}, bridges) fails refusal
-    expect Job(outlines, wide_roll, Profile {}, bridges) fails refusal
-    return "{refusal}"
-  }
-
-  expect Job(outlines, wide_roll, Profile {}, bridges) succeeds
-  "accepted"
-}
-
-test "outlines that touch are only refused with bridges, and after any other fault" {
-  outlines = letter_o() + [rectangle(3000, 4000, 3500, 4500)]
-  width = each(200, 1000)
-  expect bridged_refusal_of(outlines, width)
-    == "outline 0 touches, crosses or retraces itself or another"
-  expect bridged_refusal_of(outlines + [rectangle(0, 0, 50, 50)], width)
-    == "outline 3 goes outside the cuttable area"
-
-  var job = Job(outlines, wide_roll, Profile {}), cutter = Simulator(wide_roll, Profile {})
-  finish(edit job, edit cutter)
-  expect cutter.cuts.size == 4
-}
-
-expect bridged_refusal_of(letter_o(), 1000) == "outline 1 is a hole that's no wider than a bridge"
-
-test "pieces that touch are still cut" {
-  // The notch's tip is on the bridge's side.
-  notched = polygon("1000,1000 3000,1000 3000,4000 1000,4000 1000,1300 1900,1200 1000,1100")
-  expect bridged_refusal_of([notched, letter_o()[1]], 200) == "accepted"
-}
-
-test "a bridged job with no outlines does nothing" {
-  var job = bridged_job([])
-  expect job.next(true) is :idle
-}
-
-test "a piece keeps a point partway along an edge, unless that edge runs the way the bands do" {
-  around = polygon("1000,1000 1400,1000 3000,1000 3000,4000 1000,4000 1000,2000")
-  (on_bottom, on_side) = (Point { x: 1400, y: 1000 }, Point { x: 1000, y: 2000 })
-  (direction, kept, dropped) =
-    each((Direction.across, on_bottom, on_side), (Direction.along, on_side, on_bottom))
-  bridges = Bridges { width: 200, direction }
-  pieces = bridged_outlines([around, letter_o()[1]], wide_roll, Profile {}, bridges)
-  expect pieces.map(piece => piece.size) == [9, 8]
-  expect pieces[0].has(Point { x: 1000, y: 1000 }) and pieces[0].has(kept)
-  expect not pieces.any(piece => piece.has(dropped))
 }
