@@ -1,6 +1,7 @@
 import random
 import ./edge { Edge }
 import ./helpers { polygon, rectangle }
+import ./squares { are_one_part, take_part }
 
 fn enclosing(outlines: [Str]) -> List<Int> { enclosing_pieces(outlines.map(text => polygon(text))) }
 
@@ -24,16 +25,10 @@ test "a sliver that's one step high isn't counted, but two steps are" {
 
 const side = 12
 
-// Whether all of a grid's uncovered squares can be reached from its corner.
+// Whether all of a grid's uncovered squares hang together.
 fn is_in_one_part(covers: [List<Int>]) -> Bool {
-  var reached = Set<Int>(), waiting: List<Int> = [0]
-  while waiting.pop() is some(at) {
-    if covers.get(at) is some(pieces) and pieces.is_empty() and reached.add(at) {
-      waiting.extend([at - 1, at + 1, at - side, at + side])
-    }
-  }
-
-  reached.size == covers.count(pieces => pieces.is_empty())
+  squares = List.filled_by(covers.size, at => (at / side, at % side))
+  are_one_part(Set.of(squares.filter(((x, y)) => covers[x * side + y].is_empty())))
 }
 
 test "bars that touch and overlap are judged as they are on squared paper" (seed: u32) {
@@ -67,20 +62,6 @@ test "bars that cross far from their corners cut off what's between them" {
 }
 
 fn cuts_loose(pieces: [List<Point>]) -> Bool { not enclosing_copies(pieces).is_empty() }
-
-type Square = (Int, Int)
-
-// Takes all of the squares that are joined to this one.
-fn take_part(edit squares: Set<Square>, first: Square) -> Set<Square> {
-  var part_found = Set<Square>(), waiting: List<Square> = [first]
-  while waiting.pop() is some((x, y)) {
-    if not squares.swap_remove((x, y)) { continue }
-    part_found.add((x, y))
-    waiting.extend([(x - 1, y), (x + 1, y), (x, y - 1), (x, y + 1)])
-  }
-
-  part_found
-}
 
 test "on squares of one step, loose sheet is a crumb if it's one row or one column" (seed: u32) {
   var rng = random.new(seed)

@@ -3,6 +3,7 @@
 import random
 import swivel { Bridges, Copies, Material, Point, Profile, Refusal, plan }
 import ../src/helpers { rectangle }
+import ../src/squares { Square, are_one_part }
 
 // Each square is two steps across, so that nothing is thin enough to count as a crumb.
 const length = 30
@@ -20,7 +21,7 @@ fn Block.outline(self) -> List<Point> {
   rectangle(2 * @x, 2 * @y, 2 * (@x + @wide), 2 * (@y + @high))
 }
 
-fn Block.squares(self) -> Set<(Int, Int)> {
+fn Block.squares(self) -> Set<Square> {
   Set.of(List.filled_by(@wide * @high, n => (@x + n / @high, @y + n % @high)))
 }
 
@@ -44,14 +45,10 @@ fn random_stencil(edit rng: random.Rng) -> List<Block> {
 }
 
 // Some squares, and the copy and the outline that they come from.
-data Part { nth: Int, outline: Int, squares: Set<(Int, Int)> }
+data Part { nth: Int, outline: Int, squares: Set<Square> }
 
 // Every copy of the parts that are made from each block.
-fn parts_of(
-  blocks: [Block],
-  copies: Copies,
-  make: fn(Block) -> List<Set<(Int, Int)>>,
-) -> List<Part> {
+fn parts_of(blocks: [Block], copies: Copies, make: fn(Block) -> List<Set<Square>>) -> List<Part> {
   var parts = List<Part>()
   for outline, block in blocks {
     for nth in 0..copies.count {
@@ -64,7 +61,7 @@ fn parts_of(
   parts
 }
 
-fn pieces_of(block: Block) -> List<Set<(Int, Int)>> {
+fn pieces_of(block: Block) -> List<Set<Square>> {
   match (block.wide, block.high) {
     (5, 5) => [0, 3].map(dx => {
       (Block { ..block, x: block.x + dx, wide: 2 }).squares().difference(block.grown(-1).squares())
@@ -74,7 +71,7 @@ fn pieces_of(block: Block) -> List<Set<(Int, Int)>> {
   }
 }
 
-fn bridges_of(block: Block) -> List<Set<(Int, Int)>> {
+fn bridges_of(block: Block) -> List<Set<Square>> {
   if (block.wide, block.high) != (5, 5) { return [] }
   [Set.of([(block.x + 2, block.y), (block.x + 2, block.y + 4)])]
 }
@@ -85,14 +82,7 @@ fn is_sheet_whole(pieces: [Part]) -> Bool {
     for square in piece.squares { _ = left.swap_remove(square) }
   }
 
-  var waiting: List<(Int, Int)> = [(-1, -1)]
-  while waiting.pop() is some((x, y)) {
-    if left.swap_remove((x, y)) {
-      waiting.extend([(x - 1, y), (x + 1, y), (x, y - 1), (x, y + 1)])
-    }
-  }
-
-  left.is_empty()
+  are_one_part(left)
 }
 
 fn first_where_any(parts: [Part], others: [Part], clash: fn(Part, Part) -> Bool) -> Int? {
