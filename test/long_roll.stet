@@ -1,17 +1,8 @@
 // Cuts a whole 50 m roll of lettering on the simulator, and times the planner and the driver.
 
-import swivel { Job, Material, Point, Profile }
-import ../demo/lettering { akwaaba }
+import swivel { Job, Profile }
 import ../simulator { Simulator }
-
-const steps_per_mm = 40
-const roll = Material { length: 50_000 * steps_per_mm, width: 600 * steps_per_mm }
-
-// Five rows of letters that are 100 mm high.
-fn stencil() -> List<List<Point>> {
-  origins = List.filled_by(5, row => Point { x: 200, y: (10 + 115 * row) * steps_per_mm })
-  origins.flat_map(origin => akwaaba(origin, height: 100 * steps_per_mm, times: 70))
-}
+import ./rolls { roll, rows }
 
 fn time_driver(take job: Job) {
   start = Clock.monotonic()
@@ -47,7 +38,7 @@ fn cut_with_slips(take job: Job) -> Simulator {
 }
 
 fn main() -> u8 {
-  outlines = stencil()
+  outlines = rows(words: 70)
   start = Clock.monotonic()
   job = Job(outlines, roll, Profile {})
   Console.print("planned {outlines.size} outlines in {Clock.monotonic() - start}")
