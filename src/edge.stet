@@ -55,30 +55,30 @@ pub type Side = left | right
 
 // The y at which an edge passes some x, which is exactly `y / run`. A step away, on the side that
 // it's seen from, the edge's line is `lean / run` higher.
-pub type Level { y: Int, lean: Int, run: Int } where run > 0
+pub type Height { y: Int, lean: Int, run: Int } where run > 0
 
-pub fn Level.new(y: Int) -> Level { Level { y, lean: 0, run: 1 } }
+pub fn Height.new(y: Int) -> Height { Height { y, lean: 0, run: 1 } }
 
 // An edge that stays at this x is taken at its middle.
-pub fn Edge.level_at(self, x: Int, seen_from: Side) -> Level {
-  if @from.x == @to.x { return Level { y: @from.y + @to.y, lean: 0, run: 2 } }
+pub fn Edge.height_at(self, x: Int, seen_from: Side) -> Height {
+  if @from.x == @to.x { return Height { y: @from.y + @to.y, lean: 0, run: 2 } }
 
   (left, right) = if @from.x < @to.x { (@from, @to) } else { (@to, @from) }
   (run, rise) = (right.x - left.x, right.y - left.y)
   lean = if seen_from is :right { rise } else { -rise }
-  Level { y: left.y * run + rise * (x - left.x), lean, run }
+  Height { y: left.y * run + rise * (x - left.x), lean, run }
 }
 
 // Two edges that meet at a corner are put in the order that they have just beside it.
-pub fn Level.is_below(self, other: Level) -> Bool {
+pub fn Height.is_below(self, other: Height) -> Bool {
   (i128(@y) * other.run, @lean * other.run) < (i128(other.y) * @run, other.lean * @run)
 }
 
 // Whether it's above the other, and doesn't meet it.
-pub fn Level.clears(self, other: Level) -> Bool { i128(@y) * other.run > i128(other.y) * @run }
+pub fn Height.clears(self, other: Height) -> Bool { i128(@y) * other.run > i128(other.y) * @run }
 
 // Halves are rounded up.
-pub fn Level.nearest_step(self) -> Int { (2 * @y + @run).floor_div(2 * @run) }
+pub fn Height.nearest_step(self) -> Int { (2 * @y + @run).floor_div(2 * @run) }
 
 // A new corner is less than half a step below its edge, or at most half a step above it. So at
 // either end of the edge, the corner stays where it was.
@@ -87,7 +87,7 @@ pub proof fn rounds_to_nearest_step(edge: Edge, x: Int, side: Side) {
 
   spec run = edge.to.x - edge.from.x
   spec rise = edge.to.y - edge.from.y
-  spec y = edge.level_at(x, side).nearest_step()
+  spec y = edge.height_at(x, side).nearest_step()
   spec twice_error = 2 * ((y - edge.from.y) * run - rise * (x - edge.from.x))
 
   claim if run > 0 { -run < twice_error <= run } else { run <= twice_error < -run }

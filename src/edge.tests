@@ -27,7 +27,7 @@ test "edges on a small grid meet just when they share a point" {
 
 fn nearest_at(x: Int, from: (Int, Int), to: (Int, Int)) -> Int {
   edge = Edge { from: Point { x: from.0, y: from.1 }, to: Point { x: to.0, y: to.1 } }
-  edge.level_at(x, :left).nearest_step()
+  edge.height_at(x, :left).nearest_step()
 }
 
 test nearest_at {

@@ -1,6 +1,6 @@
 // Takes the bridges out of one letter's ink. Here, bands always run across the roll.
 
-import ./edge { Edge, Level, Side }
+import ./edge { Edge, Height, Side }
 import ./geometry { Bounds, Point }
 import ./layout { Layout }
 import ./outline { double_area_of }
@@ -89,27 +89,27 @@ fn next_within(letter: Layout, band: Band, at: Int) -> Int {
 
   goes_up = edge.to.x >= band.right
   (x, inside) = if goes_up { (band.right, Side.left) } else { (band.left, Side.right) }
-  start = edge.level_at(x, inside)
+  start = edge.height_at(x, inside)
   y = start.nearest_step()
 
   // It looks nearby first, as a band along a bordered roll crosses thousands of edges.
   for power in 1..=31 by 3 {
     reach = 1 << power
-    var nearest: (Int, Level)? = none
+    var nearest: (Int, Height)? = none
     for other in letter.links_across(if goes_up { x - 1 } else { x }, y, reach) {
-      level = letter.links[other].edge.level_at(x, inside)
-      if not comes_before(start, level, goes_up) { continue }
-      if nearest is some((_, best)) and comes_before(best, level, goes_up) { continue }
-      nearest = (other, level)
+      height = letter.links[other].edge.height_at(x, inside)
+      if not comes_before(start, height, goes_up) { continue }
+      if nearest is some((_, best)) and comes_before(best, height, goes_up) { continue }
+      nearest = (other, height)
     }
 
-    if nearest is some((next, level)) and (level.nearest_step() - y).abs() < reach { return next }
+    if nearest is some((next, height)) and (height.nearest_step() - y).abs() < reach { return next }
   }
 
   panic("ink lies between two edges")
 }
 
-fn comes_before(first: Level, second: Level, goes_up: Bool) -> Bool {
+fn comes_before(first: Height, second: Height, goes_up: Bool) -> Bool {
   if goes_up { first.is_below(second) } else { second.is_below(first) }
 }
 

@@ -1,26 +1,26 @@
 // Joins what's left of a letter's edges into the outlines of its pieces.
 
-import ./edge { Edge, Level }
+import ./edge { Edge, Height }
 import ./geometry { Point }
 import ./outline { Outline }
 
 // The part of an edge between two values of x.
 pub data Stretch { edge: Edge, left: Int, right: Int } where left < right
 
-data End { x: Int, level: Level }
+data End { x: Int, height: Height }
 
 fn Stretch.ends(self) -> List<End> {
   [
-    End { x: @left, level: @edge.level_at(@left, :right) },
-    End { x: @right, level: @edge.level_at(@right, :left) },
+    End { x: @left, height: @edge.height_at(@left, :right) },
+    End { x: @right, height: @edge.height_at(@right, :left) },
   ]
 }
 
 fn End.is_before(self, other: End) -> Bool {
-  if @x == other.x { @level.is_below(other.level) } else { @x < other.x }
+  if @x == other.x { @height.is_below(other.height) } else { @x < other.x }
 }
 
-fn End.corner(self) -> Point { Point { x: @x, y: @level.nearest_step() } }
+fn End.corner(self) -> Point { Point { x: @x, y: @height.nearest_step() } }
 
 // Takes every stretch that has ink just above or below it, and returns the outline of each piece of
 // that ink, unless rounding leaves it with no area.

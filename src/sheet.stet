@@ -3,7 +3,7 @@
 
 import graph { UnionFind }
 import ./crumb { Cell, is_crumb }
-import ./edge { Edge, Level }
+import ./edge { Edge, Height }
 import ./geometry { Point }
 import ./layout { Layout, Link }
 import ./outline { Outline }
@@ -49,12 +49,12 @@ data View { near: Int, far: Int }
 
 fn View.reversed(self) -> View { View { near: @far, far: @near } }
 
-fn View.level_of(self, edge: Edge) -> Level {
-  edge.level_at(@near, if @near < @far { :right } else { :left })
+fn View.height_of(self, edge: Edge) -> Height {
+  edge.height_at(@near, if @near < @far { :right } else { :left })
 }
 
 // What's between two neighboring edges, on a line of one x.
-data Gap { low: Level, high: Level, edges_below: Int, patch: Int }
+data Gap { low: Height, high: Height, edges_below: Int, patch: Int }
 
 // Where a gap is, and what it's made of. It's part of the sheet if it's within no piece.
 data Patch { view: View, edges_below: Int, within: List<Int>, piece_below: Int? }
@@ -118,11 +118,11 @@ fn cells_of(layout: Layout, view: View, counts: [Int]) -> List<Cell> {
   links = layout.links_across(left).map(at => layout.links[at])
   rising = upward(links, view).map(at => links[at].edge)
   far = view.reversed()
-  floors = facing_gaps(rising, counts, (a, b) => far.level_of(a).clears(far.level_of(b)))
+  floors = facing_gaps(rising, counts, (a, b) => far.height_of(a).clears(far.height_of(b)))
   ceilings = facing_gaps(
     rising.reversed(),
     counts.reversed().map(count => rising.size - count),
-    (a, b) => far.level_of(b).clears(far.level_of(a)),
+    (a, b) => far.height_of(b).clears(far.height_of(a)),
   ).reversed()
 
   List.filled_by(counts.size, at => Cell(left, right, floors[at], ceilings[at]))
@@ -203,23 +203,23 @@ fn Survey.add_strip(edit self, links: [Link], from_left: View) -> (List<Gap>, Li
 
 // The positions of these links, from the lowest to the highest.
 fn upward(links: [Link], view: View) -> List<Int> {
-  levels = links.map(link => view.level_of(link.edge))
+  heights = links.map(link => view.height_of(link.edge))
   var order = List.filled_by(links.size, at => at)
-  order.sort_with((a, b) => levels[a].is_below(levels[b]))
+  order.sort_with((a, b) => heights[a].is_below(heights[b]))
   order
 }
 
 // Adds a patch for each gap among these links, which go upward, and returns the sheet's gaps.
 fn Survey.add_gaps(edit self, links: [Link], view: View) -> List<Gap> {
   // The first and last are beyond any material.
-  levels = [Level(-1)] + links.map(link => view.level_of(link.edge)) + [Level(1 << 31)]
+  heights = [Height(-1)] + links.map(link => view.height_of(link.edge)) + [Height(1 << 31)]
   var gaps = List<Gap>(), within = Set<Int>()
   for edges_below in 0..=links.size {
     piece_below = links.get(edges_below - 1)?.outline
     if piece_below is some(piece) and not within.swap_remove(piece) { within.add(piece) }
     if not (@keeps_ink or within.is_empty()) { continue }
 
-    (low, high) = (levels[edges_below], levels[edges_below + 1])
+    (low, high) = (heights[edges_below], heights[edges_below + 1])
     if not high.clears(low) { continue }
     if within.is_empty() {
       gaps.push(Gap { low, high, edges_below, patch: @patches.size })
