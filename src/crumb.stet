@@ -11,7 +11,7 @@ data Wall { per_x: Int, per_y: Int, rest: i128 }
 // Lets through what's above an edge if `up` is 1, or below it if that's -1.
 fn Wall.new(edge: Edge, up: Int) -> Wall {
   Edge { from, to } = edge
-  way = up * (to.x - from.x).sign()
+  way = up * edge.way_along()
   Wall {
     per_x: way * (from.y - to.y),
     per_y: way * (to.x - from.x),

@@ -21,6 +21,13 @@ fn Edge.turn_to(self, point: Point) -> Int {
 
 pub fn Edge.has(self, point: Point) -> Bool { @side_of(point) == 0 and @bounds().has(point) }
 
+// 1 if the edge goes toward a greater x, -1 if it goes toward a lesser, and 0 if it stays at one.
+pub fn Edge.way_along(self) -> Int { (@to.x - @from.x).sign() }
+
+// Whether the edge's line is above a point. What's below a line is on its right as it goes toward a
+// greater x, and on its left as it comes back.
+pub fn Edge.passes_above(self, point: Point) -> Bool { @side_of(point) * @way_along() < 0 }
+
 // Whether they share any point.
 pub fn Edge.meets(self, other: Edge) -> Bool {
   @bounds().meets(other.bounds())

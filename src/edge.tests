@@ -39,3 +39,13 @@ test nearest_at {
 }
 
 expect nearest_at(1, (0, 1 << 30), (1 << 30, 0)) == (1 << 30) - 1
+
+test "an edge passes above a point just if it's higher there, whichever way it runs" {
+  for edge in small_edges() {
+    for n in 0..16 {
+      point = Point { x: n / 4, y: n % 4 }
+      is_higher = edge.height_at(point.x, :left).clears(Height(point.y))
+      expect edge.passes_above(point) == (edge.from.x != edge.to.x and is_higher)
+    }
+  }
+}

@@ -96,7 +96,7 @@ fn next_within(letter: Layout, band: Band, at: Int) -> Int {
   for power in 1..=31 by 3 {
     reach = 1 << power
     var nearest: (Int, Height)? = none
-    for other in letter.links_across(if goes_up { x - 1 } else { x }, y, reach) {
+    for other in letter.links_across(if goes_up { x - 1 } else { x }, y - reach, y + reach) {
       height = letter.links[other].edge.height_at(x, inside)
       if not comes_before(start, height, goes_up) { continue }
       if nearest is some((_, best)) and comes_before(best, height, goes_up) { continue }

@@ -50,33 +50,35 @@ fn Layout.clash(self, first: Int, second: Int) -> Bool {
   a.edge.meets(b.edge)
 }
 
-// The edges that share a point with this one, which needn't be in the layout.
-pub fn Layout.edges_meeting(self, edge: Edge) -> List<Edge> {
-  @tree.meeting(edge.bounds()).map(at => @links[at].edge).filter(other => other.meets(edge))
-}
-
-// The outlines that share a point with an edge, some of which may be repeated.
-pub fn Layout.outlines_meeting(self, edge: Edge) -> List<Int> {
-  near = @tree.meeting(edge.bounds()).map(at => @links[at])
-  near.filter(link => link.edge.meets(edge)).map(link => link.outline)
+// The links that share a point with an edge, which needn't be in the layout.
+pub fn Layout.links_meeting(self, edge: Edge) -> List<Link> {
+  @tree.meeting(edge.bounds()).filter(at => @links[at].edge.meets(edge)).map(at => @links[at])
 }
 
 // The positions of the links that go all the way from this x to the next. It may leave out those
-// that don't pass x within `reach` of y.
-pub fn Layout.links_across(self, x: Int, y: Int = 0, reach: Int = 1 << 30) -> List<Int> {
-  line = Bounds { low: Point { x, y: y - reach }, high: Point { x, y: y + reach } }
+// that don't pass x between the two values of y.
+pub fn Layout.links_across(
+  self,
+  x: Int,
+  lowest: Int = Int.min_value(),
+  highest: Int = Int.max_value(),
+) -> List<Int> {
+  line = Bounds { low: Point { x, y: lowest }, high: Point { x, y: highest } }
   @tree.meeting(line).filter(at => @links[at].edge.enters(x, x + 1))
+}
+
+// The links that a line straight up from a point would cross. It runs a hair further along than the
+// point, so that it never goes through a corner.
+pub fn Layout.links_above(self, point: Point) -> List<Link> {
+  near = @links_across(point.x, lowest: point.y)
+  near.filter(at => @links[at].edge.passes_above(point)).map(at => @links[at])
 }
 
 // The outlines that this one is inside. Each has an odd number of edges above its first corner.
 pub fn Layout.outlines_around(self, outline: Int) -> List<Int> {
-  corner = @links[@first_links[outline]].edge.from
   var around = Set<Int>()
-  for at in @links_across(corner.x) {
-    Link { edge, outline: other, .. } = @links[at]
-    is_above = edge.side_of(corner) == (edge.from.x - edge.to.x).sign()
-    if other == outline or not is_above { continue }
-    if around.has(other) { around.swap_remove(other) } else { around.add(other) }
+  for link in @links_above(@links[@first_links[outline]].edge.from) {
+    if link.outline != outline and not around.swap_remove(link.outline) { around.add(link.outline) }
   }
 
   around.keys()

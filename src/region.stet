@@ -16,7 +16,7 @@ pub fn Region.new(shape: Outline) -> Region {
 
 // Whether their outlines share a point. Here and below, the other is first moved along the roll.
 pub fn Region.touches(self, other: Region, along: Int) -> Bool {
-  other.layout.links.any(link => not @layout.edges_meeting(link.edge.moved(2 * along)).is_empty())
+  other.layout.links.any(link => not @layout.links_meeting(link.edge.moved(2 * along)).is_empty())
 }
 
 // Whether the other is inside this one, which it may touch.
@@ -38,11 +38,12 @@ fn Region.has_some_of(self, other: Region, along: Int, place: Place) -> Bool {
 }
 
 fn Region.has_some_of_edge(self, edge: Edge, place: Place) -> Bool {
-  met = @layout.edges_meeting(edge)
-  if met.any(side => side.crosses(edge)) { return true }
+  met = @layout.links_meeting(edge)
+  if met.any(link => link.edge.crosses(edge)) { return true }
 
   // Otherwise the edge can only go from one place to another at a corner.
-  var stops = met.map(side => side.from).filter(corner => edge.has(corner)) + [edge.from, edge.to]
+  var stops = met.map(link => link.edge.from).filter(corner => edge.has(corner))
+  stops.extend([edge.from, edge.to])
   stops.sort_by(stop => (stop.x, stop.y))
   for at in 1..stops.size {
     (a, b) = (stops[at - 1], stops[at])
@@ -54,14 +55,10 @@ fn Region.has_some_of_edge(self, edge: Edge, place: Place) -> Bool {
 
 // It's none for a point on the outline. One that the outline goes round twice is still inside.
 fn Region.place_of(self, point: Point) -> Place? {
-  if not @layout.edges_meeting(Edge { from: point, to: point }).is_empty() { return none }
+  if not @layout.links_meeting(Edge { from: point, to: point }).is_empty() { return none }
 
-  var turns = 0
-  for at in @layout.links_across(point.x, reach: 1 << 31) {
-    edge = @layout.links[at].edge
-    leftward = (edge.from.x - edge.to.x).sign()
-    if edge.side_of(point) == leftward { turns += leftward }
-  }
-
+  // Each time that the outline goes round the point, it passes above it once more one way than the
+  // other.
+  turns = @layout.links_above(point).sum(link => link.edge.way_along())
   if turns == 0 { :outside } else { :inside }
 }

@@ -24,7 +24,7 @@ pub fn tangles_of(pieces: [Outline]) -> List<List<Int>> {
 
   for at, piece in pieces {
     for step in steps_out_of(piece) {
-      for other in layout.outlines_meeting(step) { _ = groups.union(at, other) }
+      for link in layout.links_meeting(step) { _ = groups.union(at, link.outline) }
     }
   }
 
@@ -154,9 +154,9 @@ fn facing_gaps(
 fn sides_of_strips(layout: Layout) -> List<Int> {
   var xs = Set.of(layout.links.map(link => link.edge.from.x))
   for link in layout.links {
-    for other in layout.edges_meeting(link.edge) {
-      if not other.crosses(link.edge) { continue }
-      x = other.x_of_crossing(link.edge)
+    for other in layout.links_meeting(link.edge) {
+      if not other.edge.crosses(link.edge) { continue }
+      x = other.edge.x_of_crossing(link.edge)
       xs.extend([x, x + 1])
     }
   }
