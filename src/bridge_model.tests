@@ -18,6 +18,9 @@ pub fn stretched(points: [Point]) -> List<Point> {
 // An edge's y at the left and right of a column.
 pub type Rail = (Int, Int)
 
+const below_all: Rail = (-1, -1)
+const above_all: Rail = (Int.max_value(), Int.max_value())
+
 // A column's x, and the edges below and above a cell.
 pub type Place = (Int, Rail, Rail)
 
@@ -55,14 +58,14 @@ fn rails_in(x: Int, outlines: [List<Point>]) -> List<(Rail, Int)> {
 fn cells_of(outlines: [List<Point>]) -> List<Cell> {
   var cells = List<Cell>()
   for x in -1..=length {
-    var low = (-1, -1), within = List<Int>()
+    var low = below_all, within = List<Int>()
     for (high, outline) in rails_in(x, outlines) {
       if low != high { cells.push(Cell { x, low, high, within }) }
       if within.last() == outline { _ = within.pop() } else { within.push(outline) }
       low = high
     }
 
-    cells.push(Cell { x, low, high: (1 << 31, 1 << 31), within })
+    cells.push(Cell { x, low, high: above_all, within })
   }
 
   cells

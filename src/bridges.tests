@@ -2,8 +2,9 @@ import ./bridge_model {
   fallen_pieces, first_narrow_hole, places_in, places_of_ink, random_lettering, stretch, stretched,
 }
 import ./helpers { letter_o, points_of, polygon, rectangle, shapes_of }
+import ./machine { max_length }
 
-const area = Bounds { low: Point { x: 0, y: 0 }, high: Point { x: 1 << 30, y: 1 << 30 } }
+const area = Bounds { low: Point { x: 0, y: 0 }, high: Point { x: max_length, y: max_length } }
 
 fn bridged(outlines: [List<Point>], width: BridgeWidth) -> List<List<Point>> {
   add_bridges(outlines, area, Bridges { width })
@@ -121,7 +122,7 @@ test "a refusal names the earliest outline with the first kind of fault" {
 }
 
 test "a letter can fill the largest material" {
-  (far, half) = (1 << 30, 1 << 29)
+  (far, half) = (max_length, max_length / 2)
   around = points_of([(0, 0), (far, 0), (far, far)])
   hole = points_of([(3, 1), (far - 3, 1), (far - 3, far - 5)])
   (a, b) = (half - 1, half + 1)

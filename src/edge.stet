@@ -1,5 +1,5 @@
-// Straight edges, and exact answers about where they meet. Points on the material are within 2^30
-// of home, so a product of two lengths fits in an Int, and one of three in an i128.
+// Straight edges, and exact answers about where they meet. Points on the material are within
+// `max_length` of home, so a product of two lengths fits in an Int, and one of three in an i128.
 
 import ./geometry { Bounds, Point }
 

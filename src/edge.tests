@@ -1,3 +1,5 @@
+import ./machine { max_length }
+
 // On a grid of 4 by 4, two edges that meet do so at a share of one's length whose denominator is at
 // most 18. This tries each of those points.
 fn meets_by_search(a: Edge, b: Edge) -> Bool {
@@ -38,7 +40,7 @@ test nearest_at {
   6, (0, 1), (10, 0) => 0
 }
 
-expect nearest_at(1, (0, 1 << 30), (1 << 30, 0)) == (1 << 30) - 1
+expect nearest_at(1, (0, max_length), (max_length, 0)) == max_length - 1
 
 test "an edge passes above a point just if it's higher there, whichever way it runs" {
   for edge in small_edges() {

@@ -3,6 +3,7 @@
 import ./edge { Edge, Height, Side }
 import ./geometry { Bounds, Point }
 import ./layout { Layout }
+import ./machine { max_length }
 import ./outline { double_area_of }
 import ./pieces { Stretch, pieces_between }
 
@@ -92,8 +93,9 @@ fn next_within(letter: Layout, band: Band, at: Int) -> Int {
   start = edge.height_at(x, inside)
   y = start.nearest_step()
 
-  // It looks nearby first, as a band along a bordered roll crosses thousands of edges.
-  for power in 1..=31 by 3 {
+  // It looks nearby first, as a band along a bordered roll crosses thousands of edges. The last
+  // reach is longer than any material.
+  for power in 1..=max_length.bit_width() by 3 {
     reach = 1 << power
     var nearest: (Int, Height)? = none
     for other in letter.links_across(if goes_up { x - 1 } else { x }, y - reach, y + reach) {

@@ -1,4 +1,5 @@
 import ./helpers { points_of, rectangle }
+import ./machine { max_length }
 
 fn touches_itself(pairs: [(Int, Int)]) -> Bool { Layout([points_of(pairs)]).is_touching(0) }
 
@@ -30,7 +31,7 @@ test touches_a_square {
 }
 
 test "a hair's breadth is told from a touch on the largest material" {
-  far = 1 << 30
+  far = max_length
   wedge = points_of([(0, 0), (far, 0), (far, far - 1)])
   expect not Layout([wedge, points_of([(1, 1), (1, 9), (0, 9)])]).is_touching(0)
   expect Layout([wedge, points_of([(far - 1, far - 2), (1, far), (0, far)])]).is_touching(0)

@@ -6,7 +6,9 @@
 import ./geometry { Point }
 
 // At 40 steps to the millimetre, this is 26 km. It keeps a product of two lengths inside an Int.
-pub type Length = Int where 0 <= it <= 1 << 30
+pub const max_length = 1 << 30
+
+pub type Length = Int where 0 <= it <= max_length
 
 // In steps a second. Steps are timed in whole nanoseconds, which gets coarse above a megahertz.
 pub type Speed = Int where 1 <= it <= 1_000_000

@@ -1,6 +1,7 @@
 import math { pi }
 import random
 import ./helpers { error_of, points_of, rectangle }
+import ./machine { max_length }
 import ./rig { Rig, expect_safely_home }
 
 const roll = Material { length: 600, width: 400 }
@@ -94,7 +95,7 @@ test "a long stencil is unrolled in stretches, and no further than its end" {
 
 test "the roll never drags, however much is unrolled at a time" {
   material = Material { length: 5000, width: 400 }
-  profile = Profile { unroll_ahead: each(0, 1000, 1 << 30) }
+  profile = Profile { unroll_ahead: each(0, 1000, max_length) }
   var rig = Rig(material, profile)
   rig.stream(plan(long_stencil().reversed() + [rectangle(150, 50, 4500, 350)], material, profile))
   expect rig.cutter.fault is none and rig.cutter.unrolled == 4510

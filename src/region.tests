@@ -1,5 +1,6 @@
 import random
 import ./helpers { polygon, rectangle }
+import ./machine { max_length }
 
 fn region(points: [Point]) -> Region { Region(Outline(points) else panic("too few corners")) }
 
@@ -11,7 +12,7 @@ fn relation(first: [Point], second: [Point], along: Int = 0) -> (Bool, Bool, Boo
 
 fn against_a_cup(other: Str) -> (Bool, Bool, Bool) {
   // A point that's off the largest material is refused before any Region is made.
-  require polygon(other).all(point => 0 <= point.x <= 1 << 30 and 0 <= point.y <= 1 << 30)
+  require polygon(other).all(point => 0 <= point.x <= max_length and 0 <= point.y <= max_length)
 
   relation(polygon("10,10 30,10 30,30 25,30 25,15 15,15 15,30 10,30"), polygon(other))
 }
@@ -33,7 +34,7 @@ test "an outline that's traced twice still has an inside" {
 }
 
 test "a hair's breadth outside is told from inside on the largest material" {
-  far = 1 << 30
+  far = max_length
   wedge = polygon("0,0 {far},0 {far},{far - 1}")
   expect relation(wedge, polygon("0,0 {far},0 {far - 1},{far - 2}")) == (true, true, true)
   expect relation(wedge, polygon("0,0 {far},0 1,1")) == (true, true, false)

@@ -6,6 +6,7 @@ import ./crumb { Cell, is_crumb }
 import ./edge { Edge, Height }
 import ./geometry { Point }
 import ./layout { Layout, Link }
+import ./machine { max_length }
 import ./outline { Outline }
 
 // The groups of pieces that touch, or lie inside each other. A piece that only touches itself is a
@@ -212,7 +213,7 @@ fn upward(links: [Link], view: View) -> List<Int> {
 // Adds a patch for each gap among these links, which go upward, and returns the sheet's gaps.
 fn Survey.add_gaps(edit self, links: [Link], view: View) -> List<Gap> {
   // The first and last are beyond any material.
-  heights = [Height(-1)] + links.map(link => view.height_of(link.edge)) + [Height(1 << 31)]
+  heights = [Height(-1)] + links.map(link => view.height_of(link.edge)) + [Height(max_length + 1)]
   var gaps = List<Gap>(), within = Set<Int>()
   for edges_below in 0..=links.size {
     piece_below = links.get(edges_below - 1)?.outline

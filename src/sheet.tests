@@ -174,7 +174,7 @@ test "loose sheet of any shape is judged alike when it's turned, flipped or far 
     c = Point { x: b.x + near.x % 3 - 1, y: b.y + near.y % 3 - 1 }
     if (Edge { from: a, to: b }).side_of(c) == 0 { continue }
     pieces.push([a, b, c])
-    far = 1 << 30
+    far = max_length
     turned = pieces.map(piece => piece.map(at => Point { x: at.y, y: at.x }))
     flipped = pieces.map(piece => piece.map(at => Point { x: far - at.x, y: far - at.y }))
     expect cuts_loose(turned) == cuts_loose(pieces) and cuts_loose(flipped) == cuts_loose(pieces)
@@ -182,7 +182,7 @@ test "loose sheet of any shape is judged alike when it's turned, flipped or far 
 }
 
 test "a crumb can run right across the largest material" {
-  far = 1 << 30
+  far = max_length
   lower = polygon("0,0 {far},0 {far},{far - 2}")
   for (rise, is_loose) in [(1, false), (2, true)] {
     upper = polygon("0,0 {far / 2},{far / 2 - 1 + rise} {far},{far - 2} 0,{far}")

@@ -74,12 +74,13 @@ test "on any cutter, each long move comes near its own limit, and passes none" (
   // The weakest of these motors takes 400 steps to get up to speed, and as many to stop.
   length = 810
   weakest = (fastest * fastest).ceil_div(400)
+  times_stronger = 1 << 30
   profile = Profile {
     cut_speed: speeds[Int(Pace.cut)],
     travel_speed: speeds[Int(Pace.travel)],
     unroll_speed: speeds[Int(Pace.unroll)],
     start_speed: any_size(edit rng, slowest),
-    acceleration: weakest * any_size(edit rng, 1 << 30),
+    acceleration: weakest * any_size(edit rng, times_stronger),
     roller_slack: 0,
   }
 
