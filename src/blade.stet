@@ -5,8 +5,8 @@ import vectors { Vec2, vec2 }
 import ./caster { Caster }
 import ./driver { Command }
 import ./geometry { Point, home, steps_between }
+import ./loops { Shape }
 import ./machine { Length, Profile }
-import ./outline { Outline }
 
 // In steps, how far the chords of an arc may fall inside it.
 const chord_sag = 0.25
@@ -57,7 +57,7 @@ spec fn cuts_near(command: Command, tip: Point, offset: Int) -> Bool {
   command.pace is :cut and steps_between(command.to, tip) <= offset
 }
 
-// Whether the commands travel to an outline's first corner, and then cut to each corner and nowhere
+// Whether the commands travel to a shape's first corner, and then cut to each corner and nowhere
 // else, ending back at the first.
 pub spec fn is_trace_of(commands: [Command], corners: [Point], offset: Int) -> Bool {
   commands.size > corners.size > 0
@@ -72,9 +72,9 @@ pub spec fn is_trace_of(commands: [Command], corners: [Point], offset: Int) -> B
     and cuts_near(commands[commands.size - 1], corners[0], offset)
 }
 
-// Adds the commands that cut an outline. The blade keeps its heading while it's up, so it comes
+// Adds the commands that cut a shape. The blade keeps its heading while it's up, so it comes
 // down with its tip on the first corner, and swivels there as it would at any other.
-pub fn Blade.trace(edit self, shape: Outline, edit commands: List<Command>) {
+pub fn Blade.trace(edit self, shape: Shape, edit commands: List<Command>) {
   spec start = old commands.size
 
   claim @offset == old @offset and (old commands).is_prefix_of(commands)

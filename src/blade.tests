@@ -9,7 +9,7 @@ const sheet = Material { length: 1000, width: 1000, is_roll: false }
 fn commands_for(outlines: [List<Point>], profile: Profile) -> List<Command> {
   var knife = Blade(profile), commands = List<Command>()
   for points in outlines {
-    knife.trace(Outline(points) else panic("no outline"), edit commands)
+    knife.trace(Shape(points) else panic("no outline"), edit commands)
   }
 
   commands
@@ -87,13 +87,13 @@ fn allowed_error(profile: Profile) -> F64 {
 
 type Offset = Int where 0 <= it <= 40
 type Tolerance = Int where 0 <= it <= 4
-type Corners = List<(u8, u8)> where it.size <= 12
-type Shapes = List<Corners> where it.size <= 3
+type Pairs = List<(u8, u8)> where it.size <= 12
+type Sketch = List<Pairs> where it.size <= 3
 
-test "the tip stays near any outline" (shapes: Shapes, blade_offset: Offset, tolerance: Tolerance) {
-  outlines = shapes
-    .map(corners => corners.map(((x, y)) => Point { x: 100 + Int(x), y: 100 + Int(y) }))
-    .filter(points => Outline(points) is not none)
+test "the tip stays near any outline" (sketch: Sketch, blade_offset: Offset, tolerance: Tolerance) {
+  outlines = sketch
+    .map(pairs => pairs.map(((x, y)) => Point { x: 100 + Int(x), y: 100 + Int(y) }))
+    .filter(points => Shape(points) is not none)
 
   profile = Profile { blade_offset, tolerance }
   expect worst_error(outlines, profile) <= allowed_error(profile)

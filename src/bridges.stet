@@ -4,9 +4,9 @@ import ./copies { Copies, one_copy, repeat_shapes }
 import ./geometry { Bounds, Point }
 import ./ink { Band, Hole, bridges_in, pieces_of }
 import ./layout { Layout, Letter }
-import ./outline { Outline }
+import ./loops { Outline, Shape }
 import ./overlap { are_touching, first_nested_piece, first_to_cut_bridge, tucks_in }
-import ./plan { Refusal, check_copies, check_room, outlines_in }
+import ./plan { Refusal, check_copies, check_room, shapes_in }
 import ./sheet { enclosing_copies, enclosing_pieces, tangles_of }
 
 pub type BridgeWidth = Int where it >= 1
@@ -52,15 +52,15 @@ fn Bridges.band_for(self, hole: Bounds) -> Band? {
 // Returns the outlines of what falls out of this lettering, once its bridges are left in. Those are
 // the pieces of one copy, but it fails unless all of the copies can be cut.
 pub fn add_bridges(
-  outlines: [List<Point>],
+  outlines: [Outline],
   area: Bounds,
   bridges: Bridges,
   copies: Copies = one_copy,
-) -> List<List<Point>> fails Refusal {
+) -> List<Outline> fails Refusal {
   // What's refused without bridges is refused alike, and no piece would be.
-  claim if outlines_in(area, outlines) fails refusal { fails refusal }
+  claim if shapes_in(area, outlines) fails refusal { fails refusal }
   claim if succeeds {
-    outlines_in(area, result) returns checked
+    shapes_in(area, result) returns checked
       and first_to_cut_sheet_loose(checked, bridges) is none
       and check_copies(area, checked, copies) returns _
   }
@@ -80,39 +80,39 @@ pub fn add_bridges(
 // One copy of some lettering, and what falls out of it. For each piece, `cuts` has its outline, and
 // `sources` has the position of its letter among the `shapes`.
 data Stencil {
-  shapes: List<Outline>,
+  shapes: List<Shape>,
   letters: List<Letter>,
-  pieces: List<List<Point>>,
-  cuts: List<Outline>,
+  pieces: List<Outline>,
+  cuts: List<Shape>,
   sources: List<Int>,
 }
 
-fn Stencil.new(outlines: [List<Point>], area: Bounds, bridges: Bridges) -> Stencil fails Refusal {
-  claim if outlines_in(area, outlines) fails refusal { fails refusal }
+fn Stencil.new(outlines: [Outline], area: Bounds, bridges: Bridges) -> Stencil fails Refusal {
+  claim if shapes_in(area, outlines) fails refusal { fails refusal }
   claim if succeeds {
-    outlines_in(area, outlines) returns given and identical(given, result.shapes)
+    shapes_in(area, outlines) returns given and identical(given, result.shapes)
   }
 
   claim if succeeds {
-    outlines_in(area, result.pieces) returns checked
+    shapes_in(area, result.pieces) returns checked
       and identical(checked, result.cuts)
       and first_to_cut_sheet_loose(checked, bridges) is none
   }
 
-  shapes = outlines_in(area, outlines)
+  shapes = shapes_in(area, outlines)
   letters = letters_of(shapes, bridges)
-  var pieces = List<List<Point>>(), sources = List<Int>()
+  var pieces = List<Outline>(), sources = List<Int>()
   for letter in letters {
     if letter.holes.is_empty() {
-      pieces.push(outlines[letter.outline])
+      pieces.push(outlines[letter.outer])
     } else {
       pieces.append(split(letter, shapes, bridges))
     }
 
-    sources.grow_to(pieces.size, letter.outline)
+    sources.grow_to(pieces.size, letter.outer)
   }
 
-  cuts = outlines_in(area, pieces) catch _ { panic("a piece is within its letter's bounds") }
+  cuts = shapes_in(area, pieces) catch _ { panic("a piece is within its letter's bounds") }
   if first_to_cut_sheet_loose(cuts, bridges) is some(piece) {
     fail :middle_left_loose(sources[piece])
   }
@@ -127,7 +127,7 @@ fn Stencil.check_repeats(self, area: Bounds, bridges: Bridges, copies: Copies) f
 
   check_room(area, @shapes, copies)
   if tucks_in(@shapes, copies) {
-    uncut = @letters.flat_map(letter => outline_bridges(letter, @shapes, bridges))
+    uncut = @letters.flat_map(letter => bridge_shapes_of(letter, @shapes, bridges))
     if first_nested_piece(@cuts, copies) is some(at) { fail :inside_another_copy(@sources[at]) }
     if first_to_cut_bridge(@cuts, uncut, copies) is some(at) { fail :cuts_bridge(@sources[at]) }
     if first_to_close_a_ring(@cuts, bridges, copies) is some(at) {
@@ -139,7 +139,7 @@ fn Stencil.check_repeats(self, area: Bounds, bridges: Bridges, copies: Copies) f
 }
 
 // Sorts outlines into letters, unless they can't have these bridges.
-fn letters_of(shapes: [Outline], bridges: Bridges) -> List<Letter> fails Refusal {
+fn letters_of(shapes: [Shape], bridges: Bridges) -> List<Letter> fails Refusal {
   layout = Layout(shapes.map(shape => shape.corners))
   for index in 0..shapes.size {
     if layout.is_touching(index) { fail :touching(index) }
@@ -152,18 +152,18 @@ fn letters_of(shapes: [Outline], bridges: Bridges) -> List<Letter> fails Refusal
   letters
 }
 
-fn split(letter: Letter, shapes: [Outline], bridges: Bridges) -> List<List<Point>> {
-  around = bridges.turned(shapes[letter.outline].corners)
+fn split(letter: Letter, shapes: [Shape], bridges: Bridges) -> List<Outline> {
+  around = bridges.turned(shapes[letter.outer].corners)
   pieces_of(around, holes_of(letter, shapes, bridges)).map(piece => bridges.turned(piece))
 }
 
-fn outline_bridges(letter: Letter, shapes: [Outline], bridges: Bridges) -> List<Outline> {
-  around = bridges.turned(shapes[letter.outline].corners)
+fn bridge_shapes_of(letter: Letter, shapes: [Shape], bridges: Bridges) -> List<Shape> {
+  around = bridges.turned(shapes[letter.outer].corners)
   uncut = bridges_in(around, holes_of(letter, shapes, bridges))
-  uncut.filter_map(bridge => Outline(bridges.turned(bridge)))
+  uncut.filter_map(bridge => Shape(bridges.turned(bridge)))
 }
 
-fn holes_of(letter: Letter, shapes: [Outline], bridges: Bridges) -> List<Hole> {
+fn holes_of(letter: Letter, shapes: [Shape], bridges: Bridges) -> List<Hole> {
   letter.holes.map(hole => Hole {
     corners: bridges.turned(shapes[hole].corners),
     band: bridges.band_for(shapes[hole].bounds) else panic("a narrow hole was refused"),
@@ -172,13 +172,13 @@ fn holes_of(letter: Letter, shapes: [Outline], bridges: Bridges) -> List<Hole> {
 
 // The rules for bridges don't quite ensure that only ink comes loose. Holes that wrap round each
 // other can be tied to nothing else, and rounding can close a neck of the sheet.
-fn first_to_cut_sheet_loose(pieces: [Outline], bridges: Bridges) -> Int? {
+fn first_to_cut_sheet_loose(pieces: [Shape], bridges: Bridges) -> Int? {
   find_in_tangles(pieces, bridges, enclosing_pieces).min()
 }
 
 // Copies that touch can go right round some of the sheet. That may take any number of them, so this
 // lays them all out.
-fn first_to_close_a_ring(pieces: [Outline], bridges: Bridges, copies: Copies) -> Int? {
+fn first_to_close_a_ring(pieces: [Shape], bridges: Bridges, copies: Copies) -> Int? {
   if not are_touching(pieces, copies) { return none }
   at_fault = find_in_tangles(repeat_shapes(pieces, copies), bridges, enclosing_copies)
   at_fault.map(at => at % pieces.size).min()
@@ -186,9 +186,9 @@ fn first_to_close_a_ring(pieces: [Outline], bridges: Bridges, copies: Copies) ->
 
 // Searches each group of pieces that touch, and returns the positions of those that it finds.
 fn find_in_tangles(
-  pieces: [Outline],
+  pieces: [Shape],
   bridges: Bridges,
-  search: fn([List<Point>]) -> List<Int>,
+  search: fn([Outline]) -> List<Int>,
 ) -> List<Int> {
   tangles_of(pieces).flat_map(tangle => {
     turned = tangle.map(piece => bridges.turned(pieces[piece].corners))

@@ -1,7 +1,7 @@
 import ./bridge_model {
   fallen_pieces, first_narrow_hole, places_in, places_of_ink, random_lettering, stretch, stretched,
 }
-import ./helpers { letter_o, points_of, polygon, rectangle, shapes_of }
+import ./helpers { letter_o, points_of, polygon, rectangle, normalized }
 import ./machine { max_length }
 
 const area = Bounds { low: Point { x: 0, y: 0 }, high: Point { x: max_length, y: max_length } }
@@ -13,7 +13,7 @@ fn bridged(outlines: [List<Point>], width: BridgeWidth) -> List<List<Point>> {
 test "an O gives two pieces, in any order and direction" {
   outlines = letter_o().map(points => if each(true, false) { points.reversed() } else { points })
   given = if each(true, false) { outlines.reversed() } else { outlines }
-  expect shapes_of(bridged(given, 200)) == shapes_of([
+  expect normalized(bridged(given, 200)) == normalized([
     polygon("1000,1000 1900,1000 1900,1500 1500,1500 1500,3500 1900,3500 1900,4000 1000,4000"),
     polygon("2100,1000 3000,1000 3000,4000 2100,4000 2100,3500 2500,3500 2500,1500 2100,1500"),
   ])
@@ -21,7 +21,7 @@ test "an O gives two pieces, in any order and direction" {
 
 test "bands can run along the roll" {
   pieces = add_bridges(letter_o(), area, Bridges { width: 200, direction: :along })
-  expect shapes_of(pieces) == shapes_of([
+  expect normalized(pieces) == normalized([
     polygon("1000,1000 1000,2400 1500,2400 1500,1500 2500,1500 2500,2400 3000,2400 3000,1000"),
     polygon("1000,2600 1000,4000 3000,4000 3000,2600 2500,2600 2500,3500 1500,3500 1500,2600"),
   ])
@@ -30,7 +30,7 @@ test "bands can run along the roll" {
 test "new corners on an A's slanting edges go to the nearest step" {
   around = polygon("400,400 3600,400 2000,4400")
   hole = polygon("1500,1200 2500,1200 2000,2500")
-  expect shapes_of(bridged([around, hole], 101)) == shapes_of([
+  expect normalized(bridged([around, hole], 101)) == normalized([
     polygon("400,400 1949,400 1949,1200 1500,1200 1949,2367 1949,4273"),
     polygon("2050,400 3600,400 2050,4275 2050,2370 2500,1200 2050,1200"),
   ])
@@ -42,7 +42,7 @@ test "the bridges between a B's holes merge" {
     rectangle(1500, 1500, 2500, 2500),
     rectangle(1600, 3500, 2600, 4500),
   ]
-  expect shapes_of(bridged(b, 200)) == shapes_of([
+  expect normalized(bridged(b, 200)) == normalized([
     polygon(
       "1000,1000 1900,1000 1900,1500 1500,1500 1500,2500 1900,2500 "
         + "1900,3500 1600,3500 1600,4500 2000,4500 2000,5000 1000,5000"
@@ -62,7 +62,7 @@ test "an e's tail gets no bridge, and a dot in its mouth is a letter" {
   dot = rectangle(1950, 1900, 2050, 2000)
   pieces = bridged([e, rectangle(1500, 3000, 2500, 4000), dot], 200)
   expect pieces.size == 3 and pieces[2] == dot
-  expect shapes_of(pieces[..2]) == shapes_of([
+  expect normalized(pieces[..2]) == normalized([
     polygon(
       "1000,1000 3000,1000 3000,1500 1500,1500 1500,2500 1900,2500 "
         + "1900,3000 1500,3000 1500,4000 1900,4000 1900,4500 1000,4500"
@@ -78,7 +78,7 @@ test "a letter in a ring gets bridges of its own" {
     rectangle(2000, 2000, 4000, 4000),
     rectangle(2200, 2500, 2800, 3500),
   ]
-  expect shapes_of(bridged(outlines, 200)) == shapes_of([
+  expect normalized(bridged(outlines, 200)) == normalized([
     polygon("1000,1000 2900,1000 2900,1500 1500,1500 1500,4500 2900,4500 2900,5000 1000,5000"),
     polygon("3100,1000 5000,1000 5000,5000 3100,5000 3100,4500 4500,4500 4500,1500 3100,1500"),
     polygon("2000,2000 2400,2000 2400,2500 2200,2500 2200,3500 2400,3500 2400,4000 2000,4000"),
@@ -88,7 +88,7 @@ test "a letter in a ring gets bridges of its own" {
 
 test "a hole has to be wider than its bridges" {
   expect bridged(letter_o(), each(1000, Int.max_value())) fails :hole_too_narrow(1)
-  expect shapes_of(bridged(letter_o(), 999)) == shapes_of([
+  expect normalized(bridged(letter_o(), 999)) == normalized([
     polygon("1000,1000 1500,1000 1500,4000 1000,4000"),
     polygon("2499,1000 3000,1000 3000,4000 2499,4000 2499,3500 2500,3500 2500,1500 2499,1500"),
   ])
@@ -126,7 +126,7 @@ test "a letter can fill the largest material" {
   around = points_of([(0, 0), (far, 0), (far, far)])
   hole = points_of([(3, 1), (far - 3, 1), (far - 3, far - 5)])
   (a, b) = (half - 1, half + 1)
-  expect shapes_of(bridged([around, hole], 2)) == shapes_of([
+  expect normalized(bridged([around, hole], 2)) == normalized([
     polygon("0,0 {a},0 {a},1 3,1 {a},{a - 2} {a},{a}"),
     polygon("{b},0 {far},0 {far},{far} {b},{b} {b},{b - 2} {far - 3},{far - 5} {far - 3},1 {b},1"),
   ])
@@ -163,7 +163,7 @@ test "a letter is refused if rounding would close the neck of its middle" {
 
 test "a hole's sharp tip that rounding closes is still cut" {
   pieces = bridged([rectangle(0, 0, 200, 200), polygon("88,100 112,99 112,103")], 20)
-  expect shapes_of(pieces) == shapes_of([
+  expect normalized(pieces) == normalized([
     polygon("0,0 90,0 90,100 88,100 90,100 90,200 0,200"),
     polygon("110,0 200,0 200,200 110,200 110,103 112,103 112,99 110,99"),
   ])
@@ -181,7 +181,7 @@ test "ink that only borders a hole along the band's side is a bridge" {
   // The hole's upper arm ends on its band's left side, above a second hole.
   hole = polygon("10,10 90,10 90,20 20,20 20,50 45,50 45,60 10,60")
   pieces = bridged([rectangle(0, 0, 100, 70), hole, rectangle(40, 30, 96, 40)], 10)
-  expect shapes_of(pieces).has([(55, 40), (55, 70), (63, 70), (63, 40)])
+  expect normalized(pieces).has([(55, 40), (55, 70), (63, 70), (63, 40)])
 }
 
 test "what falls out is the lettering less its bridges, and the sheet stays whole" (seed: u32) {
@@ -200,12 +200,12 @@ test "what falls out is the lettering less its bridges, and the sheet stays whol
 
 // The pieces, without the check that the sheet stays whole.
 fn unchecked_pieces(outlines: [List<Point>], bridges: Bridges) -> List<List<Point>> {
-  shapes = outlines_in(area, outlines)
+  shapes = shapes_in(area, outlines)
   letters_of(shapes, bridges).flat_map(letter => split(letter, shapes, bridges))
 }
 
 fn rounded(piece: [Point]) -> List<Point>? {
-  shape = try Outline(piece.map(at => Point { x: at.x, y: (at.y + stretch / 2) / stretch }))
+  shape = try Shape(piece.map(at => Point { x: at.x, y: (at.y + stretch / 2) / stretch }))
   if places_in(stretched(shape.corners)).is_empty() { none } else { shape.corners }
 }
 
@@ -215,22 +215,23 @@ test "pieces are the exact ones rounded, whichever way the bands and outlines ru
   for width in 1..=5 {
     if first_narrow_hole(tall, width) is not none { break }
     wanted = unchecked_pieces(tall, Bridges { width }).filter_map(piece => rounded(piece))
-    expect shapes_of(unchecked_pieces(outlines, Bridges { width })) == shapes_of(wanted)
+    expect normalized(unchecked_pieces(outlines, Bridges { width })) == normalized(wanted)
 
     along = Bridges { width, direction: :along }
     sideways = outlines.reversed().map(points => along.turned(points[1..] + points[..1]))
     pieces = unchecked_pieces(sideways, along).map(piece => along.turned(piece))
-    expect shapes_of(pieces) == shapes_of(wanted)
+    expect normalized(pieces) == normalized(wanted)
   }
 }
 
 fn expect_ink_is_shared_out(seed: u32) {
   outlines = random_lettering(seed).map(points => stretched(points))
-  shapes = outlines_in(area, outlines)
+  shapes = shapes_in(area, outlines)
   for width in 1..=5 {
     if first_narrow_hole(outlines, width) is not none { break }
     bridges = Bridges { width }
-    uncut = letters_of(shapes, bridges).flat_map(letter => outline_bridges(letter, shapes, bridges))
+    uncut =
+      letters_of(shapes, bridges).flat_map(letter => bridge_shapes_of(letter, shapes, bridges))
     kept = Set.of(uncut.flat_map(bridge => places_in(bridge.corners)))
     fallen = unchecked_pieces(outlines, bridges).flat_map(piece => places_in(piece))
     expect (fallen + kept.keys()).sorted() == places_of_ink(outlines)

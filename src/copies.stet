@@ -1,7 +1,7 @@
 // Repeats a stencil along the roll.
 
 import ./geometry { Bounds, Point }
-import ./outline { Outline, are_moved_from }
+import ./loops { Outline, Shape, are_moved_from }
 
 pub type CopyCount = Int where 1 <= it <= 10_000
 pub type Pitch = Int where it >= 1
@@ -12,12 +12,12 @@ pub data Copies { count: CopyCount, pitch: Pitch }
 pub const one_copy = Copies { count: 1, pitch: 1 }
 
 // Whether the shapes would go no further than `end`, if they were moved this far along.
-pub spec fn end_by(shapes: [Outline], along: Int, end: Int) -> Bool {
+pub spec fn end_by(shapes: [Shape], along: Int, end: Int) -> Bool {
   every shape in shapes { shape.bounds.high.x + along <= end }
 }
 
 // How many of the copies stay in an area, given that the first does.
-pub fn count_within(area: Bounds, shapes: [Outline], copies: Copies) -> Int {
+pub fn count_within(area: Bounds, shapes: [Shape], copies: Copies) -> Int {
   // That many do, and one more wouldn't.
   claim result <= copies.count
   claim if end_by(shapes, 0, area.high.x) {
@@ -33,7 +33,7 @@ pub fn count_within(area: Bounds, shapes: [Outline], copies: Copies) -> Int {
 }
 
 // Whether `all` starts with the shapes, and goes on with each other copy of them in turn.
-pub spec fn are_copies_of(all: [Outline], shapes: [Outline], copies: Copies) -> Bool {
+pub spec fn are_copies_of(all: [Shape], shapes: [Shape], copies: Copies) -> Bool {
   all.size == copies.count * shapes.size
     and shapes.is_prefix_of(all)
     and every at in shapes.size..all.size {
@@ -47,7 +47,7 @@ spec fn is_ahead_by(bounds: Bounds, before: Bounds, along: Int) -> Bool {
 }
 
 // Lists the shapes copy by copy.
-pub fn repeat_shapes(take shapes: List<Outline>, copies: Copies) -> List<Outline> {
+pub fn repeat_shapes(take shapes: List<Shape>, copies: Copies) -> List<Shape> {
   claim are_copies_of(result, old shapes, copies)
   claim every at, shape in result {
     is_ahead_by(
@@ -63,7 +63,7 @@ pub fn repeat_shapes(take shapes: List<Outline>, copies: Copies) -> List<Outline
 }
 
 // These two do the same for outlines that are kept as they were given.
-pub spec fn repeats(all: [List<Point>], outlines: [List<Point>], copies: Copies) -> Bool {
+pub spec fn repeats(all: [Outline], outlines: [Outline], copies: Copies) -> Bool {
   all.size == copies.count * outlines.size
     and outlines.is_prefix_of(all)
     and every at in outlines.size..all.size {
@@ -71,7 +71,7 @@ pub spec fn repeats(all: [List<Point>], outlines: [List<Point>], copies: Copies)
     }
 }
 
-pub fn repeat_outlines(take outlines: List<List<Point>>, copies: Copies) -> List<List<Point>> {
+pub fn repeat_outlines(take outlines: List<Outline>, copies: Copies) -> List<Outline> {
   claim repeats(result, old outlines, copies)
 
   added = (copies.count - 1) * outlines.size

@@ -45,14 +45,14 @@ pub fn letter_o(along: Int = 0) -> List<List<Point>> {
 }
 
 // Puts outlines in a standard order and direction, each from its least corner, to compare them.
-pub fn shapes_of(outlines: [List<Point>]) -> List<List<(Int, Int)>> {
-  shapes = outlines.map(points => {
+pub fn normalized(outlines: [List<Point>]) -> List<List<(Int, Int)>> {
+  turned = outlines.map(points => {
     pairs = points.map(point => (point.x, point.y))
     rotations = List.filled_by(pairs.size, first => pairs[first..] + pairs[..first])
     (rotations + rotations.map(rotation => rotation.reversed())).min() else panic("no corners")
   })
 
-  shapes.sorted()
+  turned.sorted()
 }
 
 // Reads a long outline, written as "0,0 9,0 0,9".

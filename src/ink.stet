@@ -3,18 +3,18 @@
 import ./edge { Edge, Height, Side }
 import ./geometry { Bounds, Point }
 import ./layout { Layout }
+import ./loops { Corners, double_area_of }
 import ./machine { max_length }
-import ./outline { double_area_of }
 import ./pieces { Stretch, pieces_between }
 
 // What's strictly between two values of x.
 pub data Band { left: Int, right: Int }
 
-pub data Hole { corners: List<Point>, band: Band }
+pub data Hole { corners: Corners, band: Band }
 
-// Returns the outline of each piece of ink that isn't a bridge.
-pub fn pieces_of(around: [Point], holes: [Hole]) -> List<List<Point>> {
-  letter = layout_of(around, holes)
+// Returns the corners of each piece of ink that isn't a bridge.
+pub fn pieces_of(outer_corners: [Point], holes: [Hole]) -> List<Corners> {
+  letter = layout_of(outer_corners, holes)
   var bridged_in = List.filled(letter.links.size, List<Band>())
   for index, hole in holes {
     for at in links_of_bridges(letter, index + 1, hole.band) { bridged_in[at].push(hole.band) }
@@ -28,19 +28,19 @@ pub fn pieces_of(around: [Point], holes: [Hole]) -> List<List<Point>> {
   pieces_between(stretches)
 }
 
-// Returns the outline of each bridge. Those of different holes may overlap. They aren't merged, as
+// Returns the corners of each bridge. Those of different holes may overlap. They aren't merged, as
 // together they could go right round a hole, which one band is too narrow to do.
-pub fn bridges_in(around: [Point], holes: [Hole]) -> List<List<Point>> {
-  letter = layout_of(around, holes)
-  var bridges = List<List<Point>>()
+pub fn bridges_in(outer_corners: [Point], holes: [Hole]) -> List<Corners> {
+  letter = layout_of(outer_corners, holes)
+  var corner_lists = List<Corners>()
   for index, hole in holes {
     links = links_of_bridges(letter, index + 1, hole.band)
-    bridges.append(
+    corner_lists.append(
       pieces_between(links.filter_map(at => hole.band.stretch_of(letter.links[at].edge)))
     )
   }
 
-  bridges
+  corner_lists
 }
 
 // The part of an edge that's in the band. One that stays at one x has none.
@@ -51,14 +51,14 @@ fn Band.stretch_of(self, edge: Edge) -> Stretch? {
 }
 
 // This puts the ink on the left of every edge.
-fn layout_of(around: [Point], holes: [Hole]) -> Layout {
-  var outlines: List<List<Point>> = [counterclockwise(around)]
-  for hole in holes { outlines.push(counterclockwise(hole.corners).reversed()) }
+fn layout_of(outer_corners: [Point], holes: [Hole]) -> Layout {
+  var corner_lists: List<Corners> = [counterclockwise(outer_corners)]
+  for hole in holes { corner_lists.push(counterclockwise(hole.corners).reversed()) }
 
-  Layout(outlines)
+  Layout(corner_lists)
 }
 
-fn counterclockwise(corners: [Point]) -> List<Point> {
+fn counterclockwise(corners: [Point]) -> Corners {
   if double_area_of(corners) > 0 { copy corners } else { corners.reversed() }
 }
 

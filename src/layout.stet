@@ -1,45 +1,46 @@
-// How outlines lie among each other.
+// How shapes lie among each other.
 
 import ./box_tree { BoxTree }
 import ./edge { Edge }
 import ./geometry { Bounds, Point }
+import ./loops { Corners }
 
-// An edge, with the positions of its outline and of the link that follows it there.
-pub data Link { edge: Edge, outline: Int, next: Int }
+// An edge, with the positions of its shape and of the link that follows it there.
+pub data Link { edge: Edge, shape: Int, next: Int }
 
 pub type Layout { pub readonly links: List<Link>, tree: BoxTree, first_links: List<Int> }
 
-// Takes the corners of each outline, which has at least three, and no repeats.
-pub fn Layout.new(outlines: [List<Point>]) -> Layout {
+// Takes the corners of each shape. From then on, a shape is known by its position among them.
+pub fn Layout.new(corner_lists: [Corners]) -> Layout {
   var links = List<Link>(), first_links = List<Int>()
-  for outline, corners in outlines {
+  for shape, corners in corner_lists {
     first = links.size
     first_links.push(first)
     for index, from in corners {
       next = (index + 1) % corners.size
-      links.push(Link { edge: Edge { from, to: corners[next] }, outline, next: first + next })
+      links.push(Link { edge: Edge { from, to: corners[next] }, shape, next: first + next })
     }
   }
 
   Layout { tree: BoxTree(links.map(link => link.edge.bounds())), links, first_links }
 }
 
-// The positions of an outline's links.
-pub fn Layout.links_of(self, outline: Int) -> List<Int> {
-  first = @first_links[outline]
-  end = @first_links.get(outline + 1) else @links.size
+// The positions of a shape's links.
+pub fn Layout.links_of(self, shape: Int) -> List<Int> {
+  first = @first_links[shape]
+  end = @first_links.get(shape + 1) else @links.size
   List.filled_by(end - first, index => first + index)
 }
 
-// Whether an outline touches, crosses or retraces itself or another.
-pub fn Layout.is_touching(self, outline: Int) -> Bool {
-  @links_of(outline).any(at => not @touched_by(at).is_empty())
+// Whether a shape touches, crosses or retraces itself or another.
+pub fn Layout.is_touching(self, shape: Int) -> Bool {
+  @links_of(shape).any(at => not @touched_by(at).is_empty())
 }
 
-// The outlines that a link touches, which may include its own.
+// The shapes that a link touches, which may include its own.
 pub fn Layout.touched_by(self, at: Int) -> List<Int> {
   near = @tree.meeting(@links[at].edge.bounds())
-  near.filter(other => other != at and @clash(at, other)).map(other => @links[other].outline)
+  near.filter(other => other != at and @clash(at, other)).map(other => @links[other].shape)
 }
 
 // Whether two links meet anywhere but at a corner between them.
@@ -74,30 +75,30 @@ pub fn Layout.links_above(self, point: Point) -> List<Link> {
   near.filter(at => @links[at].edge.passes_above(point)).map(at => @links[at])
 }
 
-// The outlines that this one is inside. Each has an odd number of edges above its first corner.
-pub fn Layout.outlines_around(self, outline: Int) -> List<Int> {
+// The shapes that this one is inside. Each has an odd number of edges above its first corner.
+pub fn Layout.shapes_around(self, shape: Int) -> List<Int> {
   var around = Set<Int>()
-  for link in @links_above(@links[@first_links[outline]].edge.from) {
-    if link.outline != outline and not around.swap_remove(link.outline) { around.add(link.outline) }
+  for link in @links_above(@links[@first_links[shape]].edge.from) {
+    if link.shape != shape and not around.swap_remove(link.shape) { around.add(link.shape) }
   }
 
   around.keys()
 }
 
-// The positions of a letter's outline and of its holes.
-pub data Letter { outline: Int, holes: List<Int> = [] }
+// The positions of a letter's outer shape and of its holes.
+pub data Letter { outer: Int, holes: List<Int> = [] }
 
-// Sorts outlines that don't touch into letters. One that's inside an odd number of others is a hole
+// Sorts shapes that don't touch into letters. One that's inside an odd number of others is a hole
 // in the innermost of them.
 pub fn Layout.letters(self) -> List<Letter> {
-  depths = List.filled_by(@first_links.size, outline => @outlines_around(outline).size)
-  var letters = List.filled_by(depths.size, outline => Letter { outline })
+  depths = List.filled_by(@first_links.size, shape => @shapes_around(shape).size)
+  var letters = List.filled_by(depths.size, shape => Letter { outer: shape })
   for hole, depth in depths {
     if depth % 2 == 0 { continue }
-    around = @outlines_around(hole)
-    innermost = around.max_by(outline => depths[outline]) else panic("a hole is inside a letter")
+    around = @shapes_around(hole)
+    innermost = around.max_by(shape => depths[shape]) else panic("a hole is inside a letter")
     letters[innermost].holes.push(hole)
   }
 
-  letters.filter(letter => depths[letter.outline] % 2 == 0)
+  letters.filter(letter => depths[letter.outer] % 2 == 0)
 }

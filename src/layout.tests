@@ -41,18 +41,18 @@ test "letters and holes alternate to any depth, in any order and direction" {
   rings = [3, 0, 4, 1, 2].map(inset => rectangle(inset, inset, 20 - inset, 20 - inset))
   layout = Layout(rings.map(ring => if each(true, false) { ring.reversed() } else { ring }))
   expect layout.letters()
-    == [Letter { outline: 1, holes: [3] }, Letter { outline: 2 }, Letter { outline: 4, holes: [0] }]
+    == [Letter { outer: 1, holes: [3] }, Letter { outer: 2 }, Letter { outer: 4, holes: [0] }]
 }
 
 test "a dot in the mouth of a C is a letter, and one in its stroke is a hole" {
   c = points_of([(0, 0), (30, 0), (30, 10), (10, 10), (10, 20), (30, 20), (30, 30), (0, 30)])
   expect Layout([c, rectangle(15, 14, 17, 16), rectangle(10, 4, 12, 6)]).letters()
-    == [Letter { outline: 0, holes: [2] }, Letter { outline: 1 }]
+    == [Letter { outer: 0, holes: [2] }, Letter { outer: 1 }]
 }
 
 test "an outline that starts in line with another's corner is placed rightly" {
   diamond = points_of([(20, 10), (30, 20), (20, 30), (10, 20)])
   x = each(10, 20, 30)
   expect Layout([diamond, rectangle(x, 0, x + 2, 2), rectangle(20, 20, 22, 22)]).letters()
-    == [Letter { outline: 0, holes: [2] }, Letter { outline: 1 }]
+    == [Letter { outer: 0, holes: [2] }, Letter { outer: 1 }]
 }

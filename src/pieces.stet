@@ -1,8 +1,8 @@
-// Joins what's left of a letter's edges into the outlines of its pieces.
+// Joins what's left of a letter's edges into the corners of its pieces.
 
 import ./edge { Edge, Height }
 import ./geometry { Point }
-import ./outline { Outline }
+import ./loops { Corners, Shape }
 
 // The part of an edge between two values of x.
 pub data Stretch { edge: Edge, left: Int, right: Int } where left < right
@@ -22,12 +22,12 @@ fn End.is_before(self, other: End) -> Bool {
 
 fn End.corner(self) -> Point { Point { x: @x, y: @height.nearest_step() } }
 
-// Takes every stretch that has ink just above or below it, and returns the outline of each piece of
+// Takes every stretch that has ink just above or below it, and returns the corners of each piece of
 // that ink, unless rounding leaves it with no area.
-pub fn pieces_between(stretches: [Stretch]) -> List<List<Point>> {
+pub fn pieces_between(stretches: [Stretch]) -> List<Corners> {
   ends = stretches.flat_map(stretch => stretch.ends())
   partners = partners_of(ends)
-  var pieces = List<List<Point>>(), is_used = List.filled(stretches.size, false)
+  var corner_lists = List<Corners>(), is_used = List.filled(stretches.size, false)
   for first in 0..stretches.size {
     var points = List<Point>(), at = 2 * first
     while not is_used[at / 2] {
@@ -39,15 +39,15 @@ pub fn pieces_between(stretches: [Stretch]) -> List<List<Point>> {
       at = partners[far_end]
     }
 
-    if Outline(points) is some(piece) and has_area(piece.corners) { pieces.push(piece.corners) }
+    if Shape(points) is some(shape) and has_area(shape.corners) { corner_lists.push(shape.corners) }
   }
 
-  pieces
+  corner_lists
 }
 
-// For each end, the one that its outline goes on to. Going up a line of one x, each end starts or
+// For each end, the one that its loop goes on to. Going up a line of one x, each end starts or
 // stops the ink on one side. So after an odd number of them there's ink on just one side, and the
-// line is part of an outline as far as the next.
+// line is part of a loop as far as the next.
 fn partners_of(ends: [End]) -> List<Int> {
   var order = List.filled_by(ends.size, at => at), partners = List.filled(ends.size, 0)
   order.sort_with((a, b) => ends[a].is_before(ends[b]))
@@ -56,7 +56,7 @@ fn partners_of(ends: [End]) -> List<Int> {
   partners
 }
 
-// An outline with no area comes back over its own path, so it shrinks to nothing when each corner
+// A shape with no area comes back over its own path, so it shrinks to nothing when each corner
 // that's in line with its neighbors is left out. A signed area of zero wouldn't show that, since
 // rounding can make a thin piece cross itself.
 fn has_area(corners: [Point]) -> Bool {

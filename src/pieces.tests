@@ -1,4 +1,4 @@
-import ./helpers { points_of, shapes_of }
+import ./helpers { points_of, normalized }
 
 // The pieces of a shape that are to the left of this x.
 fn left_of(x: Int, pairs: [(Int, Int)]) -> List<List<(Int, Int)>> {
@@ -12,7 +12,7 @@ fn left_of(x: Int, pairs: [(Int, Int)]) -> List<List<(Int, Int)>> {
     }
   }
 
-  shapes_of(pieces_between(stretches))
+  normalized(pieces_between(stretches))
 }
 
 test "a piece is closed along the side where its stretches stop" {

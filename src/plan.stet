@@ -5,8 +5,8 @@ import ./caster { settling_offsets }
 import ./copies { Copies, are_copies_of, count_within, end_by, one_copy, repeat_shapes }
 import ./driver { Command }
 import ./geometry { Bounds, Point, home }
+import ./loops { Outline, Shape, has_holes_first, has_three_different, sort_for_cutting }
 import ./machine { Material, Profile }
-import ./outline { Outline, has_holes_first, has_three_different, sort_for_cutting }
 import ./overlap { first_late_hole }
 
 // Why a stencil can't be cut. Each case has the position of the outline in the caller's list,
@@ -58,33 +58,33 @@ pub fn cuttable_area(material: Material, profile: Profile) -> Bounds {
 // and none after an outline around it.
 pub spec fn cuts_holes_first(
   commands: [Command],
-  outlines: [List<Point>],
+  outlines: [Outline],
   copies: Copies,
   offset: Int,
 ) -> Bool {
-  any given: [Outline] {
-    are_outlines_of(given, outlines) and any sorted: [Outline] {
-      is_permutation(sorted, given) and has_holes_first(sorted) and any all: [Outline] {
+  any shapes: [Shape] {
+    are_shapes_of(shapes, outlines) and any sorted: [Shape] {
+      is_permutation(sorted, shapes) and has_holes_first(sorted) and any all: [Shape] {
         are_copies_of(all, sorted, copies) and cuts_in_turn(commands, all, offset)
       }
     }
   }
 }
 
-spec fn are_outlines_of(shapes: [Outline], outlines: [List<Point>]) -> Bool {
+spec fn are_shapes_of(shapes: [Shape], outlines: [Outline]) -> Bool {
   shapes.size == outlines.size and every index, shape in shapes { shape.joins(outlines[index]) }
 }
 
-// Whether the commands finish each outline before they start the next, and cut nothing else but
+// Whether the commands finish each shape before they start the next, and cut nothing else but
 // the waste at the start of the material.
-spec fn cuts_in_turn(commands: [Command], shapes: [Outline], offset: Int) -> Bool {
+spec fn cuts_in_turn(commands: [Command], shapes: [Shape], offset: Int) -> Bool {
   any spans: [Span] { are_spans_of(spans, commands, shapes, offset) }
 }
 
-// The part of a list of commands that cuts one outline.
+// The part of a list of commands that cuts one shape.
 spec data Span { start: Int, end: Int }
 
-spec fn are_spans_of(spans: [Span], commands: [Command], shapes: [Outline], offset: Int) -> Bool {
+spec fn are_spans_of(spans: [Span], commands: [Command], shapes: [Shape], offset: Int) -> Bool {
   first = spans.first()?.start else commands.size
   spans.size == shapes.size
     and 0 <= first <= commands.size
@@ -108,21 +108,21 @@ spec fn cuts_only_waste(commands: [Command], offset: Int) -> Bool {
   }
 }
 
-spec fn are_cuttable(outlines: [List<Point>], area: Bounds) -> Bool {
-  every points in outlines {
-    has_three_different(points) and every point in points { area.has(point) }
+spec fn are_cuttable(outlines: [Outline], area: Bounds) -> Bool {
+  every outline in outlines {
+    has_three_different(outline) and every point in outline { area.has(point) }
   }
 }
 
 // Whether the outlines are in an area, and still would be if they were moved this far along.
-spec fn would_fit(outlines: [List<Point>], along: Int, area: Bounds) -> Bool {
-  every points in outlines {
-    every point in points { area.has(point) and point.x + along <= area.high.x }
+spec fn would_fit(outlines: [Outline], along: Int, area: Bounds) -> Bool {
+  every outline in outlines {
+    every point in outline { area.has(point) and point.x + along <= area.high.x }
   }
 }
 
-proof fn fit_by_bounds(outlines: [List<Point>], shapes: [Outline], along: Int, area: Bounds) {
-  require are_outlines_of(shapes, outlines) and are_inside(shapes, area)
+proof fn fit_by_bounds(outlines: [Outline], shapes: [Shape], along: Int, area: Bounds) {
+  require are_shapes_of(shapes, outlines) and are_inside(shapes, area)
   claim if would_fit(outlines, along, area) { end_by(shapes, along, area.high.x) }
   claim if end_by(shapes, along, area.high.x) { would_fit(outlines, along, area) }
 }
@@ -140,7 +140,7 @@ spec fn has_unrolled(commands: [Command], x: Int) -> Bool {
 
 // Returns the commands that cut these outlines. Each is a loop of points, in either direction.
 pub fn plan(
-  outlines: [List<Point>],
+  outlines: [Outline],
   material: Material,
   profile: Profile,
   copies: Copies = one_copy,
@@ -148,10 +148,10 @@ pub fn plan(
   spec cuttable = cuttable_area(material, profile)
 
   claim if are_cuttable(outlines, cuttable) and copies.count == 1 { succeeds }
-  claim if outlines_in(cuttable, outlines) fails refusal { fails refusal }
+  claim if shapes_in(cuttable, outlines) fails refusal { fails refusal }
   claim succeeds
-    == (outlines_in(cuttable, outlines) returns given
-      and check_copies(cuttable, given, copies) returns _)
+    == (shapes_in(cuttable, outlines) returns its_shapes
+      and check_copies(cuttable, its_shapes, copies) returns _)
   claim if succeeds { result.is_empty() == outlines.is_empty() }
   claim if succeeds and result.size > 0 { result[result.size - 1].to == home }
   claim if succeeds {
@@ -176,13 +176,13 @@ pub fn plan(
 
   // No outline lies where the hook is cut.
   claim if succeeds {
-    every points in outlines {
-      every point in points { point.x >= end_of_waste(profile.blade_offset) }
+    every outline in outlines {
+      every point in outline { point.x >= end_of_waste(profile.blade_offset) }
     }
   }
 
   area = cuttable_area(material, profile)
-  var shapes = outlines_in(area, outlines)
+  var shapes = shapes_in(area, outlines)
   prove every along: Int {
     would_fit(outlines, along, area) == end_by(shapes, along, area.high.x)
   } by {
@@ -197,40 +197,39 @@ pub fn plan(
   cut_in_turn(repeat_shapes(shapes, copies), material, profile)
 }
 
-pub fn check_copies(area: Bounds, shapes: [Outline], copies: Copies) fails Refusal {
+pub fn check_copies(area: Bounds, shapes: [Shape], copies: Copies) fails Refusal {
   check_room(area, shapes, copies)
   if first_late_hole(shapes, copies) is some(hole) { fail :inside_another_copy(hole) }
 }
 
-pub fn check_room(area: Bounds, shapes: [Outline], copies: Copies) fails Refusal {
+pub fn check_room(area: Bounds, shapes: [Shape], copies: Copies) fails Refusal {
   fit = count_within(area, shapes, copies)
   if fit < copies.count { fail :too_many_copies(fit) }
 }
 
-spec fn are_inside(shapes: [Outline], area: Bounds) -> Bool {
+spec fn are_inside(shapes: [Shape], area: Bounds) -> Bool {
   every shape in shapes { area.has(shape.bounds.low) and area.has(shape.bounds.high) }
 }
 
-pub fn outlines_in(area: Bounds, outlines: [List<Point>]) -> List<Outline> fails Refusal {
+// Cleans each outline, unless one of them can't be cut.
+pub fn shapes_in(area: Bounds, outlines: [Outline]) -> List<Shape> fails Refusal {
   claim if are_cuttable(outlines, area) { succeeds }
   claim if fails refusal { refusal is :outside_cuttable_area(_) | :too_few_corners(_) }
-  claim if succeeds {
-    are_outlines_of(result, outlines) and are_inside(result, area)
-  }
+  claim if succeeds { are_shapes_of(result, outlines) and are_inside(result, area) }
 
-  var shapes = List<Outline>()
-  for index, points in outlines {
-    if not points.all(point => area.has(point)) { fail :outside_cuttable_area(index) }
-    shapes.push(Outline(points) else fail :too_few_corners(index))
+  var shapes = List<Shape>()
+  for index, outline in outlines {
+    if not outline.all(point => area.has(point)) { fail :outside_cuttable_area(index) }
+    shapes.push(Shape(outline) else fail :too_few_corners(index))
   }
 
   shapes
 }
 
-fn cut_in_turn(shapes: [Outline], material: Material, profile: Profile) -> List<Command> {
+fn cut_in_turn(shapes: [Shape], material: Material, profile: Profile) -> List<Command> {
   proved require are_inside(shapes, cuttable_area(material, profile))
 
-  // The last outline needs the most material.
+  // The last shape needs the most material.
   proved require every shape in shapes {
     shape.bounds.high.x <= shapes[shapes.size - 1].bounds.high.x
   }
@@ -244,8 +243,8 @@ fn cut_in_turn(shapes: [Outline], material: Material, profile: Profile) -> List<
   var commands = List<Command>(), knife = Blade(profile)
   spec var spans: [Span] = []
   prove if shapes.is_empty() { are_spans_of(spans, commands, shapes, profile.blade_offset) }
-  last = shapes.last() else return commands
-  end = reach(last, profile)
+  last_shape = shapes.last() else return commands
+  end = reach(last_shape, profile)
   var unrolled: Int = if material.is_roll { 0 } else { end }
   for index, shape in shapes {
     invariant knife.offset == profile.blade_offset and 0 <= unrolled <= end
@@ -273,8 +272,8 @@ fn cut_in_turn(shapes: [Outline], material: Material, profile: Profile) -> List<
   commands
 }
 
-// How far along the material the holder may go while it cuts an outline.
-fn reach(shape: Outline, profile: Profile) -> Int { shape.bounds.high.x + profile.blade_offset }
+// How far along the material the holder may go while it cuts a shape.
+fn reach(shape: Shape, profile: Profile) -> Int { shape.bounds.high.x + profile.blade_offset }
 
 // Nobody knows which way the blade points at first, so this drags it through a hook in the waste,
 // and leaves it heading along x. One stroke wouldn't do, as a blade that's facing exactly backward

@@ -1,20 +1,20 @@
-// What an outline goes round, and exact answers about how another lies against that. Unlike a
-// Layout's, these hold for outlines that touch or cross.
+// What a shape goes round, and exact answers about how another lies against that. Unlike a
+// Layout's, these hold for shapes that touch or cross.
 
 import ./edge { Edge }
 import ./geometry { Bounds, Point }
 import ./layout { Layout }
-import ./outline { Outline }
+import ./loops { Shape }
 
 // Its layout is in half steps, so that the middle of any two corners is on the grid.
 pub type Region { pub readonly bounds: Bounds, layout: Layout }
 
-pub fn Region.new(shape: Outline) -> Region {
+pub fn Region.new(shape: Shape) -> Region {
   doubled = shape.corners.map(corner => Point { x: 2 * corner.x, y: 2 * corner.y })
   Region { bounds: shape.bounds, layout: Layout([doubled]) }
 }
 
-// Whether their outlines share a point. Here and below, the other is first moved along the roll.
+// Whether their edges share a point. Here and below, the other is first moved along the roll.
 pub fn Region.touches(self, other: Region, along: Int) -> Bool {
   other.layout.links.any(link => not @layout.links_meeting(link.edge.moved(2 * along)).is_empty())
 }
@@ -32,7 +32,7 @@ pub fn Region.overlaps(self, other: Region, along: Int) -> Bool {
 
 type Place = inside | outside
 
-// Whether any of the other's outline is in this place.
+// Whether any of the other's edges is partly in this place.
 fn Region.has_some_of(self, other: Region, along: Int, place: Place) -> Bool {
   other.layout.links.any(link => @has_some_of_edge(link.edge.moved(2 * along), place))
 }
@@ -53,11 +53,11 @@ fn Region.has_some_of_edge(self, edge: Edge, place: Place) -> Bool {
   false
 }
 
-// It's none for a point on the outline. One that the outline goes round twice is still inside.
+// It's none for a point on an edge. One that the shape goes round twice is still inside.
 fn Region.place_of(self, point: Point) -> Place? {
   if not @layout.links_meeting(Edge { from: point, to: point }).is_empty() { return none }
 
-  // Each time that the outline goes round the point, it passes above it once more one way than the
+  // Each time that the shape goes round the point, it passes above it once more one way than the
   // other.
   turns = @layout.links_above(point).sum(link => link.edge.way_along())
   if turns == 0 { :outside } else { :inside }

@@ -2,7 +2,7 @@ import random
 import ./helpers { polygon, rectangle }
 import ./machine { max_length }
 
-fn region(points: [Point]) -> Region { Region(Outline(points) else panic("too few corners")) }
+fn region(points: [Point]) -> Region { Region(Shape(points) else panic("too few corners")) }
 
 // Whether the first touches, overlaps and contains the second.
 fn relation(first: [Point], second: [Point], along: Int = 0) -> (Bool, Bool, Bool) {

@@ -6,18 +6,18 @@ import ./crumb { Cell, is_crumb }
 import ./edge { Edge, Height }
 import ./geometry { Point }
 import ./layout { Layout, Link }
+import ./loops { Shape }
 import ./machine { max_length }
-import ./outline { Outline }
 
 // The groups of pieces that touch, or lie inside each other. A piece that only touches itself is a
 // group too. The rest can't enclose anything, but one that may be in a crumb joins the group that's
 // around it, since the crumb would seem thicker without it.
-pub fn tangles_of(pieces: [Outline]) -> List<List<Int>> {
+pub fn tangles_of(pieces: [Shape]) -> List<List<Int>> {
   layout = Layout(pieces.map(piece => piece.corners))
   var groups = UnionFind(), tangled = Set<Int>()
   for piece in 0..pieces.size {
     touched = layout.links_of(piece).flat_map(at => layout.touched_by(at))
-    for other in touched + layout.outlines_around(piece) {
+    for other in touched + layout.shapes_around(piece) {
       _ = groups.union(piece, other)
       tangled.extend([piece, other])
     }
@@ -25,7 +25,7 @@ pub fn tangles_of(pieces: [Outline]) -> List<List<Int>> {
 
   for at, piece in pieces {
     for step in steps_out_of(piece) {
-      for link in layout.links_meeting(step) { _ = groups.union(at, link.outline) }
+      for link in layout.links_meeting(step) { _ = groups.union(at, link.shape) }
     }
   }
 
@@ -39,7 +39,7 @@ pub fn tangles_of(pieces: [Outline]) -> List<List<Int>> {
 
 // A step back from a piece's least x, and one from its least y. If there's a crumb all round the
 // piece, one of these reaches its far side.
-fn steps_out_of(piece: Outline) -> [Edge; 2] {
+fn steps_out_of(piece: Shape) -> [Edge; 2] {
   left = piece.corners.min_by(corner => corner.x) else panic("a piece has corners")
   low = piece.corners.min_by(corner => corner.y) else panic("a piece has corners")
   [Edge { from: left, to: left.moved(-1) }, Edge { from: low, to: Point { ..low, y: low.y - 1 } }]
@@ -216,7 +216,7 @@ fn Survey.add_gaps(edit self, links: [Link], view: View) -> List<Gap> {
   heights = [Height(-1)] + links.map(link => view.height_of(link.edge)) + [Height(max_length + 1)]
   var gaps = List<Gap>(), within = Set<Int>()
   for edges_below in 0..=links.size {
-    piece_below = links.get(edges_below - 1)?.outline
+    piece_below = links.get(edges_below - 1)?.shape
     if piece_below is some(piece) and not within.swap_remove(piece) { within.add(piece) }
     if not (@keeps_ink or within.is_empty()) { continue }
 

@@ -32,13 +32,13 @@ fn is_in_one_part(covers: [List<Int>]) -> Bool {
 }
 
 test "bars that touch and overlap are judged as they are on squared paper" (seed: u32) {
-  var rng = random.new(seed), bars = List<Outline>(), covers = List.filled(side * side, List<Int>())
+  var rng = random.new(seed), bars = List<Shape>(), covers = List.filled(side * side, List<Int>())
   for bar in 0..7 {
     (long, short) = (2 + rng.below(7), 1 + rng.below(2))
     (wide, high) = if bar % 2 == 0 { (long, short) } else { (short, long) }
     (x, y) = (1 + rng.below(side - 1 - wide), 1 + rng.below(side - 1 - high))
     corners = rectangle(2 * x, 2 * y, 2 * (x + wide), 2 * (y + high))
-    bars.push(Outline(corners) else panic("a bar has four corners"))
+    bars.push(Shape(corners) else panic("a bar has four corners"))
     for n in 0..wide * high { covers[(x + n / high) * side + y + n % high].push(bar) }
 
     is_sound = is_in_one_part(covers) and every each in 0..=bar { covers.has([each]) }
@@ -161,7 +161,7 @@ test "measuring each tangle by itself finds the same loose sheet as measuring th
     at
   }))
 
-  tangles = tangles_of(pieces.filter_map(piece => Outline(piece)))
+  tangles = tangles_of(pieces.filter_map(piece => Shape(piece)))
   expect tangles.any(tangle => cuts_loose(tangle.map(at => pieces[at]))) == cuts_loose(pieces)
 }
 

@@ -2,7 +2,7 @@
 
 import swivel { Bridges, Copies, Direction, Job, Point, bridged_outlines, plan }
 import ../simulator { Simulator }
-import ../src/helpers { error_of, letter_o, polygon, rectangle, shapes_of }
+import ../src/helpers { error_of, letter_o, polygon, rectangle, normalized }
 import ../src/rig { finish, slip }
 import ./shop { answer_to, expect_cuts, narrow, profile, roll }
 
@@ -22,7 +22,7 @@ test "each bridged copy has the pieces that the stencil has alone" {
   pieces = bridged_outlines(letter_o(), roll, profile, narrow, copies)
   expect pieces
     == [0, 2500].flat_map(along => bridged_outlines(letter_o(along), roll, profile, narrow))
-  expect shapes_of(pieces[2..3]) == shapes_of([
+  expect normalized(pieces[2..3]) == normalized([
     polygon("3500,1000 4400,1000 4400,1500 4000,1500 4000,3500 4400,3500 4400,4000 3500,4000"),
   ])
 

@@ -53,8 +53,8 @@ test refusal_of {
 type Small = Int where 0 <= it <= 15
 type Slow = Int where 100 <= it <= 2000
 type Extra = Int where 0 <= it <= 30_000
-type Corners = List<(u8, u8)> where it.size <= 6
-type Shapes = List<Corners> where it.size <= 3
+type Pairs = List<(u8, u8)> where it.size <= 6
+type Sketch = List<Pairs> where it.size <= 3
 
 data Machine {
   blade_offset: Small,
@@ -81,19 +81,19 @@ fn Machine.profile(self) -> Profile {
   }
 }
 
-fn outlines_of(shapes: Shapes) -> List<List<Point>> {
-  shapes
-    .map(corners => corners.map(((x, y)) => Point { x: 200 + 2 * Int(x), y: 20 + 2 * Int(y) }))
+fn outlines_of(sketch: Sketch) -> List<List<Point>> {
+  sketch
+    .map(pairs => pairs.map(((x, y)) => Point { x: 200 + 2 * Int(x), y: 20 + 2 * Int(y) }))
     .filter(points => Set.of(points).keys().size >= 3)
 }
 
 test "any cutter gets through any stencil and a slip without a fault" (
   model: Machine,
-  shapes: Shapes,
+  sketch: Sketch,
   slip_at: u16,
 ) {
   profile = model.profile()
-  var job = Job(outlines_of(shapes), roll, profile), cutter = Simulator(roll, profile)
+  var job = Job(outlines_of(sketch), roll, profile), cutter = Simulator(roll, profile)
   for _ in 0..slip_at % 4000 { cutter.perform(job.next(true)) }
   slip(edit job, edit cutter)
   job.resume()
@@ -103,9 +103,9 @@ test "any cutter gets through any stencil and a slip without a fault" (
 type Delay = Int where 0 <= it <= 1500
 type Event = slip | resume | cancel
 
-// Shapes to cut along with a letter, and what happens meanwhile. Each event comes that many signals
-// after the last.
-data Order { shapes: Shapes, events: List<(Delay, Event)> } where events.size <= 4
+// Outlines to cut along with a letter, and what happens meanwhile. Each event comes that many
+// signals after the last.
+data Order { sketch: Sketch, events: List<(Delay, Event)> } where events.size <= 4
 
 test "any cutter gets through job after job without a fault, whatever the operator does" (
   model: Machine,
@@ -116,7 +116,7 @@ test "any cutter gets through job after job without a fault, whatever the operat
   var cutter = Simulator(roll, profile)
   if starts_loose { cutter.loosen() }
   for order in orders {
-    var job = Job(letter() + outlines_of(order.shapes), roll, profile)
+    var job = Job(letter() + outlines_of(order.sketch), roll, profile)
     for (delay, event) in order.events {
       for _ in 0..delay { cutter.perform(job.next(cutter.has_grip)) }
       match event {

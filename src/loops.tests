@@ -1,9 +1,9 @@
 import random
 import ./helpers { points_of }
 
-fn shape(pairs: [(Int, Int)]) -> Outline { Outline(points_of(pairs)) else panic("too few corners") }
+fn shape(pairs: [(Int, Int)]) -> Shape { Shape(points_of(pairs)) else panic("too few corners") }
 
-fn rectangle(left: Int, bottom: Int, right: Int, top: Int) -> Outline {
+fn rectangle(left: Int, bottom: Int, right: Int, top: Int) -> Shape {
   shape([(left, bottom), (right, bottom), (right, top), (left, top)])
 }
 
@@ -13,9 +13,9 @@ test "repeated points are left out" {
 }
 
 test "an outline needs three corners" {
-  expect Outline([]) is none
-  expect Outline(points_of([(1, 1), (1, 1), (1, 1)])) is none
-  expect Outline(points_of([(1, 1), (5, 5), (1, 1)])) is none
+  expect Shape([]) is none
+  expect Shape(points_of([(1, 1), (1, 1), (1, 1)])) is none
+  expect Shape(points_of([(1, 1), (5, 5), (1, 1)])) is none
 }
 
 test "holes come first at any depth, and letters go along the roll" (seed: u32) {
@@ -29,10 +29,10 @@ test "holes come first at any depth, and letters go along the roll" (seed: u32) 
     rectangle(0, 0, 200, 100),  // A border around both.
   ]
 
-  var outlines = wanted[..].reversed(), rng = random.new(seed)
-  rng.shuffle(edit outlines)
-  sort_for_cutting(edit outlines)
-  expect outlines == wanted
+  var shapes = wanted[..].reversed(), rng = random.new(seed)
+  rng.shuffle(edit shapes)
+  sort_for_cutting(edit shapes)
+  expect shapes == wanted
 }
 
 test "a hole that touches every side comes first, whichever way the outlines run" {
@@ -40,9 +40,9 @@ test "a hole that touches every side comes first, whichever way the outlines run
   square = [(0, 0), (10, 0), (10, 10), (0, 10)]
   hole = shape(if each(true, false) { diamond.reversed() } else { copy diamond[..] })
   around = shape(if each(true, false) { square.reversed() } else { copy square[..] })
-  var outlines: List<Outline> = [around, hole]
-  sort_for_cutting(edit outlines)
-  expect outlines == [hole, around]
+  var shapes: List<Shape> = [around, hole]
+  sort_for_cutting(edit shapes)
+  expect shapes == [hole, around]
 }
 
 fn turn(a: Point, b: Point, c: Point) -> Int {
@@ -50,7 +50,7 @@ fn turn(a: Point, b: Point, c: Point) -> Int {
 }
 
 // Whether one triangle covers another, going by which side of each edge its corners are on.
-fn covers(outer: Outline, inner: Outline) -> Bool {
+fn covers(outer: Shape, inner: Shape) -> Bool {
   [a, b, c] = outer.corners[..] else panic("not a triangle")
   inner.corners.all(point => {
     [(a, b), (b, c), (c, a)].all(((from, to)) => turn(from, to, point) * turn(a, b, c) >= 0)
@@ -58,20 +58,20 @@ fn covers(outer: Outline, inner: Outline) -> Bool {
 }
 
 test "no triangle on a small grid comes before one that's inside it" {
-  var outlines = List<Outline>()
+  var shapes = List<Shape>()
   grid = List.filled_by(16, n => Point { x: n / 4, y: n % 4 })
   for i in 0..16 {
     for j in 0..i {
       for k in 0..j {
         if turn(grid[i], grid[j], grid[k]) == 0 { continue }
-        outlines.push(Outline([grid[i], grid[j], grid[k]]) else panic("too few corners"))
+        shapes.push(Shape([grid[i], grid[j], grid[k]]) else panic("too few corners"))
       }
     }
   }
 
-  sort_for_cutting(edit outlines)
-  expect outlines.size == 516
-  for i, later in outlines {
-    expect not outlines[..i].any(earlier => covers(earlier, later))
+  sort_for_cutting(edit shapes)
+  expect shapes.size == 516
+  for i, later in shapes {
+    expect not shapes[..i].any(earlier => covers(earlier, later))
   }
 }

@@ -1,14 +1,18 @@
-// Closed outlines, and the order to cut them in.
+// Loops of points, and the order to cut them in.
+//
+// A loop is either as a caller has it, or cleaned of repeats, and its name says which. An `outline`
+// is the first kind. A `shape` is the second, and so are its `corners`.
 
 import ./geometry { Bounds, Point }
 
-pub type Outline {
-  // No corner is the same as the one after it, and nor is the last the same as the first.
-  pub readonly corners: List<Point>,
+// Points as a caller gives them, or sees them in a preview. They may repeat, or be too few to cut.
+pub type Outline = List<Point>
 
-  pub readonly bounds: Bounds,
-  double_area: i128,
-}
+// Three or more points. None is the same as the one after it, nor the last the same as the first.
+pub type Corners = List<Point>
+
+// An outline that has been cleaned and measured.
+pub type Shape { pub readonly corners: Corners, pub readonly bounds: Bounds, double_area: i128 }
   claim @corners.size >= 3 and are_bounds_of(@bounds, @corners)
 
 // Whether this is the smallest rectangle that has all of the points.
@@ -20,22 +24,22 @@ spec fn are_bounds_of(bounds: Bounds, points: [Point]) -> Bool {
     and (any point in points { point.y == bounds.high.y })
 }
 
-// True of any outline that's inside another, unless it touches all four sides of the other's
+// True of any shape that's inside another, unless it touches all four sides of the other's
 // bounds.
-spec fn could_be_hole(hole: Outline, around: Outline) -> Bool {
-  around.bounds.has(hole.bounds.low)
-    and around.bounds.has(hole.bounds.high)
-    and hole.bounds != around.bounds
+spec fn could_be_hole(inner_shape: Shape, outer_shape: Shape) -> Bool {
+  outer_shape.bounds.has(inner_shape.bounds.low)
+    and outer_shape.bounds.has(inner_shape.bounds.high)
+    and inner_shape.bounds != outer_shape.bounds
 }
 
-pub spec fn has_holes_first(outlines: [Outline]) -> Bool {
-  every later in 0..outlines.size {
-    every earlier in 0..later { not could_be_hole(outlines[later], outlines[earlier]) }
+pub spec fn has_holes_first(shapes: [Shape]) -> Bool {
+  every later in 0..shapes.size {
+    every earlier in 0..later { not could_be_hole(shapes[later], shapes[earlier]) }
   }
 }
 
 // Whether these points, and no others, are its corners.
-pub spec fn Outline.joins(self, points: [Point]) -> Bool {
+pub spec fn Shape.joins(self, points: [Point]) -> Bool {
   (every point in points { @corners.has(point) })
     and every corner in @corners { points.has(corner) }
 }
@@ -49,7 +53,7 @@ pub spec fn has_three_different(points: [Point]) -> Bool {
 }
 
 // Joins the points in a loop, leaving out repeats. Returns none unless that makes three corners.
-pub fn Outline.new(points: [Point]) -> Outline? {
+pub fn Shape.new(points: [Point]) -> Shape? {
   claim if has_three_different(points) { result is not none }
   claim if result is some(shape) { shape.joins(points) and are_bounds_of(shape.bounds, points) }
 
@@ -57,7 +61,7 @@ pub fn Outline.new(points: [Point]) -> Outline? {
   corners.dedup()
   if corners.size > 1 and corners.last() == corners.first() { _ = corners.pop() }
   if corners.size < 3 { return none }
-  Outline { bounds: bounds_of(corners), double_area: double_area_of(corners).abs(), corners }
+  Shape { bounds: bounds_of(corners), double_area: double_area_of(corners).abs(), corners }
 }
 
 // Whether these are the same points in the same order, but this much further along the roll.
@@ -66,15 +70,15 @@ pub spec fn are_moved_from(points: [Point], before: [Point], along: Int) -> Bool
     and every at, point in points { point.x == before[at].x + along and point.y == before[at].y }
 }
 
-pub spec fn Outline.is_moved_from(self, before: Outline, along: Int) -> Bool {
+pub spec fn Shape.is_moved_from(self, before: Shape, along: Int) -> Bool {
   are_moved_from(@corners, before.corners, along)
 }
 
-pub fn Outline.moved(self, along: Int) -> Outline {
+pub fn Shape.moved(self, along: Int) -> Shape {
   claim result.is_moved_from(self, along)
 
   corners = @corners.map(corner => corner.moved(along))
-  Outline { corners, bounds: @bounds.moved(along), double_area: @double_area }
+  Shape { corners, bounds: @bounds.moved(along), double_area: @double_area }
 }
 
 fn bounds_of(points: [Point]) -> Bounds {
@@ -103,16 +107,16 @@ pub fn double_area_of(corners: [Point]) -> i128 {
   sum
 }
 
-// Puts each hole before the outlines around it, and otherwise works along the roll.
+// Puts each hole before the shapes around it, and otherwise works along the roll.
 //
-// This needs no test of what's inside what. A hole's bounds are within those of an outline around
+// This needs no test of what's inside what. A hole's bounds are within those of a shape around
 // it, so it comes first at whichever side they first differ. If they're the same, it has less area,
 // unless one of the two crosses or retraces itself.
-pub fn sort_for_cutting(edit outlines: List<Outline>) {
-  claim is_permutation(outlines, old outlines)
-  claim has_holes_first(outlines)
+pub fn sort_for_cutting(edit shapes: List<Shape>) {
+  claim is_permutation(shapes, old shapes)
+  claim has_holes_first(shapes)
 
-  outlines.sort_by(each => {
+  shapes.sort_by(each => {
     Bounds { low, high } = each.bounds
     (high.x, -low.x, high.y, -low.y, each.double_area)
   })
