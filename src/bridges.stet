@@ -7,7 +7,8 @@ import ./layout { Layout, Letter }
 import ./loops { Outline, Shape }
 import ./overlap { are_touching, first_nested_piece, first_to_cut_bridge, tucks_in }
 import ./plan { Refusal, check_copies, check_room, shapes_in }
-import ./sheet { enclosing_copies, enclosing_pieces, tangles_of }
+import ./sheet { enclosing_copies, enclosing_pieces }
+import ./tangle { tangles_of }
 
 pub type BridgeWidth = Int where it >= 1
 

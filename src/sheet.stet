@@ -6,44 +6,7 @@ import ./crumb { Cell, is_crumb }
 import ./edge { Edge, Height }
 import ./geometry { Point }
 import ./layout { Layout, Link }
-import ./loops { Shape }
 import ./machine { max_length }
-
-// The groups of pieces that touch, or lie inside each other. A piece that only touches itself is a
-// group too. The rest can't enclose anything, but one that may be in a crumb joins the group that's
-// around it, since the crumb would seem thicker without it.
-pub fn tangles_of(pieces: [Shape]) -> List<List<Int>> {
-  layout = Layout(pieces.map(piece => piece.corners))
-  var groups = UnionFind(), tangled = Set<Int>()
-  for piece in 0..pieces.size {
-    touched = layout.links_of(piece).flat_map(at => layout.touched_by(at))
-    for other in touched + layout.shapes_around(piece) {
-      _ = groups.union(piece, other)
-      tangled.extend([piece, other])
-    }
-  }
-
-  for at, piece in pieces {
-    for step in steps_out_of(piece) {
-      for link in layout.links_meeting(step) { _ = groups.union(at, link.shape) }
-    }
-  }
-
-  roots = Set.of(tangled.keys().map(piece => groups.find(piece)))
-  for piece in 0..pieces.size {
-    if roots.has(groups.find(piece)) { tangled.add(piece) }
-  }
-
-  tangled.keys().group_by(piece => groups.find(piece)).values()
-}
-
-// A step back from a piece's least x, and one from its least y. If there's a crumb all round the
-// piece, one of these reaches its far side.
-fn steps_out_of(piece: Shape) -> [Edge; 2] {
-  left = piece.corners.min_by(corner => corner.x) else panic("a piece has corners")
-  low = piece.corners.min_by(corner => corner.y) else panic("a piece has corners")
-  [Edge { from: left, to: left.moved(-1) }, Edge { from: low, to: Point { ..low, y: low.y - 1 } }]
-}
 
 // The strip between two values of x, as it's seen from one of them.
 data View { near: Int, far: Int }

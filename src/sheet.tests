@@ -1,7 +1,9 @@
 import random
 import ./edge { Edge }
 import ./helpers { polygon, rectangle }
+import ./loops { Shape }
 import ./squares { are_one_part, take_part }
+import ./tangle { tangles_of }
 
 fn enclosing(outlines: [Str]) -> List<Int> { enclosing_pieces(outlines.map(text => polygon(text))) }
 
