@@ -7,7 +7,7 @@ import ./layout { Layout, Letter }
 import ./loops { Outline, Shape }
 import ./overlap { are_touching, first_nested_piece, first_to_cut_bridge, tucks_in }
 import ./plan { Refusal, check_copies, check_room, shapes_in }
-import ./sheet { enclosing_copies, enclosing_pieces }
+import ./sheet { around_loose_sheet, around_loose_sheet_or_piece }
 import ./tangle { tangles_of }
 
 pub type BridgeWidth = Int where it >= 1
@@ -174,14 +174,14 @@ fn holes_of(letter: Letter, shapes: [Shape], bridges: Bridges) -> List<Hole> {
 // The rules for bridges don't quite ensure that only ink comes loose. Holes that wrap round each
 // other can be tied to nothing else, and rounding can close a neck of the sheet.
 fn first_to_cut_sheet_loose(pieces: [Shape], bridges: Bridges) -> Int? {
-  find_in_tangles(pieces, bridges, enclosing_pieces).min()
+  find_in_tangles(pieces, bridges, around_loose_sheet_or_piece).min()
 }
 
 // Copies that touch can go right round some of the sheet. That may take any number of them, so this
 // lays them all out.
 fn first_to_close_a_ring(pieces: [Shape], bridges: Bridges, copies: Copies) -> Int? {
   if not are_touching(pieces, copies) { return none }
-  at_fault = find_in_tangles(repeat_shapes(pieces, copies), bridges, enclosing_copies)
+  at_fault = find_in_tangles(repeat_shapes(pieces, copies), bridges, around_loose_sheet)
   at_fault.map(at => at % pieces.size).min()
 }
 

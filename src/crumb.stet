@@ -1,9 +1,10 @@
 // Tells exactly whether a loose part of the sheet is only a crumb of rounding.
 //
-// A part is more than a step thick just if a line of one step fits in it, clear of its outline.
+// A part is more than a step thick just if a line of one step fits in it, clear of its edges.
 // Where edges cross, the only place for that line may be between whole steps.
 
-import ./edge { Edge }
+import ./edge { Edge, Side }
+import ./strip { Span, Strip }
 
 // A line, which lets through the points at which `per_x * x + per_y * y + rest` is above zero.
 data Wall { per_x: Int, per_y: Int, rest: i128 }
@@ -31,9 +32,47 @@ fn Wall.at_x(self, x: Int) -> Wall { Wall { ..@ahead(x, 0), per_x: 0 } }
 pub type Cell { left: Int, right: Int, edges: List<Wall> }
 
 // The cell that's above all of the floors and below all of the ceilings, none of which is upright.
-pub fn Cell.new(left: Int, right: Int, floors: [Edge], ceilings: [Edge]) -> Cell {
+fn Cell.new(span: Span, floors: [Edge], ceilings: [Edge]) -> Cell {
   edges = floors.map(edge => Wall(edge, 1)) + ceilings.map(edge => Wall(edge, -1))
-  Cell { left, right, edges }
+  Cell { left: span.left, right: span.right, edges }
+}
+
+// Follows some of the gaps at one side of a strip, as far as they go through it. Each is given by
+// the number of edges below it, going upward.
+pub fn cells_of(strip: Strip, side: Side, counts: [Int]) -> List<Cell> {
+  span = strip.span
+  far: Side = if side is :left { :right } else { :left }
+  rising = strip.links_at(side).map(link => link.edge)
+  floors =
+    facing_gaps(rising, counts, (a, b) => span.height_of(a, far).clears(span.height_of(b, far)))
+  ceilings = facing_gaps(
+    rising.reversed(),
+    counts.reversed().map(count => rising.size - count),
+    (a, b) => span.height_of(b, far).clears(span.height_of(a, far)),
+  ).reversed()
+
+  List.filled_by(counts.size, at => Cell(span, floors[at], ceilings[at]))
+}
+
+// For the gap that comes after each of these numbers of edges, returns those of them that can bound
+// it. An edge can only do that if it overtakes all the later ones by the strip's far side.
+fn facing_gaps(
+  edges: [Edge],
+  counts: [Int],
+  overtakes: fn(Edge, Edge) -> Bool,
+) -> List<List<Edge>> {
+  var found = List<List<Edge>>(), facing = List<Edge>(), passed = 0
+  for count in counts {
+    for edge in edges[passed..count] {
+      while facing.last() is some(before) and not overtakes(before, edge) { _ = facing.pop() }
+      facing.push(edge)
+    }
+
+    found.push(facing)
+    passed = count
+  }
+
+  found
 }
 
 // The walls round the points from which this step ends in the cell.

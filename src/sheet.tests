@@ -1,11 +1,15 @@
 import random
 import ./edge { Edge }
+import ./geometry { Point }
 import ./helpers { polygon, rectangle }
 import ./loops { Shape }
+import ./machine { max_length }
 import ./squares { are_one_part, take_part }
 import ./tangle { tangles_of }
 
-fn enclosing(outlines: [Str]) -> List<Int> { enclosing_pieces(outlines.map(text => polygon(text))) }
+fn enclosing(outlines: [Str]) -> List<Int> {
+  around_loose_sheet_or_piece(outlines.map(text => polygon(text)))
+}
 
 test "pieces that touch once leave the sheet whole, and those that touch twice don't" {
   cup = "0,0 20,0 20,20 15,20 15,5 5,5 5,20 0,20"
@@ -45,25 +49,25 @@ test "bars that touch and overlap are judged as they are on squared paper" (seed
 
     is_sound = is_in_one_part(covers) and every each in 0..=bar { covers.has([each]) }
     tangles = tangles_of(bars).map(tangle => tangle.map(at => bars[at].corners))
-    expect tangles.all(tangle => enclosing_pieces(tangle).is_empty()) == is_sound
-    expect tangles.all(tangle => enclosing_copies(tangle).is_empty()) == is_in_one_part(covers)
+    expect tangles.all(tangle => around_loose_sheet_or_piece(tangle).is_empty()) == is_sound
+    expect tangles.all(tangle => around_loose_sheet(tangle).is_empty()) == is_in_one_part(covers)
     askew = bars.map(shape => shape.corners.map(at => Point {
       x: 3 * at.x + at.y,
       y: 30 + 2 * at.y - at.x,
     }))
 
-    expect enclosing_copies(askew).is_empty() == is_in_one_part(covers)
+    expect around_loose_sheet(askew).is_empty() == is_in_one_part(covers)
   }
 }
 
 test "bars that cross far from their corners cut off what's between them" {
   rising = [0, 20].map(y => polygon("0,{y} 200,{y + 200} 200,{y + 205} 0,{y + 5}"))
   falling = [0, 20].map(y => polygon("200,{y} 0,{y + 200} 0,{y + 205} 200,{y + 5}"))
-  expect enclosing_copies(rising + falling) == [2]
-  expect enclosing_copies(rising + falling[..1]) == []
+  expect around_loose_sheet(rising + falling) == [2]
+  expect around_loose_sheet(rising + falling[..1]) == []
 }
 
-fn cuts_loose(pieces: [List<Point>]) -> Bool { not enclosing_copies(pieces).is_empty() }
+fn cuts_loose(pieces: [List<Point>]) -> Bool { not around_loose_sheet(pieces).is_empty() }
 
 test "on squares of one step, loose sheet is a crumb if it's one row or one column" (seed: u32) {
   var rng = random.new(seed)
@@ -83,7 +87,8 @@ test "on squares of one step, loose sheet is a crumb if it's one row or one colu
       loose.any(((x, y)) => loose.has((x + 1, y))) and loose.any(((x, y)) => loose.has((x, y + 1)))
     })
 
-    expect cuts_loose(pieces) == is_thick and enclosing_pieces(pieces) == enclosing_copies(pieces)
+    expect cuts_loose(pieces) == is_thick
+      and around_loose_sheet_or_piece(pieces) == around_loose_sheet(pieces)
   }
 }
 
@@ -142,9 +147,11 @@ test "a loose triangle is a crumb just if it's thin one way or the other" (seed:
 
     // The check on one stencil finds the same sheet, as well as any piece that others cover.
     layout = Layout(pieces)
-    with_ink = Survey(layout, keeps_ink: true).pieces_around_loose_parts(layout)
-    expect with_ink.keys() == enclosing_copies(pieces)
-    expect Set.of(enclosing_pieces(pieces)).has_all(with_ink)
+    var ink = Cover()
+    for span in spans_of(layout) { ink.add(Strip(layout, span)) }
+
+    expect Set.of(around_loose_sheet_or_piece(pieces))
+      == Set.of(around_loose_sheet(pieces) + ink.over_buried())
   }
 }
 
