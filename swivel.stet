@@ -11,6 +11,7 @@ import ./src/driver
 import ./src/geometry { home }
 import ./src/machine
 import ./src/plan as planning
+import ./src/refusal as refusing
 
 pub type Length = machine.Length
 pub type Speed = machine.Speed
@@ -23,7 +24,7 @@ pub type Signal = machine.Signal
 
 pub type Point = geometry.Point
 pub type Bounds = geometry.Bounds
-pub type Refusal = planning.Refusal
+pub type Refusal = refusing.Refusal
 
 pub type Bridges = bridging.Bridges
 pub type BridgeWidth = bridging.BridgeWidth

@@ -6,7 +6,8 @@ import ./ink { Band, Hole, bridges_in, pieces_of }
 import ./layout { Layout, Letter }
 import ./loops { Outline, Shape }
 import ./overlap { are_touching, first_nested_piece, first_to_cut_bridge, tucks_in }
-import ./plan { Refusal, check_copies, check_room, shapes_in }
+import ./plan { check_copies, check_room }
+import ./refusal { Refusal, shapes_in }
 import ./sheet { around_loose_sheet, around_loose_sheet_or_piece }
 import ./tangle { tangles_of }
 

@@ -1,4 +1,4 @@
-import ./helpers { points_of, normalized }
+import ./helpers { normalized, points_of }
 
 // The pieces of a shape that are to the left of this x.
 fn left_of(x: Int, pairs: [(Int, Int)]) -> List<List<(Int, Int)>> {

@@ -2,7 +2,7 @@
 
 import swivel { Bridges, Copies, Direction, Job, Point, bridged_outlines, plan }
 import ../simulator { Simulator }
-import ../src/helpers { error_of, letter_o, polygon, rectangle, normalized }
+import ../src/helpers { error_of, letter_o, normalized, polygon, rectangle }
 import ../src/rig { finish, slip }
 import ./shop { answer_to, expect_cuts, narrow, profile, roll }
 
