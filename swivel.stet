@@ -63,11 +63,11 @@ pub fn bridged_outlines(
   copies: Copies = one_copy,
 ) -> List<List<Point>> fails Refusal {
   claim if succeeds {
-    bridging.add_bridges(outlines, cuttable_area(material, profile), bridges, copies) returns one
+    planning.add_bridges(outlines, cuttable_area(material, profile), bridges, copies) returns one
       and copying.repeats(result, one, copies)
   }
 
-  first = bridging.add_bridges(outlines, cuttable_area(material, profile), bridges, copies)
+  first = planning.add_bridges(outlines, cuttable_area(material, profile), bridges, copies)
   copying.repeat_outlines(first, copies)
 }
 
@@ -91,7 +91,7 @@ pub fn plan(
 
   // With them, the preview's first copy is planned in the same way, and the two refuse alike.
   claim if bridges is some(wanted) and succeeds {
-    bridging.add_bridges(outlines, cuttable_area(material, profile), wanted, copies) returns one
+    planning.add_bridges(outlines, cuttable_area(material, profile), wanted, copies) returns one
       and planning.plan(one, material, profile, copies) returns commands
       and result == commands
   }
@@ -106,7 +106,7 @@ pub fn plan(
   }
 
   wanted = bridges else return planning.plan(outlines, material, profile, copies)
-  first = bridging.add_bridges(outlines, cuttable_area(material, profile), wanted, copies)
+  first = planning.add_bridges(outlines, cuttable_area(material, profile), wanted, copies)
   planning.plan(first, material, profile, copies)
 }
 

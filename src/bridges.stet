@@ -1,14 +1,11 @@
 // Ties the middles of letters to the sheet, by leaving bridges of their ink uncut.
 
-import ./copies { Copies, one_copy, repeat_shapes }
 import ./geometry { Bounds, Point }
 import ./ink { Band, Hole, bridges_in, pieces_of }
 import ./layout { Layout, Letter }
-import ./loops { Outline, Shape }
-import ./overlap { are_touching, first_nested_piece, first_to_cut_bridge, tucks_in }
-import ./plan { check_copies, check_room }
+import ./loops { Corners, Outline, Shape }
 import ./refusal { Refusal, shapes_in }
-import ./sheet { around_loose_sheet, around_loose_sheet_or_piece }
+import ./sheet { around_loose_sheet_or_piece }
 import ./tangle { tangles_of }
 
 pub type BridgeWidth = Int where it >= 1
@@ -51,37 +48,10 @@ fn Bridges.band_for(self, hole: Bounds) -> Band? {
   Band { left, right: left + @width }
 }
 
-// Returns the outlines of what falls out of this lettering, once its bridges are left in. Those are
-// the pieces of one copy, but it fails unless all of the copies can be cut.
-pub fn add_bridges(
-  outlines: [Outline],
-  area: Bounds,
-  bridges: Bridges,
-  copies: Copies = one_copy,
-) -> List<Outline> fails Refusal {
-  // What's refused without bridges is refused alike, and no piece would be.
-  claim if shapes_in(area, outlines) fails refusal { fails refusal }
-  claim if succeeds {
-    shapes_in(area, result) returns checked
-      and first_to_cut_sheet_loose(checked, bridges) is none
-      and check_copies(area, checked, copies) returns _
-  }
-
-  // The stencil's own refusals come first, and one copy has no others. Copies don't alter its
-  // pieces.
-  claim if Stencil(outlines, area, bridges) fails refusal { fails refusal }
-  claim if Stencil(outlines, area, bridges) returns alone {
-    if succeeds { result == alone.pieces } else { copies.count > 1 }
-  }
-
-  stencil = Stencil(outlines, area, bridges)
-  stencil.check_repeats(area, bridges, copies)
-  stencil.pieces
-}
-
 // One copy of some lettering, and what falls out of it. For each piece, `cuts` has its outline, and
 // `sources` has the position of its letter among the `shapes`.
-data Stencil {
+pub data Stencil {
+  bridges: Bridges,
   shapes: List<Shape>,
   letters: List<Letter>,
   pieces: List<Outline>,
@@ -89,7 +59,7 @@ data Stencil {
   sources: List<Int>,
 }
 
-fn Stencil.new(outlines: [Outline], area: Bounds, bridges: Bridges) -> Stencil fails Refusal {
+pub fn Stencil.new(outlines: [Outline], area: Bounds, bridges: Bridges) -> Stencil fails Refusal {
   claim if shapes_in(area, outlines) fails refusal { fails refusal }
   claim if succeeds {
     shapes_in(area, outlines) returns given and identical(given, result.shapes)
@@ -98,7 +68,7 @@ fn Stencil.new(outlines: [Outline], area: Bounds, bridges: Bridges) -> Stencil f
   claim if succeeds {
     shapes_in(area, result.pieces) returns checked
       and identical(checked, result.cuts)
-      and first_to_cut_sheet_loose(checked, bridges) is none
+      and first_to_leave_middle_loose(checked, bridges) is none
   }
 
   shapes = shapes_in(area, outlines)
@@ -115,29 +85,16 @@ fn Stencil.new(outlines: [Outline], area: Bounds, bridges: Bridges) -> Stencil f
   }
 
   cuts = shapes_in(area, pieces) catch _ { panic("a piece is within its letter's bounds") }
-  if first_to_cut_sheet_loose(cuts, bridges) is some(piece) {
+  if first_to_leave_middle_loose(cuts, bridges) is some(piece) {
     fail :middle_left_loose(sources[piece])
   }
 
-  Stencil { shapes, letters, pieces, cuts, sources }
+  Stencil { bridges, shapes, letters, pieces, cuts, sources }
 }
 
-fn Stencil.check_repeats(self, area: Bounds, bridges: Bridges, copies: Copies) fails Refusal {
-  claim if check_room(area, @shapes, copies) fails refusal { fails refusal }
-  claim if copies.count == 1 and check_room(area, @shapes, copies) returns _ { succeeds }
-  claim if succeeds { check_copies(area, @cuts, copies) returns _ }
-
-  check_room(area, @shapes, copies)
-  if tucks_in(@shapes, copies) {
-    uncut = @letters.flat_map(letter => bridge_shapes_of(letter, @shapes, bridges))
-    if first_nested_piece(@cuts, copies) is some(at) { fail :inside_another_copy(@sources[at]) }
-    if first_to_cut_bridge(@cuts, uncut, copies) is some(at) { fail :cuts_bridge(@sources[at]) }
-    if first_to_close_a_ring(@cuts, bridges, copies) is some(at) {
-      fail :cuts_sheet_loose(@sources[at])
-    }
-  }
-
-  check_copies(area, @cuts, copies) catch _ { panic("the pieces fit, and none is inside another") }
+// What's left uncut of the ink.
+pub fn Stencil.bridge_shapes(self) -> List<Shape> {
+  @letters.flat_map(letter => bridge_shapes_of(letter, @shapes, @bridges))
 }
 
 // Sorts outlines into letters, unless they can't have these bridges.
@@ -174,26 +131,21 @@ fn holes_of(letter: Letter, shapes: [Shape], bridges: Bridges) -> List<Hole> {
 
 // The rules for bridges don't quite ensure that only ink comes loose. Holes that wrap round each
 // other can be tied to nothing else, and rounding can close a neck of the sheet.
-fn first_to_cut_sheet_loose(pieces: [Shape], bridges: Bridges) -> Int? {
-  find_in_tangles(pieces, bridges, around_loose_sheet_or_piece).min()
+pub fn first_to_leave_middle_loose(shapes: [Shape], bridges: Bridges) -> Int? {
+  find_in_tangles(shapes, bridges, around_loose_sheet_or_piece).min()
 }
 
-// Copies that touch can go right round some of the sheet. That may take any number of them, so this
-// lays them all out.
-fn first_to_close_a_ring(pieces: [Shape], bridges: Bridges, copies: Copies) -> Int? {
-  if not are_touching(pieces, copies) { return none }
-  at_fault = find_in_tangles(repeat_shapes(pieces, copies), bridges, around_loose_sheet)
-  at_fault.map(at => at % pieces.size).min()
-}
-
-// Searches each group of pieces that touch, and returns the positions of those that it finds.
-fn find_in_tangles(
-  pieces: [Shape],
+// Searches each tangle of these shapes, and returns the positions of those that it finds.
+//
+// Turning them changes neither what's loose nor what's a crumb. But several pieces may be round a
+// loose part, and a search blames the one under its left end. So turning decides which outline a
+// refusal names: sideways lettering gets the answer that it would if it stood upright.
+pub fn find_in_tangles(
+  shapes: [Shape],
   bridges: Bridges,
-  search: fn([Outline]) -> List<Int>,
+  search: fn([Corners]) -> List<Int>,
 ) -> List<Int> {
-  tangles_of(pieces).flat_map(tangle => {
-    turned = tangle.map(piece => bridges.turned(pieces[piece].corners))
-    search(turned).map(index => tangle[index])
+  tangles_of(shapes).flat_map(tangle => {
+    search(tangle.map(at => bridges.turned(shapes[at].corners))).map(nth => tangle[nth])
   })
 }

@@ -1,8 +1,10 @@
 import ./bridge_model {
   fallen_pieces, first_narrow_hole, places_in, places_of_ink, random_lettering, stretch, stretched,
 }
+import ./copies { Copies }
 import ./helpers { letter_o, normalized, points_of, polygon, rectangle }
 import ./machine { max_length }
+import ./plan { add_bridges }
 
 const area = Bounds { low: Point { x: 0, y: 0 }, high: Point { x: max_length, y: max_length } }
 

@@ -1,13 +1,14 @@
 // Plans a whole stencil: the commands that cut its outlines, starting and ending at home.
 
 import ./blade { Blade, is_trace_of }
+import ./bridges { Bridges, Stencil, first_to_leave_middle_loose }
 import ./caster { settling_offsets }
-import ./copies { Copies, are_copies_of, count_within, end_by, one_copy, repeat_shapes }
+import ./copies { Copies, are_copies_of, end_by, one_copy, repeat_shapes }
+import ./copy_checks { check_bridged_copies, check_plain_copies }
 import ./driver { Command }
 import ./geometry { Bounds, Point, home }
 import ./loops { Outline, Shape, has_holes_first, sort_for_cutting }
 import ./machine { Material, Profile }
-import ./overlap { first_late_hole }
 import ./refusal { Refusal, are_cuttable, are_inside, are_shapes_of, shapes_in }
 
 // Where outlines may lie. The holder needs room to swing on every side, and the start of the
@@ -110,7 +111,7 @@ pub fn plan(
   claim if shapes_in(cuttable, outlines) fails refusal { fails refusal }
   claim succeeds
     == (shapes_in(cuttable, outlines) returns its_shapes
-      and check_copies(cuttable, its_shapes, copies) returns _)
+      and check_plain_copies(cuttable, its_shapes, copies) returns _)
   claim if succeeds { result.is_empty() == outlines.is_empty() }
   claim if succeeds and result.size > 0 { result[result.size - 1].to == home }
   claim if succeeds {
@@ -148,7 +149,7 @@ pub fn plan(
     fit_by_bounds(outlines, shapes, along, area)
   }
 
-  check_copies(area, shapes, copies)
+  check_plain_copies(area, shapes, copies)
   sort_for_cutting(edit shapes)
 
   // Each copy is traced afresh, since the blade comes to it with the heading that the last one
@@ -156,14 +157,33 @@ pub fn plan(
   cut_in_turn(repeat_shapes(shapes, copies), material, profile)
 }
 
-pub fn check_copies(area: Bounds, shapes: [Shape], copies: Copies) fails Refusal {
-  check_room(area, shapes, copies)
-  if first_late_hole(shapes, copies) is some(hole) { fail :inside_another_copy(hole) }
-}
+// Returns the outlines of what falls out of this lettering, once its bridges are left in, for
+// `plan` to cut. Those are the pieces of one copy, but it fails unless all of the copies can be
+// cut.
+pub fn add_bridges(
+  outlines: [Outline],
+  area: Bounds,
+  bridges: Bridges,
+  copies: Copies = one_copy,
+) -> List<Outline> fails Refusal {
+  // What's refused without bridges is refused alike, and no piece would be.
+  claim if shapes_in(area, outlines) fails refusal { fails refusal }
+  claim if succeeds {
+    shapes_in(area, result) returns checked
+      and first_to_leave_middle_loose(checked, bridges) is none
+      and check_plain_copies(area, checked, copies) returns _
+  }
 
-pub fn check_room(area: Bounds, shapes: [Shape], copies: Copies) fails Refusal {
-  fit = count_within(area, shapes, copies)
-  if fit < copies.count { fail :too_many_copies(fit) }
+  // The stencil's own refusals come first, and one copy has no others. Copies don't alter its
+  // pieces.
+  claim if Stencil(outlines, area, bridges) fails refusal { fails refusal }
+  claim if Stencil(outlines, area, bridges) returns alone {
+    if succeeds { result == alone.pieces } else { copies.count > 1 }
+  }
+
+  stencil = Stencil(outlines, area, bridges)
+  check_bridged_copies(area, stencil, copies)
+  stencil.pieces
 }
 
 fn cut_in_turn(shapes: [Shape], material: Material, profile: Profile) -> List<Command> {
