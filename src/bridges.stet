@@ -48,48 +48,54 @@ fn Bridges.band_for(self, hole: Bounds) -> Band? {
   Band { left, right: left + @width }
 }
 
-// One copy of some lettering, and what falls out of it. For each piece, `cuts` has its outline, and
-// `sources` has the position of its letter among the `shapes`.
+// Something that falls out, as a preview shows it. `source` is the position of its letter in the
+// caller's list.
+pub data Piece { outline: Outline, source: Int }
+
+// One copy of some lettering, and what falls out of it. `shapes` are the caller's, in their order.
 pub data Stencil {
   bridges: Bridges,
   shapes: List<Shape>,
   letters: List<Letter>,
-  pieces: List<Outline>,
-  cuts: List<Shape>,
-  sources: List<Int>,
+  pieces: List<Piece>,
 }
 
 pub fn Stencil.new(outlines: [Outline], area: Bounds, bridges: Bridges) -> Stencil fails Refusal {
   claim if shapes_in(area, outlines) fails refusal { fails refusal }
   claim if succeeds {
-    shapes_in(area, outlines) returns given and identical(given, result.shapes)
+    shapes_in(area, outlines) returns its_shapes and identical(its_shapes, result.shapes)
   }
 
   claim if succeeds {
-    shapes_in(area, result.pieces) returns checked
-      and identical(checked, result.cuts)
-      and first_to_leave_middle_loose(checked, bridges) is none
+    shapes_in(area, result.piece_outlines()) returns piece_shapes
+      and first_to_leave_middle_loose(piece_shapes, bridges) is none
   }
 
   shapes = shapes_in(area, outlines)
   letters = letters_of(shapes, bridges)
-  var pieces = List<Outline>(), sources = List<Int>()
+  var pieces = List<Piece>()
   for letter in letters {
+    source = letter.outer
     if letter.holes.is_empty() {
-      pieces.push(outlines[letter.outer])
+      pieces.push(Piece { outline: outlines[source], source })
     } else {
-      pieces.append(split(letter, shapes, bridges))
+      for outline in take split(letter, shapes, bridges) { pieces.push(Piece { outline, source }) }
     }
-
-    sources.grow_to(pieces.size, letter.outer)
   }
 
-  cuts = shapes_in(area, pieces) catch _ { panic("a piece is within its letter's bounds") }
-  if first_to_leave_middle_loose(cuts, bridges) is some(piece) {
-    fail :middle_left_loose(sources[piece])
+  stencil = Stencil { bridges, shapes, letters, pieces }
+  if first_to_leave_middle_loose(stencil.piece_shapes(area), bridges) is some(at) {
+    fail :middle_left_loose(stencil.pieces[at].source)
   }
 
-  Stencil { bridges, shapes, letters, pieces, cuts, sources }
+  stencil
+}
+
+pub fn Stencil.piece_outlines(self) -> List<Outline> { @pieces.map(piece => piece.outline) }
+
+// The pieces as the planner will see them.
+pub fn Stencil.piece_shapes(self, area: Bounds) -> List<Shape> {
+  shapes_in(area, @piece_outlines()) catch _ { panic("a piece is within its letter's bounds") }
 }
 
 // What's left uncut of the ink.
@@ -97,7 +103,7 @@ pub fn Stencil.bridge_shapes(self) -> List<Shape> {
   @letters.flat_map(letter => bridge_shapes_of(letter, @shapes, @bridges))
 }
 
-// Sorts outlines into letters, unless they can't have these bridges.
+// Sorts shapes into letters, unless they can't have these bridges.
 fn letters_of(shapes: [Shape], bridges: Bridges) -> List<Letter> fails Refusal {
   layout = Layout(shapes.map(shape => shape.corners))
   for index in 0..shapes.size {
@@ -112,14 +118,15 @@ fn letters_of(shapes: [Shape], bridges: Bridges) -> List<Letter> fails Refusal {
 }
 
 fn split(letter: Letter, shapes: [Shape], bridges: Bridges) -> List<Outline> {
-  around = bridges.turned(shapes[letter.outer].corners)
-  pieces_of(around, holes_of(letter, shapes, bridges)).map(piece => bridges.turned(piece))
+  outer_corners = bridges.turned(shapes[letter.outer].corners)
+  pieces_of(outer_corners, holes_of(letter, shapes, bridges))
+    .map(corners => bridges.turned(corners))
 }
 
 fn bridge_shapes_of(letter: Letter, shapes: [Shape], bridges: Bridges) -> List<Shape> {
-  around = bridges.turned(shapes[letter.outer].corners)
-  uncut = bridges_in(around, holes_of(letter, shapes, bridges))
-  uncut.filter_map(bridge => Shape(bridges.turned(bridge)))
+  outer_corners = bridges.turned(shapes[letter.outer].corners)
+  corner_lists = bridges_in(outer_corners, holes_of(letter, shapes, bridges))
+  corner_lists.filter_map(corners => Shape(bridges.turned(corners)))
 }
 
 fn holes_of(letter: Letter, shapes: [Shape], bridges: Bridges) -> List<Hole> {

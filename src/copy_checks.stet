@@ -8,7 +8,7 @@ import ./bridges { Bridges, Stencil, find_in_tangles }
 import ./copies { Copies, count_within, repeat_shapes }
 import ./geometry { Bounds }
 import ./loops { Shape }
-import ./refusal { Refusal }
+import ./refusal { Refusal, shapes_in }
 import ./region { Region }
 import ./sheet { around_loose_sheet }
 
@@ -20,21 +20,24 @@ pub fn check_plain_copies(area: Bounds, shapes: [Shape], copies: Copies) fails R
 pub fn check_bridged_copies(area: Bounds, stencil: Stencil, copies: Copies) fails Refusal {
   claim if check_room(area, stencil.shapes, copies) fails refusal { fails refusal }
   claim if copies.count == 1 and check_room(area, stencil.shapes, copies) returns _ { succeeds }
-  claim if succeeds { check_plain_copies(area, stencil.cuts, copies) returns _ }
+  claim if succeeds {
+    shapes_in(area, stencil.piece_outlines()) returns its_shapes
+      and check_plain_copies(area, its_shapes, copies) returns _
+  }
 
   check_room(area, stencil.shapes, copies)
-  piece_shapes = stencil.cuts
+  piece_shapes = stencil.piece_shapes(area)
   if tucks_in(stencil.shapes, copies) {
     if first_inside_any_copy(piece_shapes, copies) is some(at) {
-      fail :inside_another_copy(stencil.sources[at])
+      fail :inside_another_copy(stencil.pieces[at].source)
     }
 
     if first_to_cut_bridge(piece_shapes, stencil.bridge_shapes(), copies) is some(at) {
-      fail :cuts_bridge(stencil.sources[at])
+      fail :cuts_bridge(stencil.pieces[at].source)
     }
 
     if first_to_cut_sheet_loose(piece_shapes, stencil.bridges, copies) is some(at) {
-      fail :cuts_sheet_loose(stencil.sources[at])
+      fail :cuts_sheet_loose(stencil.pieces[at].source)
     }
   }
 

@@ -169,21 +169,21 @@ pub fn add_bridges(
   // What's refused without bridges is refused alike, and no piece would be.
   claim if shapes_in(area, outlines) fails refusal { fails refusal }
   claim if succeeds {
-    shapes_in(area, result) returns checked
-      and first_to_leave_middle_loose(checked, bridges) is none
-      and check_plain_copies(area, checked, copies) returns _
+    shapes_in(area, result) returns piece_shapes
+      and first_to_leave_middle_loose(piece_shapes, bridges) is none
+      and check_plain_copies(area, piece_shapes, copies) returns _
   }
 
   // The stencil's own refusals come first, and one copy has no others. Copies don't alter its
   // pieces.
   claim if Stencil(outlines, area, bridges) fails refusal { fails refusal }
   claim if Stencil(outlines, area, bridges) returns alone {
-    if succeeds { result == alone.pieces } else { copies.count > 1 }
+    if succeeds { result == alone.piece_outlines() } else { copies.count > 1 }
   }
 
   stencil = Stencil(outlines, area, bridges)
   check_bridged_copies(area, stencil, copies)
-  stencil.pieces
+  stencil.piece_outlines()
 }
 
 fn cut_in_turn(shapes: [Shape], material: Material, profile: Profile) -> List<Command> {
