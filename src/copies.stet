@@ -57,12 +57,10 @@ pub fn repeat_shapes(take shapes: List<Shape>, copies: Copies) -> List<Shape> {
     )
   }
 
-  added = (copies.count - 1) * shapes.size
-  for at in 0..added { shapes.push(shapes[at].moved(copies.pitch)) }
-  shapes
+  repeat(shapes, copies, Shape.moved)
 }
 
-// These two do the same for outlines that are kept as they were given.
+// These two do the same for outlines, whose repeated points a preview keeps.
 pub spec fn repeats(all: [Outline], outlines: [Outline], copies: Copies) -> Bool {
   all.size == copies.count * outlines.size
     and outlines.is_prefix_of(all)
@@ -74,10 +72,16 @@ pub spec fn repeats(all: [Outline], outlines: [Outline], copies: Copies) -> Bool
 pub fn repeat_outlines(take outlines: List<Outline>, copies: Copies) -> List<Outline> {
   claim repeats(result, old outlines, copies)
 
-  added = (copies.count - 1) * outlines.size
-  for at in 0..added {
-    outlines.push(outlines[at].map(point => point.moved(copies.pitch)))
-  }
+  repeat(outlines, copies, (outline, along) => outline.map(point => point.moved(along)))
+}
 
-  outlines
+// Follows one copy's loops with each other copy's, given how to move one of them along.
+fn repeat<Loop: Owned>(
+  take loops: List<Loop>,
+  copies: Copies,
+  moved: fn(Loop, Int) -> Loop,
+) -> List<Loop> {
+  added = (copies.count - 1) * loops.size
+  for at in 0..added { loops.push(moved(loops[at], copies.pitch)) }
+  loops
 }
