@@ -3,11 +3,11 @@
 
 import ./geometry { Bounds, Point, home, steps_between }
 import ./machine { Speed }
-import ./ramp { Bearing, Level, Ramp }
+import ./ramp { Bearing, Level, Limit, Ramp }
 
 pub const capacity = 16
 
-pub type Action = move | lower | lift
+pub type Action = move(Limit) | lower | lift
 
 pub data Slot {
   action: Action,
@@ -17,9 +17,7 @@ pub data Slot {
   to: Point,
   steps: Int = 0,
 
-  // The move's speed limit, and the highest levels for the move itself and the corner at its start.
-  limit: Speed = 1,
-  top: Level = 0,
+  // The highest level for the corner at its start.
   corner: Level = 0,
 
   // The highest level at its start from which everything after it can be obeyed.
@@ -35,7 +33,7 @@ pub type Buffer {
   pub readonly end: Point,
 
   // The latest move and its speed limit, unless the blade was switched after it.
-  latest: (Bearing, Speed)? = none,
+  latest: (Bearing, Limit)? = none,
 } where 0 <= first < capacity and 0 <= size <= capacity
   claim every index in 0..@size {
     @slot(index).leads_to(@start_of(index + 1), @entry_of(index + 1))
@@ -62,9 +60,13 @@ pub spec fn Buffer.never_lowers(self) -> Bool {
 pub spec fn Slot.leads_to(self, next: Point, exit: Int) -> Bool {
   @to == next
     and @steps == steps_between(@from, @to)
-    and @entry <= @corner <= @top
+    and @entry <= @corner
     and @entry <= @steps + exit
-    and if @action is :move { @steps > 0 } else { @steps == 0 and @top == 0 }
+    and if @action is :move(limit) {
+      @steps > 0 and @corner <= limit.top
+    } else {
+      @steps == 0 and @corner == 0
+    }
 }
 
 pub spec fn Buffer.stays_in(self, area: Bounds) -> Bool {
@@ -85,8 +87,8 @@ pub fn Buffer.entry(self) -> Level {
   if @size == 0 { 0 } else { @ring[@first].entry }
 }
 
-// Adds a straight move, unless the motors would already be there.
-pub fn Buffer.push_move(edit self, to: Point, limit: Speed, ramp: Ramp) {
+// Adds a straight move at up to this speed, unless the motors would already be there.
+pub fn Buffer.push_move(edit self, to: Point, speed: Speed, ramp: Ramp) {
   require @size < capacity
   claim @end == to and @start_of(0) == (old self).start_of(0) and @size <= old @size + 1
   claim @entry_of(0) >= (old self).entry_of(0)
@@ -98,26 +100,15 @@ pub fn Buffer.push_move(edit self, to: Point, limit: Speed, ramp: Ramp) {
 
   if to == @end { return }
   bearing = Bearing(@end, to)
-  top = ramp.top_level(limit)
+  limit = ramp.limit(speed)
   corner: Level = match @latest {
-    some((before, limit_before)) => {
-      // Where the limit changes, the moves have to meet at a level that's within both.
-      shared = if limit == limit_before { top } else { ramp.level(min(limit_before, limit)) }
-      ramp.corner_level(before, bearing, min(shared, top))
-    }
+    some((before, limit_before)) =>
+      ramp.corner_level(before, bearing, limit.level_shared_with(limit_before))
     none => 0
   }
 
-  @ring[@place(@size)] = Slot {
-    action: :move,
-    from: @end,
-    to,
-    steps: @end.steps_to(to),
-    limit,
-    top,
-    corner,
-  }
-
+  steps = @end.steps_to(to)
+  @ring[@place(@size)] = Slot { action: :move(limit), from: @end, to, steps, corner }
   @size += 1
   @end = to
   @latest = (bearing, limit)

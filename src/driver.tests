@@ -57,7 +57,8 @@ test "each pace runs at its own speed, whichever is the fastest" {
     if device.next(true) is :step(step) { shortest = min(shortest, step.nanoseconds) }
   }
 
-  // It's rounded down to a level of the ramp, which adds the acceleration to the speed's square.
+  // It's at the limit, or less than a level below. A level adds the acceleration to the speed's
+  // square.
   expect speed * shortest >= 1_000_000_000
   expect (speed * speed - profile.acceleration).isqrt() * shortest < 1_000_000_000
 }

@@ -22,30 +22,48 @@ pub fn Ramp.new(profile: Profile) -> Ramp {
   Ramp { start_speed: F64(profile.start_speed), acceleration: F64(profile.acceleration) }
 }
 
-// In steps a second.
-pub fn Ramp.speed(self, level: Level) -> F64 {
+// README.md promises that a long move reaches this share of its speed limit.
+const promised_share = 0.9
+
+// A move cruises at this share or more. It's halfway from the promise to the limit itself, so that
+// rounding a step's time up to a whole nanosecond can't break the promise.
+const cruising_share = (promised_share + 1.0) / 2.0
+
+// A move's speed limit, and where that falls among a ramp's levels.
+pub type Limit {
+  speed: Speed,
+
+  // The highest level that's no faster, or else level 0.
+  below: Level,
+
+  // The level that the move cruises at, which is that one or the next.
+  pub readonly top: Level,
+}
+  claim @below <= @top
+
+pub fn Ramp.limit(self, speed: Speed) -> Limit {
+  below = @level_of_square(F64(speed * speed), speed * speed)
+
+  // One more level takes one more step to stop from, so it's only used if it's needed.
+  is_near = @speed(below) >= cruising_share * F64(speed)
+  Limit { speed, below, top: if is_near { below } else { below + 1 } }
+}
+
+// The highest level at which a move can take over from one that had another limit, or the same.
+// Its speed mustn't jump there, so it has to be a level that both would run at alike.
+pub fn Limit.level_shared_with(self, other: Limit) -> Level {
+  claim result <= @top
+
+  if @speed == other.speed { @top } else { min(@below, other.below) }
+}
+
+// How many steps a second the motors take at a level, within any limit that they have.
+pub fn Ramp.speed(self, level: Level, limit: Limit? = none) -> F64 {
   claim 0.5 <= result <= 1e18
+  claim if limit is some(within) { result <= F64(within.speed) }
 
-  (@start_speed * @start_speed + @acceleration * F64(level)).sqrt()
-}
-
-// The same, for a move that has this limit.
-pub fn Ramp.speed_within(self, level: Level, limit: Speed) -> F64 {
-  claim 0.5 <= result <= F64(limit)
-
-  min(@speed(level), F64(limit))
-}
-
-// The level that a move with this limit cruises at. One more level takes one more step to stop
-// from, so it's only used if the move would otherwise fall well short.
-pub fn Ramp.top_level(self, limit: Speed) -> Level {
-  below = @level(limit)
-  if @speed(below) >= 0.95 * F64(limit) { below } else { below + 1 }
-}
-
-// The highest level that's no faster than `speed`, or else level 0.
-pub fn Ramp.level(self, speed: Speed) -> Level {
-  @level_of_square(F64(speed * speed), speed * speed)
+  speed = (@start_speed * @start_speed + @acceleration * F64(level)).sqrt()
+  if limit is some(within) { min(speed, F64(within.speed)) } else { speed }
 }
 
 fn Ramp.level_of_square(self, square: F64, top: Level) -> Level {

@@ -4,27 +4,31 @@ import ./buffer { Buffer }
 import ./geometry { Bounds, Point }
 import ./line { Line }
 import ./machine { Profile, Signal, Speed, Step }
-import ./ramp { Level, Ramp, step_nanoseconds }
+import ./ramp { Level, Limit, Ramp, step_nanoseconds }
 
 pub type Stepper {
   ramp: Ramp,
   pub readonly blade_time: Duration,
   buffer: Buffer,
 
-  // The move that's under way, with its speed limit and its top level.
+  // The move that's under way. It has no steps and no limit until the first one begins.
   line: Line,
-  limit: Speed,
-  top: Level = 0,
+  limit: Limit? = none,
 
   // How fast the motors are going. `speed` saves working out the level's speed at each step.
   pub readonly level: Level = 0,
   speed: F64,
 }
   claim @line.to == @buffer.start_of(0)
-  claim identical(@speed, @ramp.speed_within(@level, @limit))
+  claim if @limit is some(limit) {
+    @level <= limit.top
+  } else {
+    @level == 0 and @line.steps_left == 0
+  }
+  claim identical(@speed, @ramp.speed(@level, @limit))
 
   // There are always enough steps left to slow down in.
-  claim @level <= @top and @level <= @line.steps_left + @buffer.entry_of(0)
+  claim @level <= @line.steps_left + @buffer.entry_of(0)
 
 // Where the motors will be when there's nothing left to do.
 pub spec fn Stepper.end(self) -> Point { @buffer.end }
@@ -80,8 +84,7 @@ pub fn Stepper.new(start: Point, profile: Profile) -> Stepper {
     blade_time: profile.blade_time,
     buffer: Buffer(start),
     line: Line(start, start),
-    limit: profile.start_speed,
-    speed: slope.speed_within(0, profile.start_speed),
+    speed: slope.speed(0),
   }
 }
 
@@ -91,14 +94,14 @@ pub fn Stepper.at(self) -> Point { @line.at }
 // How many more moves or blade switches there's room for.
 pub fn Stepper.room(self) -> Int { buffer.capacity - @buffer.size }
 
-pub fn Stepper.push_move(edit self, to: Point, limit: Speed) {
+pub fn Stepper.push_move(edit self, to: Point, speed: Speed) {
   require @room() > 0
   claim @at() == (old self).at() and @level == old @level and @end() == to
   claim every area: Bounds {
     if (old self).stays_in(area) and area.has(to) { @stays_in(area) }
   }
 
-  @buffer.push_move(to, limit, @ramp)
+  @buffer.push_move(to, speed, @ramp)
 }
 
 pub fn Stepper.push_blade(edit self, is_down: Bool) {
@@ -132,7 +135,7 @@ pub fn Stepper.brake(edit self) -> Signal {
 // Has the next step start from rest, for when something else has stopped the motors here.
 pub fn Stepper.restart(edit self) {
   @level = 0
-  @speed = @ramp.speed_within(0, @limit)
+  @speed = @ramp.speed(0, @limit)
 }
 
 fn Stepper.advance(edit self, wanted: Int) -> Signal {
@@ -144,18 +147,21 @@ fn Stepper.advance(edit self, wanted: Int) -> Signal {
     match slot.action {
       :lower => return :lower(@blade_time)
       :lift => return :lift(@blade_time)
-      :move => {
+      :move(limit) => {
         @line = Line(@line.at, slot.to)
-        @limit = slot.limit
-        @top = slot.top
-        @speed = @ramp.speed_within(@level, @limit)
+        @limit = limit
+        @speed = @ramp.speed(@level, limit)
       }
     }
   }
 
+  limit = @limit else panic("a move is under way")
   (x, y) = @line.advance()
-  level = min(min(wanted, @top), @line.steps_left + @buffer.entry())
-  speed = if level == @level { @speed } else { @ramp.speed_within(level, @limit) }
+  var level = min(wanted, limit.top)
+
+  // The moves that are waiting only matter once this one is too short to stop in.
+  if level > @line.steps_left { level = min(level, @line.steps_left + @buffer.entry()) }
+  speed = if level == @level { @speed } else { @ramp.speed(level, limit) }
   nanoseconds = step_nanoseconds(@speed, speed)
   @level = level
   @speed = speed
