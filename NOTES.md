@@ -4,40 +4,33 @@
 None.
 
 ## Rules that must always hold
+README.md gives their other exceptions, each of which is only allowed so long as it does.
+
 1. Corners come out sharp: the blade's tip follows my outline, despite its swivel and the slack.
 2. The holes inside a letter are cut before the outline around them.
 3. The carriage never leaves the material with the blade down.
 4. Returning home nets exactly zero steps on each motor.
-5. The motors stay within their limits, and if commands run short they slow to a stop.
+5. The motors stay within their limits, but get close to their speed limits on a long straight move.
+   If commands run short, they slow to a stop.
 6. Material is unrolled gently before it's cut, so the roll never drags on the roller.
 7. When a roller loses grip the cutter pauses, and cuts nothing until I resume it.
-8. With bridges, only ink comes loose: every middle stays joined to the sheet, and no piece lies
-   inside another.
+8. With bridges, only ink and crumbs of rounding come loose: every middle stays joined to the sheet,
+   and no piece lies inside another. A crumb never gets my stencil refused, whichever way the
+   bridges run.
 9. Apart from rounding new corners to a step, what falls out is exactly my lettering less its
-   bridges, and no bridge is narrower than I asked.
+   bridges, and no bridge is narrower than I asked. A bridge's width is that of its band, so a tip
+   of ink that pokes into a band and borders the hole stays in the sheet.
 10. A job that runs to its end cuts as many copies as I asked for, all alike and one pitch apart.
-11. With one copy, every plan and refusal is the same as without asking for copies.
-12. Each copy is finished before the next is begun, so a cancel leaves me whole stencils.
-13. After a cancel, the cutter goes home and cuts nothing until I begin a new job, whatever commands
+    Each is finished before the next is begun, so a cancel leaves me whole stencils.
+11. After a cancel, the cutter goes home and cuts nothing until I begin a new job, whatever commands
     still arrive.
-14. A crumb of rounding never gets my stencil refused, whichever way the bridges run.
-15. The motors get close to their speed limits on a long straight move.
-
-A slip may leave a nick, despite rules 1 and 7, so long as README.md gives its size. A blade of one
-step is accepted, with the limit that README.md states. For rule 2, a shape that touches all four
-sides of its outline's rectangle isn't a hole. For rules 8 and 14, a crumb is a loose part of the
-sheet that's nowhere more than a step thick along the roll, or nowhere more than that across it, and
-it's cut. For rule 8, any neck of sheet counts as holding, so long as README.md says so. For rule 9,
-a bridge's width is that of its band: a tip of ink that pokes into a band and borders the hole stays
-in the sheet. Copies that would break rule 2, 8 or 9 are refused, and any others may touch or cross.
-Piled-up copies may be slow to plan, so long as README.md says so.
 
 ## Other rules
-- A job takes the cutter to be at home with its blade up, and last moved toward home, as a job
-  leaves it. If a drive starts loose, the whole stencil shifts by up to its slack, and still fits.
-- Each job first cuts a small hook at the start of the material, to learn which way the blade
-  points. So outlines begin at least 11 blade offsets along, and keep one offset from the other
-  edges, plus the slack at the two far ones. An empty job does nothing.
+- A job takes the cutter to have its blade up. If a drive starts loose, the whole stencil shifts by
+  up to its slack.
+- Outlines begin at least 11 blade offsets along, to leave room for the hook. They keep one offset
+  from the other edges, plus the slack at the two far ones.
+- An empty job does nothing. One that's canceled before its first signal still waits for the blade.
 - The hook can leave a blade facing backward, if it starts at one unlucky angle. On material that's
   only a few offsets wide, about one angle in 10,000 does that, and nicks the first outline.
 - A blade is taken to keep its heading once it's clear. The holder never sets off before that.
@@ -52,8 +45,6 @@ Piled-up copies may be slow to plan, so long as README.md says so.
 - Motors that are braking out of a cut keep to `cut_speed`, which may be above `travel_speed`.
 - Grip coming back doesn't end a pause, and resuming or canceling without grip pauses again.
 - If commands run short in the middle of a cut, the blade stays down while the motors wait.
-- The caller describes the cutter. After a slip, the operator lines the material up, and the job
-  resumes from where the lift began.
 - Ink borders a hole if they share a stretch of edge, even along the band's side, but not if they
   only share a point.
 - A crumb's thickness is its longest unbroken run, even between whole steps. Loose parts that only
@@ -64,5 +55,7 @@ Piled-up copies may be slow to plan, so long as README.md says so.
   even its repeated points there.
 - How many copies would fit goes by the outlines as given, with or without bridges, and by the
   cuttable area alone. That many may still be refused for how they overlap.
+- Where several outlines go round some loose sheet, the bridges' direction can change which of them
+  the refusal names.
 - An outline is inside another copy's even if it touches that one, but not if it crosses it. One
   that lands right on its twin is cut twice without bridges, and refused with them.
