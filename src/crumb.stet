@@ -4,7 +4,7 @@
 // Where edges cross, the only place for that line may be between whole steps.
 
 import ./edge { Edge, Side }
-import ./strip { Span, Strip }
+import ./strip { Extent, Strip }
 
 // A line, which lets through the points at which `per_x * x + per_y * y + rest` is above zero.
 data Wall { per_x: Int, per_y: Int, rest: i128 }
@@ -32,26 +32,26 @@ fn Wall.at_x(self, x: Int) -> Wall { Wall { ..@ahead(x, 0), per_x: 0 } }
 pub type Cell { left: Int, right: Int, edges: List<Wall> }
 
 // The cell that's above all of the floors and below all of the ceilings, none of which is upright.
-fn Cell.new(span: Span, floors: [Edge], ceilings: [Edge]) -> Cell {
+fn Cell.new(extent: Extent, floors: [Edge], ceilings: [Edge]) -> Cell {
   edges = floors.map(edge => Wall(edge, 1)) + ceilings.map(edge => Wall(edge, -1))
-  Cell { left: span.left, right: span.right, edges }
+  Cell { left: extent.left, right: extent.right, edges }
 }
 
 // Follows some of the gaps at one side of a strip, as far as they go through it. Each is given by
 // the number of edges below it, going upward.
 pub fn cells_of(strip: Strip, side: Side, counts: [Int]) -> List<Cell> {
-  span = strip.span
+  extent = strip.extent
   far: Side = if side is :left { :right } else { :left }
   rising = strip.links_at(side).map(link => link.edge)
   floors =
-    facing_gaps(rising, counts, (a, b) => span.height_of(a, far).clears(span.height_of(b, far)))
+    facing_gaps(rising, counts, (a, b) => extent.height_of(a, far).clears(extent.height_of(b, far)))
   ceilings = facing_gaps(
     rising.reversed(),
     counts.reversed().map(count => rising.size - count),
-    (a, b) => span.height_of(b, far).clears(span.height_of(a, far)),
+    (a, b) => extent.height_of(b, far).clears(extent.height_of(a, far)),
   ).reversed()
 
-  List.filled_by(counts.size, at => Cell(span, floors[at], ceilings[at]))
+  List.filled_by(counts.size, at => Cell(extent, floors[at], ceilings[at]))
 }
 
 // For the gap that comes after each of these numbers of edges, returns those of them that can bound

@@ -10,14 +10,14 @@ import ./crumb { Cell, cells_of, is_crumb }
 import ./edge { Height, Side }
 import ./layout { Layout }
 import ./loops { Corners }
-import ./strip { Span, Strip, above_all, below_all, spans_of }
+import ./strip { Extent, Strip, above_all, below_all, extents_of }
 
 // The positions of the pieces that cut some of the sheet loose. A crumb doesn't count, as rounding
 // can take that anyway.
 pub fn around_loose_sheet(corner_lists: [Corners]) -> List<Int> {
   layout = Layout(corner_lists)
   var survey = Survey {}
-  for span in spans_of(layout) { survey.add(Strip(layout, span)) }
+  for extent in extents_of(layout) { survey.add(Strip(layout, extent)) }
 
   survey.finish(layout)
 }
@@ -27,8 +27,8 @@ pub fn around_loose_sheet(corner_lists: [Corners]) -> List<Int> {
 pub fn around_loose_sheet_or_piece(corner_lists: [Corners]) -> List<Int> {
   layout = Layout(corner_lists)
   var survey = Survey {}, ink = Cover()
-  for span in spans_of(layout) {
-    strip = Strip(layout, span)
+  for extent in extents_of(layout) {
+    strip = Strip(layout, extent)
     survey.add(strip)
     ink.add(strip)
   }
@@ -37,7 +37,7 @@ pub fn around_loose_sheet_or_piece(corner_lists: [Corners]) -> List<Int> {
 }
 
 // Where a gap of sheet was found.
-data Patch { span: Span, side: Side, edges_below: Int }
+data Patch { extent: Extent, side: Side, edges_below: Int }
 
 // How a patch lies along its side, and its position among the survey's patches.
 data Opening { low: Height, high: Height, edges_below: Int, patch: Int }
@@ -80,7 +80,7 @@ fn Survey.add_patches(edit self, strip: Strip, side: Side) -> List<Opening> {
     if not within.is_empty() { return }
     edges_below = gap.edges_below
     openings.push(Opening { low: gap.low, high: gap.high, edges_below, patch: @patches.size })
-    @patches.push(Patch { span: strip.span, side, edges_below })
+    @patches.push(Patch { extent: strip.extent, side, edges_below })
   })
 
   openings
@@ -118,8 +118,8 @@ fn Survey.loose_parts(self, layout: Layout) -> Map<Int, LoosePart> {
     if label != labels[outside] { loose.push(at) }
   }
 
-  for in_strip in loose.chunks_by(at => @patches[at].span) {
-    strip = Strip(layout, @patches[in_strip[0]].span)
+  for in_strip in loose.chunks_by(at => @patches[at].extent) {
+    strip = Strip(layout, @patches[in_strip[0]].extent)
     for on_side in in_strip.chunks_by(at => @patches[at].side) {
       side = @patches[on_side[0]].side
       counts = on_side.map(at => @patches[at].edges_below)

@@ -148,7 +148,7 @@ test "a loose triangle is a crumb just if it's thin one way or the other" (seed:
     // The check on one stencil finds the same sheet, as well as any piece that others cover.
     layout = Layout(pieces)
     var ink = Cover()
-    for span in spans_of(layout) { ink.add(Strip(layout, span)) }
+    for extent in extents_of(layout) { ink.add(Strip(layout, extent)) }
 
     expect Set.of(around_loose_sheet_or_piece(pieces))
       == Set.of(around_loose_sheet(pieces) + ink.over_buried())

@@ -6,11 +6,11 @@ import ./layout { Layout, Link }
 import ./machine { max_length }
 
 // The values of x at which a strip begins and ends.
-pub data Span { left: Int, right: Int }
+pub data Extent { left: Int, right: Int }
 
 // The strips that cover a layout, from left to right. Edges only cross within one that's a step
 // wide, so a part of the sheet that reaches neither of its sides is a crumb.
-pub fn spans_of(layout: Layout) -> List<Span> {
+pub fn extents_of(layout: Layout) -> List<Extent> {
   var xs = Set.of(layout.links.map(link => link.edge.from.x))
   for link in layout.links {
     for other in layout.links_meeting(link.edge) {
@@ -21,14 +21,16 @@ pub fn spans_of(layout: Layout) -> List<Span> {
   }
 
   sides = xs.keys().sorted()
-  var spans = List<Span>()
-  for at in 1..sides.size { spans.push(Span { left: sides[at - 1], right: sides[at] }) }
+  var extents = List<Extent>()
+  for at in 1..sides.size {
+    extents.push(Extent { left: sides[at - 1], right: sides[at] })
+  }
 
-  spans
+  extents
 }
 
 // Where an edge is at one side, as it's seen from within the strip.
-pub fn Span.height_of(self, edge: Edge, side: Side) -> Height {
+pub fn Extent.height_of(self, edge: Edge, side: Side) -> Height {
   match side {
     :left => edge.height_at(@left, seen_from: :right)
     :right => edge.height_at(@right, seen_from: :left)
@@ -36,7 +38,7 @@ pub fn Span.height_of(self, edge: Edge, side: Side) -> Height {
 }
 
 pub type Strip {
-  pub readonly span: Span,
+  pub readonly extent: Extent,
 
   // The links that go through it, from the lowest to the highest at each side.
   at_left: List<Link>,
@@ -46,16 +48,16 @@ pub type Strip {
   left_ranks: List<Int>,
 }
 
-pub fn Strip.new(layout: Layout, span: Span) -> Strip {
-  links = layout.links_across(span.left).map(at => layout.links[at])
-  at_left = upward(links, span, :left).map(at => links[at])
-  left_ranks = upward(at_left, span, :right)
-  Strip { span, at_right: left_ranks.map(rank => at_left[rank]), at_left, left_ranks }
+pub fn Strip.new(layout: Layout, extent: Extent) -> Strip {
+  links = layout.links_across(extent.left).map(at => layout.links[at])
+  at_left = upward(links, extent, :left).map(at => links[at])
+  left_ranks = upward(at_left, extent, :right)
+  Strip { extent, at_right: left_ranks.map(rank => at_left[rank]), at_left, left_ranks }
 }
 
 // The positions of these links, from the lowest to the highest.
-fn upward(links: [Link], span: Span, side: Side) -> List<Int> {
-  heights = links.map(link => span.height_of(link.edge, side))
+fn upward(links: [Link], extent: Extent, side: Side) -> List<Int> {
+  heights = links.map(link => extent.height_of(link.edge, side))
   var order = List.filled_by(links.size, at => at)
   order.sort_with((a, b) => heights[a].is_below(heights[b]))
   order
@@ -91,7 +93,7 @@ pub fn Strip.visit_gaps(self, side: Side, visit: fn(Gap, Set<Int>)) {
   links = @links_at(side)
   var low = below_all, within = Set<Int>()
   for edges_below, link in links {
-    high = @span.height_of(link.edge, side)
+    high = @extent.height_of(link.edge, side)
     if high.clears(low) { visit(Gap { low, high, edges_below }, within) }
     if not within.swap_remove(link.shape) { within.add(link.shape) }
     low = high
