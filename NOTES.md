@@ -4,7 +4,7 @@
 None.
 
 ## Rules that must always hold
-README.md gives their other exceptions, each of which is only allowed so long as it does.
+Some of these have exceptions that README.md gives, which are only allowed so long as it gives them.
 
 1. Corners come out sharp: the blade's tip follows my outline, despite its swivel and the slack.
 2. The holes inside a letter are cut before the outline around them.
@@ -33,7 +33,7 @@ README.md gives their other exceptions, each of which is only allowed so long as
 - An empty job does nothing. One that's canceled before its first signal still waits for the blade.
 - The hook can leave a blade facing backward, if it starts at one unlucky angle. On material that's
   only a few offsets wide, about one angle in 10,000 does that, and nicks the first outline.
-- A blade is taken to keep its heading once it's clear. The holder never sets off before that.
+- A blade is taken to keep its heading once it's clear.
 - A copy's outlines are cut in order of how far along the roll they reach, each from its first point
   and in its own direction. Where two have the same bounding rectangle, the smaller area goes first.
 - A corner gets a swivel arc, however wide `tolerance` is, if it's sharper than one chord of an arc.
@@ -43,7 +43,7 @@ README.md gives their other exceptions, each of which is only allowed so long as
 - Ramps use half of `acceleration`, and keep the rest for curves. A long move cruises within a
   twentieth of its speed limit.
 - Motors that are braking out of a cut keep to `cut_speed`, which may be above `travel_speed`.
-- Grip coming back doesn't end a pause, and resuming or canceling without grip pauses again.
+- Resuming or canceling without grip pauses again.
 - If commands run short in the middle of a cut, the blade stays down while the motors wait.
 - Ink borders a hole if they share a stretch of edge, even along the band's side, but not if they
   only share a point.
